@@ -1,29 +1,76 @@
-// Signing up, logging in and leaving.
-import server/http { Anyone, NoLimit, Request, Response, SignedIn }
+// Logging in, and the admin's routes for accounts. Nobody can sign themselves up.
+import json { Json }
+import server/account
+import server/http { Anyone, Created, NoLimit, Reply, Request, Response }
 import server/members
 import server/verbs { Verbs }
+import ./access { Admin, Clerk, Role }
 import ./state { database }
 
 pub fn add_routes(edit router: http.Router<Text>) {
   router.write("POST /logout", log_out)
+  router.read("GET /members", list)
+  router.write("DELETE /members/:id", remove)
 
   // These hash a password, so they get a longer time limit.
   router.with(members.slow, group => {
-    group.write("POST /join", join)
     group.write("POST /login", log_in)
+    group.write("POST /password", change_password)
+    group.write("POST /members", add)
   })
 }
 
-// server/members limits these two itself. Give any other route that lets anyone write a rate limit
-// (`stet doc http.Limit`).
-fn join(_: Anyone<NoLimit>, request: Request) -> Response {
-  members.sign_up_by_name(request, database)
+data MemberView is Json { id: Text, name: Text, role: Role }
+
+fn view(member: members.Member) -> MemberView {
+  MemberView { id: member.id, name: member.name, role: access.role_with_rank(member.role) }
 }
 
+// server/members limits the rate of logins itself.
 fn log_in(_: Anyone<NoLimit>, request: Request) -> Response {
-  members.log_in_by_name(request, database)
+  members.log_in(request, members.login_in(request, "name"), database, (_, member) => {
+    http.json_of(200, view(member))
+  })
 }
 
-fn log_out(caller: SignedIn<Text>, request: Request) -> Response {
+fn log_out(caller: Clerk, request: Request) -> Response {
   members.log_out(request, caller, database)
+}
+
+data Passwords is Json { old_password: account.Password, new_password: account.Password }
+
+fn change_password(caller: Clerk, request: Request, sent: Passwords) -> Response {
+  members.new_password(
+    request,
+    caller,
+    sent.old_password,
+    sent.new_password,
+    database,
+    (_, member) => { http.json_of(200, view(member)) },
+  )
+}
+
+data MemberList is Json { members: List<MemberView> }
+
+fn list(_: Admin) -> MemberList {
+  MemberList { members: database.members().list().items.map(view) }
+}
+
+data NewMember is Json { name: Text, password: Text, role: Role }
+
+fn add(admin: Admin, request: Request, new: NewMember) -> Response {
+  password = members.hash_password(new.password, database)
+  database.write(request, admin, (_, tx) => {
+    member = members.add_account(edit tx, new.name, password, database)
+    members.set_role(edit tx, member.id, new.role.rank, members.as_staff(admin), database)
+    Created(MemberView { id: member.id, name: member.name, role: new.role }).respond()
+  })
+}
+
+// What they uploaded and decided stays.
+fn remove(admin: Admin, request: Request, id: Str) -> Response {
+  database.write(request, admin, (_, tx) => {
+    members.remove_account(edit tx, id, members.as_staff(admin), database)
+    http.empty(204)
+  })
 }

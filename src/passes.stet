@@ -1,8 +1,9 @@
 // The routes by which an operator uploads a pass.
 import error
 import json { Json }
-import server/http { Created, Reply, Request, Response, SignedIn }
+import server/http { Created, Reply, Request, Response }
 import server/verbs { Verbs }
+import ./access { Operator }
 import ./names { TrayName }
 import ./state { database, Pass }
 
@@ -13,8 +14,8 @@ pub fn add_routes(edit router: http.Router<Text>) { router.write("POST /trays/:t
 data Opened is Json { tray: Text, pass: Int }
 
 // A tray exists from its first pass.
-fn open(caller: SignedIn<Text>, request: Request, tray: TrayName) -> Response {
-  database.write(request, caller, (state, tx) => {
+fn open(operator: Operator, request: Request, tray: TrayName) -> Response {
+  database.write(request, operator.caller, (state, tx) => {
     earlier = state.passes.count_under(tray)
     if earlier >= max_passes_per_tray {
       fail error.conflict(
