@@ -8,5 +8,8 @@ pub fn is_name(text: Str) -> Bool {
 
 pub type TrayName = Text where is_name(it), "must be 1 to 64 letters, digits, - or _"
 
+// An envelope's number is the text of its barcode, so 007 and 7 are different envelopes.
+pub type EnvelopeNumber = Text where is_name(it), "must be 1 to 64 letters, digits, - or _"
+
 expect is_name("T-0412_b") and is_name("7".repeat(64))
 expect not is_name(each("", "a b", "a/b", "..", "é", "7".repeat(65)))
