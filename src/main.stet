@@ -11,12 +11,14 @@ import server/members
 import server/saved_state
 import ./access { Role }
 import ./accounts
+import ./images
 import ./passes
 import ./state { database }
 
 fn add_routes(edit router: http.Router<Text>) {
   accounts.add_routes(edit router)
   passes.add_routes(edit router)
+  images.add_routes(edit router)
   router.health("/healthz", () => true)
 }
 
@@ -33,12 +35,12 @@ fn main() {
   http_config = http.Config {
     max_body: 65_536,
     staff_role: Role.admin.rank,
-    logged_params: ["tray", "id"],
+    logged_params: ["tray", "pass", "position", "id"],
   }
 
   // Check the settings first, since opening the data may upgrade it, and that can't be undone.
   http_config.validate(host)
-  with saved_state.Store = database.open() {
+  with saved_state.Store = database.open(saved_state.Options { files: images.tray_quota }) {
     members.add_admin_from_env("ADMIN_NAME", "ADMIN_PASSWORD", database, role: Role.admin.rank)
     cores.each(config.core_count(port), _ => {
       http.serve(

@@ -4,12 +4,18 @@ import json { Json }
 import server/http { Created, Reply, Request, Response }
 import server/verbs { Verbs }
 import ./access { Operator }
-import ./names { TrayName }
+import ./alignment { max_pass_size }
+import ./names { EnvelopeNumber, TrayName }
 import ./state { database, Pass }
 
 pub const max_passes_per_tray = 100
 
-pub fn add_routes(edit router: http.Router<Text>) { router.write("POST /trays/:tray/passes", open) }
+pub fn add_routes(edit router: http.Router<Text>) {
+  router.write("POST /trays/:tray/passes", open)
+  router.with(http.Options { max_body: 1 << 20 }, group => {
+    group.write("PUT /trays/:tray/passes/:pass/log", put_log)
+  })
+}
 
 data Opened is Json { tray: Text, pass: Int }
 
@@ -26,5 +32,24 @@ fn open(operator: Operator, request: Request, tray: TrayName) -> Response {
 
     state.passes.insert((tray, earlier + 1), Pass { opened_by: tx.user_id, opened_at: tx.now })
     Created(Opened { tray, pass: earlier + 1 }).respond()
+  })
+}
+
+type Entries = List<EnvelopeNumber> where 1 <= it.size <= max_pass_size
+
+data MachineLog is Json { envelopes: Entries }
+
+fn put_log(
+  operator: Operator,
+  request: Request,
+  tray: TrayName,
+  pass: Int,
+  log: MachineLog,
+) -> Response {
+  database.write(request, operator.caller, (state, _) => {
+    var row = state.pass(tray, pass)
+    row.log = log.envelopes
+    state.passes.put((tray, pass), row)
+    http.empty(204)
   })
 }

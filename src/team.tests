@@ -1,6 +1,7 @@
 // Helpers for the tests that run the real server, on a simulated network, disk and clock.
 import json
-import server/scenarios { TestClient, anonymous, as_user }
+import server/scenarios { Reply, TestClient, anonymous, as_user }
+import ./shorthand
 
 pub const admin_settings: List<Text> = ["ADMIN_NAME=ada", "ADMIN_PASSWORD=ada password"]
 
@@ -14,4 +15,25 @@ pub fn hire(name: Str, role: Str) -> TestClient {
   body = json.object().put("name", name).put("password", "{name} password").put("role", role)
   expect log_in("ada").post("/members", body.finish()).status() == 201
   log_in(name)
+}
+
+// A file that passes for a PNG, and is different for each `label`.
+pub fn png(label: Str) -> List<u8> {
+  signature: List<u8> = [0x89, 'P', 'N', 'G', 0x0d, 0x0a, 0x1a, 0x0a]
+  concat([signature, "made-up picture {label}"])
+}
+
+pub fn put_log(operator: TestClient, pass: Str, log: Str) -> Reply {
+  operator.put("{pass}/log", json.object().put("envelopes", shorthand.log_of(log)).finish())
+}
+
+// `image` is like "?", "A" or "A+B".
+pub fn put_image(operator: TestClient, pass: Str, position: Int, image: Str, file: [u8]) -> Reply {
+  query = shorthand.barcodes_of(image).map(barcode => "barcode={barcode}").join("&")
+  operator.call_with_bytes("PUT", "{pass}/images/{position}?{query}", file)
+}
+
+// Returns the new pass's path.
+pub fn open_pass(operator: TestClient, tray: Str) -> Text {
+  "/trays/{tray}/passes/{operator.post("/trays/{tray}/passes", "").int_at("pass")}"
 }
