@@ -9,7 +9,7 @@ import ./access { Clerk, Operator }
 import ./alignment { Barcodes, max_pass_size }
 import ./names { EnvelopeNumber, TrayName }
 import ./passes
-import ./state { database, Image, ImageId, Upload }
+import ./state { Basis, database, Image, ImageId, Upload }
 
 const max_image_bytes = 10 << 20
 
@@ -26,7 +26,16 @@ pub fn add_routes(edit router: http.Router<Text>) {
   })
 }
 
-pub data ImageView is Json { id: ImageId, url: Text, sha256: Text, barcodes: Barcodes }
+pub data ImageView {
+  id: ImageId,
+  url: Text,
+  sha256: Text,
+  barcodes: Barcodes,
+  envelope: Text?,
+  linked_by: Basis?,
+}
+
+pub ImageView is Json { writes_null = true }
 
 pub fn view(id: ImageId, image: Image) -> ImageView {
   ImageView {
@@ -34,6 +43,8 @@ pub fn view(id: ImageId, image: Image) -> ImageView {
     url: "/trays/{id.tray}/passes/{id.pass}/images/{id.position}",
     sha256: image.upload.file.sha256,
     barcodes: image.upload.barcodes,
+    envelope: image.link?.envelope,
+    linked_by: image.link?.basis,
   }
 }
 
@@ -66,7 +77,7 @@ fn upload(
     edit out,
     database,
     (state, _) => {
-      _ = state.pass(tray, pass)
+      state.pass(tray, pass).check_open()
       tray
     },
     (state, _, file, file_type) => {

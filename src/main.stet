@@ -11,14 +11,18 @@ import server/members
 import server/saved_state
 import ./access { Role }
 import ./accounts
+import ./aligning
 import ./images
 import ./passes
+import ./reports
 import ./state { database }
 
 fn add_routes(edit router: http.Router<Text>) {
   accounts.add_routes(edit router)
   passes.add_routes(edit router)
   images.add_routes(edit router)
+  aligning.add_routes(edit router)
+  reports.add_routes(edit router)
   router.health("/healthz", () => true)
 }
 

@@ -1,7 +1,7 @@
 // These tests run the real server on a simulated network, disk and clock.
 import tasks
 import server/scenarios { TestClient, anonymous, as_user, kill, start }
-import ./team { hire, log_in, open_pass, png, put_image, put_log }
+import ./team { align, hire, log_in, open_pass, png, put_image, put_log, scan, upload }
 
 fn with_server(scenario: fn()) { scenarios.run(main, settings: team.admin_settings, scenario) }
 
@@ -113,5 +113,79 @@ test "of two images that are sent to one position at once, one is kept" with sce
     expect statuses.sorted() == [201, 409]
     expect statuses.find(201) is some(winner)
       and olga.get("{pass}/images/1").bytes() == png("{winner}")
+  })
+}
+
+test "aligning a pass links its images and reports its stretches" with scenarios {
+  with_server(() => {
+    report = scan(hire("olga", "operator"), "T1", "A B C D E F", "A ? C ? F")
+    expect report.text_at("images.0.linked_by") == "barcode"
+    expect report.text_at("images.1.envelope") == "B"
+      and report.text_at("images.1.linked_by") == "order"
+    expect report.json_at("images.3.envelope") == "null"
+    expect report.json_at("stretches")
+      == `[{"pass":1,"problems":["skipped_picture"],"after":"C","before":"F",`
+        + `"envelopes":["D","E"],"image_positions":[4]}]`
+    expect hire("cleo", "clerk").get("/trays/T1/passes/1").body == report.body
+  })
+}
+
+test "a lost upload isn't taken for a skipped picture" with scenarios {
+  with_server(() => {
+    olga = hire("olga", "operator")
+    pass = open_pass(olga, "T1")
+    _ = put_image(olga, pass, 1, "A", png("one"))
+    expect align(olga, pass, 1).text_at("error") == "no_log"
+
+    _ = put_log(olga, pass, "A B C")
+    _ = put_image(olga, pass, 3, "?", png("three"))
+    for count in 0..=3 {
+      expect align(olga, pass, count).text_at("error") == "wrong_image_count"
+    }
+
+    _ = put_image(olga, pass, 2, "?", png("two"))
+    expect align(olga, pass, 3).text_at("images.2.envelope") == "C"
+  })
+}
+
+test "an aligned pass takes no more uploads, and aligning it again changes nothing" with scenarios {
+  with_server(() => {
+    (olga, pass) = (hire("olga", "operator"), "/trays/T1/passes/1")
+    report = scan(olga, "T1", "A B", "A")
+    expect put_log(olga, pass, "A").text_at("error") == "pass_aligned"
+    expect put_image(olga, pass, 2, "B", png("late")).text_at("error") == "pass_aligned"
+    expect align(olga, pass, 1).body == report.body
+    expect align(olga, pass, 2).text_at("error") == "wrong_image_count"
+  })
+}
+
+test "an upload that races with aligning is either part of the result or refused" with scenarios {
+  with_server(() => {
+    olga = hire("olga", "operator")
+    pass = upload(olga, "T1", "A B", "? ?")
+    [aligned, new_log, new_image] = simulate(only: [], () => tasks.map_index(3, i => match i {
+      0 => align(olga, pass, 2).status()
+      1 => put_log(olga, pass, "C D").status()
+      else => put_image(olga, pass, 3, "?", png("late")).status()
+    })) else panic("there are three calls")
+
+    report = olga.get(pass)
+    if aligned == 200 {
+      expect new_image == 409
+      expect report.text_at("images.0.envelope") == if new_log == 204 { "C" } else { "A" }
+    } else {
+      expect aligned == 409 and report.json_at("aligned_at") == "null"
+    }
+  })
+}
+
+test "a file that comes twice in a pass isn't linked" with scenarios {
+  with_server(() => {
+    olga = hire("olga", "operator")
+    pass = upload(olga, "T1", "A B C", "A ?")
+    _ = put_image(olga, pass, 3, "?", png("{pass}/images/2"))
+    report = align(olga, pass, 3)
+    expect report.json_at("stretches.0.problems") == `["repeated_file"]`
+    expect report.json_at("stretches.0.image_positions") == "[2,3]"
   })
 }

@@ -48,6 +48,7 @@ fn put_log(
 ) -> Response {
   database.write(request, operator.caller, (state, _) => {
     var row = state.pass(tray, pass)
+    row.check_open()
     row.log = log.envelopes
     state.passes.put((tray, pass), row)
     http.empty(204)

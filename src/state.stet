@@ -5,11 +5,28 @@ import json { Json }
 import server/attachments
 import server/saved_state { Tx }
 import server/store
-import ./alignment { Barcodes }
+import ./alignment { Barcodes, max_pass_size }
 import ./names { EnvelopeNumber }
+import ./review { Stretch }
 
-// One run of a tray through the sorter. Its log is empty until that's uploaded.
-pub data Pass { opened_by: Text, opened_at: Moment, log: List<EnvelopeNumber> = [] }
+// One run of a tray through the sorter. Its log is empty until that's uploaded, and it has no
+// report until it's aligned.
+pub data Pass {
+  opened_by: Text,
+  opened_at: Moment,
+  log: List<EnvelopeNumber> = [],
+  report: Report? = none,
+}
+
+// A tray's rounds number its passes in the order that they were aligned, from 1. That may not be
+// the order that they were opened in.
+pub data Report { round: Int, aligned_at: Moment, stretches: List<Stretch> }
+
+// A tray that has an aligned pass. `logged` counts the distinct envelopes in the first one's log.
+pub data Tray { logged: Int, rounds: Int }
+
+// When a tray's logs have listed an envelope.
+pub data Sighting { first_round: Int, last_round: Int }
 
 // An image's position in its pass counts from 1.
 pub data ImageId { tray: Text, pass: Int, position: Int }
@@ -18,10 +35,19 @@ pub ImageId is Json, Ordered
 // What an operator uploaded.
 pub data Upload { file: attachments.File, media_type: Text, barcodes: Barcodes }
 
-pub data Image { upload: Upload }
+// What a link rests on.
+pub type Basis = order | barcode
+pub Basis is Json
+
+pub data Link { envelope: EnvelopeNumber, basis: Basis }
+
+// An image has room for only one link, and no other table says whose it is.
+pub data Image { upload: Upload, link: Link? = none }
 
 pub type State {
   pub passes: store.Table<(Text, Int), Pass> = store.Table(),  // by tray and number, from 1
+  pub trays: store.Table<Text, Tray> = store.Table(),
+  pub sightings: store.Table<(Text, EnvelopeNumber), Sighting> = store.Table(),  // by tray first
   pub images: store.Table<ImageId, Image> = store.Table(),
 }
 
@@ -29,6 +55,20 @@ pub State is store.Tables
 
 // Fails with 404 if there's no such pass.
 pub fn State.pass(self, tray: Str, number: Int) -> Pass { error.found(@passes.get((tray, number))) }
+
+// Fails with 409 if the pass is aligned, since it then takes no more uploads.
+pub fn Pass.check_open(self) {
+  if @report is not none {
+    fail error.conflict("This pass is already aligned. Open another.", code: "pass_aligned")
+  }
+}
+
+// In the order of their positions.
+pub fn State.images_in(self, tray: Str, pass: Int) -> List<(ImageId, Image)> {
+  (first, last) =
+    (ImageId { tray, pass, position: 1 }, ImageId { tray, pass, position: max_pass_size })
+  @images.all().from(first).through(last).to_list()
+}
 
 pub const database = saved_state.Database<State>.new()
 
@@ -38,10 +78,24 @@ pub State is saved_state.Stored {
 
   // This runs after every change, whichever route made it. If a rule is broken, nothing is saved.
   fn rules(before: State, after: State, edit tx: Tx) {
-    State { passes, images } = after  // A new table won't compile until it's listed here.
+    // A new table won't compile until it's listed here.
+    State { passes, trays, sightings, images } = after
 
     passes_stay = passes.all_changes(before.passes, (_, _, pass) => pass is not none)
     tx.guard_rule("a pass is never removed", passes_stay)
+
+    only_open_passes_change = passes.all_old_rows(before.passes, pass => pass.report is none)
+    tx.guard_rule("an aligned pass never changes", only_open_passes_change)
+
+    counts_stay = trays.all_changes(before.trays, (_, earlier, tray) => {
+      earlier is none or earlier?.logged == tray?.logged
+    })
+
+    tx.guard_rule("a rescan never changes a tray's count", counts_stay)
+
+    sightings_stay =
+      sightings.all_changes(before.sightings, (_, _, sighting) => sighting is not none)
+    tx.guard_rule("a logged envelope is never forgotten", sightings_stay)
 
     images_stay = images.all_changes(before.images, (_, earlier, image) => {
       earlier is none or earlier?.upload == image?.upload

@@ -12,6 +12,10 @@ fn image(contents: Str) -> Image {
 fn sample_state() -> State {
   var state = State {}
   state.passes.put(("T1", 1), Pass { opened_by: "olga", opened_at: Moment.epoch() })
+  report = Report { round: 1, aligned_at: Moment.epoch(), stretches: [] }
+  _ = state.passes.update(("T1", 1), pass => { pass.report = report })
+  state.trays.put("T1", Tray { logged: 1, rounds: 1 })
+  state.sightings.put(("T1", "A"), Sighting { first_round: 1, last_round: 1 })
   state.images.put(image_id(1), image("first"))
   state
 }
@@ -34,4 +38,21 @@ test "no image is discarded or replaced" {
   expect broken_rule(state => state.images.remove(image_id(1))) == rule
   expect broken_rule(state => state.images.put(image_id(1), image("other"))) == rule
   expect broken_rule(state => state.images.put(image_id(9), image("other"))) is none
+}
+
+test "an aligned pass never changes" {
+  expect broken_rule(state => _ = state.passes.update(("T1", 1), pass => pass.log.push("B")))
+    == "an aligned pass never changes"
+}
+
+test "a rescan never changes a tray's count" {
+  rule = "a rescan never changes a tray's count"
+  expect broken_rule(state => state.trays.put("T1", Tray { logged: 2, rounds: 2 })) == rule
+  expect broken_rule(state => state.trays.remove("T1")) == rule
+  expect broken_rule(state => state.trays.put("T1", Tray { logged: 1, rounds: 2 })) is none
+}
+
+test "a logged envelope is never forgotten" {
+  expect broken_rule(state => state.sightings.remove(("T1", "A")))
+    == "a logged envelope is never forgotten"
 }

@@ -37,3 +37,25 @@ pub fn put_image(operator: TestClient, pass: Str, position: Int, image: Str, fil
 pub fn open_pass(operator: TestClient, tray: Str) -> Text {
   "/trays/{tray}/passes/{operator.post("/trays/{tray}/passes", "").int_at("pass")}"
 }
+
+// Uploads a pass whose files are all new, and returns its path. Each file is the `png` of its URL.
+pub fn upload(operator: TestClient, tray: Str, log: Str, images: Str) -> Text {
+  pass = open_pass(operator, tray)
+  expect put_log(operator, pass, log).status() == 204
+  for i, image in images.words().list() {
+    expect put_image(operator, pass, i + 1, image, png("{pass}/images/{i + 1}")).status() == 201
+  }
+
+  pass
+}
+
+pub fn align(operator: TestClient, pass: Str, image_count: Int) -> Reply {
+  operator.post("{pass}/align", json.object().put("image_count", image_count).finish())
+}
+
+// Uploads and aligns a pass, and returns its report.
+pub fn scan(operator: TestClient, tray: Str, log: Str, images: Str) -> Reply {
+  report = align(operator, upload(operator, tray, log, images), images.words().count())
+  expect report.status() == 200
+  report
+}

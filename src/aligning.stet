@@ -1,0 +1,109 @@
+// The route that aligns an uploaded pass, and what that saves.
+import error
+import json { Json }
+import server/http { Request }
+import server/rules
+import server/verbs { Verbs }
+import ./access { Operator }
+import ./alignment { max_pass_size }
+import ./names { EnvelopeNumber, TrayName }
+import ./reports { PassView }
+import ./review { Review }
+import ./state { database, Image, ImageId, Link, Report, Sighting, State, Tray }
+
+pub fn add_routes(edit router: http.Router<Text>) {
+  router.write("POST /trays/:tray/passes/:pass/align", align)
+}
+
+type ImageCount = Int where 0 <= it <= max_pass_size
+
+// How many pictures the camera took. Without it, a lost upload would look like a skipped picture.
+data Expected is Json { image_count: ImageCount }
+
+fn align(
+  operator: Operator,
+  request: Request,
+  tray: TrayName,
+  pass: Int,
+  expected: Expected,
+) -> PassView {
+  // The search runs outside the change, so that other writers don't wait for it.
+  (log, images) =
+    database.read(request, state => (state.pass(tray, pass).log, state.images_in(tray, pass)))
+  check_complete(log, images, expected.image_count)
+  found = request.compute(() => review_uploads(log, images))
+
+  database.change(rules.caller(operator.caller), (state, tx) => {
+    // An image is never replaced, so the same count means the same images.
+    current = state.pass(tray, pass)
+    if current.log != log or state.images_in(tray, pass).size != images.size {
+      fail error.conflict("The pass changed while it was being aligned.", code: "pass_changed")
+    }
+
+    if current.report is none { save_review(edit state, tray, pass, found, tx.now) }
+  })
+
+  database.read(request, state => reports.pass_view(state, tray, pass))
+}
+
+fn check_complete(log: [EnvelopeNumber], images: [(ImageId, Image)], image_count: Int) {
+  if log.is_empty() {
+    fail error.conflict("Upload the pass's log first.", code: "no_log")
+  }
+
+  last_position = images.last()?.0.position else 0
+  if images.size != image_count or last_position != image_count {
+    fail error.conflict(
+      "Expected {image_count} images, but the pass has {images.size}, up to position {last_position}.",
+      code: "wrong_image_count",
+    )
+  }
+}
+
+fn review_uploads(log: [EnvelopeNumber], images: [(ImageId, Image)]) -> Review {
+  var copies = Map<Text, Int>(), repeats = Set<Int>()
+  for (_, image) in images { copies.increment(image.upload.file.sha256) }
+  for i, (_, image) in images {
+    if copies[image.upload.file.sha256] > 1 { repeats.add(i) }
+  }
+
+  review.review(log, images.map(((_, image)) => image.upload.barcodes), repeats)
+}
+
+fn save_review(edit state: State, tray: Str, number: Int, found: Review, now: Moment) {
+  var pass = state.pass(tray, number)
+  round = count_envelopes(edit state, tray, pass.log)
+  pass.report = Report { round, aligned_at: now, stretches: found.stretches }
+  state.passes.put((tray, number), pass)
+
+  for i, link in found.links {
+    if link is some(envelope) {
+      link_image(edit state, ImageId { tray, pass: number, position: i + 1 }, envelope)
+    }
+  }
+}
+
+// Records that one more of the tray's passes has logged these envelopes, and returns its round.
+fn count_envelopes(edit state: State, tray: Str, log: [EnvelopeNumber]) -> Int {
+  var counts = state.trays.get(tray) else Tray { logged: Set.of(log).size, rounds: 0 }
+  counts.rounds += 1
+  round = counts.rounds
+  state.trays.put(tray, counts)
+
+  for envelope in log {
+    first_round = state.sightings.get((tray, envelope))?.first_round else round
+    state.sightings.put((tray, envelope), Sighting { first_round, last_round: round })
+  }
+
+  round
+}
+
+fn link_image(edit state: State, id: ImageId, envelope: EnvelopeNumber) {
+  var image = state.images.get(id) else panic("the pass was complete")
+  image.link = Link {
+    envelope,
+    basis: if image.upload.barcodes.is_empty() { :order } else { :barcode },
+  }
+
+  state.images.put(id, image)
+}
