@@ -12,6 +12,7 @@ import server/saved_state
 import ./access { Role }
 import ./accounts
 import ./aligning
+import ./envelopes
 import ./images
 import ./passes
 import ./reports
@@ -23,6 +24,7 @@ fn add_routes(edit router: http.Router<Text>) {
   images.add_routes(edit router)
   aligning.add_routes(edit router)
   reports.add_routes(edit router)
+  envelopes.add_routes(edit router)
   router.health("/healthz", () => true)
 }
 

@@ -189,3 +189,30 @@ test "a file that comes twice in a pass isn't linked" with scenarios {
     expect report.json_at("stretches.0.image_positions") == "[2,3]"
   })
 }
+
+test "a clerk fetches an image by its envelope's number" with scenarios {
+  with_server(() => {
+    (olga, cleo) = (hire("olga", "operator"), hire("cleo", "clerk"))
+    _ = scan(olga, "T1", "A B C D E", "A ? C ?")
+    expect cleo.get("/envelopes/B/image").bytes() == png("/trays/T1/passes/1/images/2")
+    expect cleo.get("/envelopes/B").text_at("images.0.linked_by") == "order"
+    expect cleo.get("/envelopes/D/image").text_at("error") == "no_image"
+    expect cleo.get("/envelopes/D").json_at("images") == "[]"
+    expect cleo.get("/envelopes/X").status() == 404
+    expect cleo.get("/envelopes/X/image").text_at("error") == "not_found"
+    expect anonymous().get("/envelopes/B/image").status() == 401
+  })
+}
+
+test "a rescan adds to an envelope's images, and a barcode outranks a guess" with scenarios {
+  with_server(() => {
+    olga = hire("olga", "operator")
+    _ = scan(olga, "T1", "A B C", "A ? C")
+    _ = scan(olga, "T1", "C B A", "C B ?")
+    _ = scan(olga, "T2", "C", "C")
+    expect olga.get("/envelopes/A/image").bytes() == png("/trays/T1/passes/1/images/1")
+    expect olga.get("/envelopes/B/image").bytes() == png("/trays/T1/passes/2/images/2")
+    expect olga.get("/envelopes/C").int_at("images.size") == 3
+    expect olga.get("/envelopes/C").json_at("trays") == `["T1","T2"]`
+  })
+}

@@ -28,6 +28,12 @@ pub data Tray { logged: Int, rounds: Int }
 // When a tray's logs have listed an envelope.
 pub data Sighting { first_round: Int, last_round: Int }
 
+pub data SightingIndexes { envelope: store.Index<Text> }
+
+pub SightingIndexes is store.Indexes<(Text, EnvelopeNumber), Sighting> {
+  fn add_keys(edit self, key: (Text, EnvelopeNumber), _sighting: Sighting) { @envelope.add(key.1) }
+}
+
 // An image's position in its pass counts from 1.
 pub data ImageId { tray: Text, pass: Int, position: Int }
 pub ImageId is Json, Ordered
@@ -35,7 +41,7 @@ pub ImageId is Json, Ordered
 // What an operator uploaded.
 pub data Upload { file: attachments.File, media_type: Text, barcodes: Barcodes }
 
-// What a link rests on.
+// What a link rests on, from the weakest to the strongest.
 pub type Basis = order | barcode
 pub Basis is Json
 
@@ -44,11 +50,20 @@ pub data Link { envelope: EnvelopeNumber, basis: Basis }
 // An image has room for only one link, and no other table says whose it is.
 pub data Image { upload: Upload, link: Link? = none }
 
+pub data ImageIndexes { envelope: store.Index<Text> }
+
+pub ImageIndexes is store.Indexes<ImageId, Image> {
+  fn add_keys(edit self, _id: ImageId, image: Image) {
+    if image.link is some(link) { @envelope.add(link.envelope) }
+  }
+}
+
 pub type State {
   pub passes: store.Table<(Text, Int), Pass> = store.Table(),  // by tray and number, from 1
   pub trays: store.Table<Text, Tray> = store.Table(),
-  pub sightings: store.Table<(Text, EnvelopeNumber), Sighting> = store.Table(),  // by tray first
-  pub images: store.Table<ImageId, Image> = store.Table(),
+  pub sightings: store.Table<(Text, EnvelopeNumber), Sighting, store.InMemory, SightingIndexes> =
+    store.Table(),
+  pub images: store.Table<ImageId, Image, store.InMemory, ImageIndexes> = store.Table(),
 }
 
 pub State is store.Tables
@@ -68,6 +83,15 @@ pub fn State.images_in(self, tray: Str, pass: Int) -> List<(ImageId, Image)> {
   (first, last) =
     (ImageId { tray, pass, position: 1 }, ImageId { tray, pass, position: max_pass_size })
   @images.all().from(first).through(last).to_list()
+}
+
+// The images that are linked to this envelope.
+pub fn State.images_of(self, envelope: Str) -> List<(ImageId, Image)> {
+  @images.all_with_key(it => it.envelope, envelope).to_list()
+}
+
+pub fn State.has_image(self, envelope: Str) -> Bool {
+  @images.count_by(it => it.envelope, envelope) > 0
 }
 
 pub const database = saved_state.Database<State>.new()

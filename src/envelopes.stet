@@ -1,0 +1,51 @@
+// The routes by which a clerk looks up an envelope.
+import error
+import json { Json }
+import server/http { Request }
+import server/verbs { Verbs }
+import ./access { Clerk }
+import ./images { ImageView }
+import ./names { EnvelopeNumber }
+import ./state { Basis, database, Image, State }
+
+pub fn add_routes(edit router: http.Router<Text>) {
+  router.read("GET /envelopes/:number", show)
+  router.stream("GET /envelopes/:number/image", download)
+}
+
+pub data EnvelopeView is Json { number: EnvelopeNumber, trays: List<Text>, images: List<ImageView> }
+
+// Fails with 404 unless an aligned pass has logged this envelope.
+pub fn check_logged(state: State, number: Str) {
+  if state.sightings.count_by(it => it.envelope, number) == 0 { fail error.not_found() }
+}
+
+pub fn view(state: State, number: EnvelopeNumber) -> EnvelopeView {
+  check_logged(state, number)
+  EnvelopeView {
+    number,
+    trays: state.sightings.all_with_key(it => it.envelope, number).keys().map(key => key.0),
+    images: state.images_of(number).map(((id, image)) => images.view(id, image)),
+  }
+}
+
+fn show(_: Clerk, request: Request, number: EnvelopeNumber) -> EnvelopeView {
+  database.read(request, state => view(state, number))
+}
+
+fn download(_: Clerk, edit out: http.Stream, request: Request, number: EnvelopeNumber) {
+  images.send(request, database.read(request, state => surest_image(state, number)), edit out)
+}
+
+fn basis_of(image: Image) -> Basis {
+  image.link?.basis else panic("only linked images are indexed")
+}
+
+// Of the images whose links are equally strong, this takes the one from the last pass.
+fn surest_image(state: State, number: Str) -> Image {
+  check_logged(state, number)
+  linked = state.images_of(number)
+  (_, surest) = linked.max_by(((id, image)) => (Int(basis_of(image)), id.pass))
+    else fail error.new(404, "This envelope has no image yet.", code: "no_image")
+  surest
+}
