@@ -17,6 +17,7 @@ import ./images
 import ./passes
 import ./reports
 import ./state { database }
+import ./trays
 
 fn add_routes(edit router: http.Router<Text>) {
   accounts.add_routes(edit router)
@@ -24,6 +25,7 @@ fn add_routes(edit router: http.Router<Text>) {
   images.add_routes(edit router)
   aligning.add_routes(edit router)
   reports.add_routes(edit router)
+  trays.add_routes(edit router)
   envelopes.add_routes(edit router)
   router.health("/healthz", () => true)
 }

@@ -216,3 +216,68 @@ test "a rescan adds to an envelope's images, and a barcode outranks a guess" wit
     expect olga.get("/envelopes/C").json_at("trays") == `["T1","T2"]`
   })
 }
+
+test "rescanning a stretch clears it, counts nobody twice and keeps the old images" with scenarios {
+  with_server(() => {
+    olga = hire("olga", "operator")
+    _ = scan(olga, "T1", "A B C D A", "A ? D A")
+    tray = olga.get("/trays/T1")
+    expect tray.int_at("envelopes_logged") == 4 and tray.json_at("needs_another_pass") == "true"
+    expect tray.json_at("envelopes_without_image") == `["B","C"]`
+    expect tray.json_at("stretches.0.envelopes") == `["B","C"]`
+
+    // This fails in the same way, and the tray then has only the newer stretch.
+    _ = scan(olga, "T1", "B C", "?")
+    again = olga.get("/trays/T1")
+    expect again.int_at("stretches.size") == 1 and again.int_at("stretches.0.pass") == 2
+
+    _ = scan(olga, "T1", "B C", "B ?")
+    done = olga.get("/trays/T1")
+    expect done.int_at("envelopes_logged") == 4 and done.json_at("needs_another_pass") == "false"
+    expect olga.get("/trays/T1/passes/1/images/2").bytes() == png("/trays/T1/passes/1/images/2")
+  })
+}
+
+test "a double feed stays open until its neighbors are rescanned" with scenarios {
+  with_server(() => {
+    olga = hire("olga", "operator")
+    _ = scan(olga, "T1", "A B C", "A ? B C")
+    _ = scan(olga, "T1", "B C", "B C")
+    tray = olga.get("/trays/T1")
+    expect tray.json_at("envelopes_without_image") == "[]"
+    expect tray.json_at("stretches.0.problems") == `["double_feed"]`
+
+    // The envelope that was hidden is indexed, but doesn't move the count.
+    _ = scan(olga, "T1", "A X B", "A X B")
+    done = olga.get("/trays/T1")
+    expect done.int_at("envelopes_logged") == 3 and done.json_at("found_on_rescan") == `["X"]`
+    expect done.json_at("stretches") == "[]" and olga.get("/envelopes/X/image").status() == 200
+  })
+}
+
+test "an open pass counts for nothing, and passes may be aligned in any order" with scenarios {
+  with_server(() => {
+    olga = hire("olga", "operator")
+    expect olga.get("/trays/T1").status() == 404
+    first = upload(olga, "T1", "A B C", "A C")
+    expect olga.get("/trays/T1").json_at("envelopes_logged") == "null"
+    expect olga.get("/envelopes/A").status() == 404
+
+    _ = scan(olga, "T1", "A B", "A")
+    _ = align(olga, first, 2)
+    tray = olga.get("/trays/T1")
+    expect tray.int_at("envelopes_logged") == 2 and tray.json_at("found_on_rescan") == `["C"]`
+    expect tray.int_at("stretches.size") == 1 and tray.int_at("stretches.0.pass") == 1
+  })
+}
+
+test "the aligned trays are listed in pages" with scenarios {
+  with_server(() => {
+    olga = hire("olga", "operator")
+    for tray in ["T2", "T1", "T3"] { _ = scan(olga, tray, "{tray}-1", "?") }
+    first = olga.get("/trays?limit=2")
+    expect first.text_at("trays.1.tray") == "T2" and first.int_at("trays.1.envelopes_logged") == 1
+    last = olga.get("/trays?limit=2&from={first.text_at("next")}")
+    expect last.text_at("trays.0.tray") == "T3" and last.json_at("next") == "null"
+  })
+}

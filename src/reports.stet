@@ -24,7 +24,7 @@ pub data StretchView {
 
 pub StretchView is Json { writes_null = true }
 
-fn stretch_view(pass: Int, log: [EnvelopeNumber], stretch: Stretch) -> StretchView {
+pub fn stretch_view(pass: Int, log: [EnvelopeNumber], stretch: Stretch) -> StretchView {
   Stretch { entries, images: shown, problems } = stretch
   StretchView {
     pass,

@@ -1,0 +1,96 @@
+// The routes that say where a tray stands after all of its passes.
+import error
+import json { Json }
+import server/http { Request }
+import server/verbs { Verbs }
+import ./access { Clerk }
+import ./names { EnvelopeNumber, TrayName }
+import ./paging { Paging }
+import ./reports { StretchView }
+import ./state { database, State }
+
+pub fn add_routes(edit router: http.Router<Text>) {
+  router.read("GET /trays", list)
+  router.read("GET /trays/:tray", show)
+}
+
+data TraySummary is Json { tray: Text, envelopes_logged: Int }
+
+data TrayList { trays: List<TraySummary>, next: Text? }
+TrayList is Json { writes_null = true }
+
+fn list(_: Clerk, request: Request, wanted: Paging) -> TrayList {
+  database.read(request, state => {
+    page = state.trays.all().page(wanted.from, wanted.limit, (tray, counts) => {
+      TraySummary { tray, envelopes_logged: counts.logged }
+    })
+
+    TrayList { trays: page.items, next: page.next }
+  })
+}
+
+data PassSummary { pass: Int, opened_at: Moment, aligned_at: Moment? }
+
+data TrayView {
+  tray: Text,
+  envelopes_logged: Int?,
+  found_on_rescan: List<EnvelopeNumber> = [],
+  envelopes_without_image: List<EnvelopeNumber> = [],
+  stretches: List<StretchView> = [],
+  needs_another_pass: Bool = false,
+  passes: List<PassSummary> = [],
+}
+
+PassSummary is Json { writes_null = true }
+TrayView is Json { writes_null = true }
+
+fn show(_: Clerk, request: Request, tray: TrayName) -> TrayView {
+  database.read(request, state => view(state, tray))
+}
+
+fn view(state: State, tray: Str) -> TrayView {
+  if state.passes.count_under(tray) == 0 { fail error.not_found() }
+
+  var shown = TrayView { tray, envelopes_logged: state.trays.get(tray)?.logged }
+  for row in state.sightings.all().under(tray) {
+    envelope = row.key().1
+    if row.value().first_round > 1 { shown.found_on_rescan.push(envelope) }
+    if not state.has_image(envelope) { shown.envelopes_without_image.push(envelope) }
+  }
+
+  for row in state.passes.all().under(tray) {
+    (number, pass) = (row.key().1, row.value())
+    shown.passes.push(PassSummary {
+      pass: number,
+      opened_at: pass.opened_at,
+      aligned_at: pass.report?.aligned_at,
+    })
+
+    report = pass.report else continue
+    stretches = report.stretches.map(stretch => reports.stretch_view(number, pass.log, stretch))
+    shown.stretches.append(stretches.filter(stretch => is_open(state, tray, report.round, stretch)))
+  }
+
+  shown.needs_another_pass =
+    not shown.envelopes_without_image.is_empty() or not shown.stretches.is_empty()
+  shown
+}
+
+// Whether a stretch from this round still needs another pass. A rescan that goes wrong too reports
+// a stretch of its own, so an envelope stops holding this one open once it has been logged again.
+fn is_open(state: State, tray: Str, round: Int, stretch: StretchView) -> Bool {
+  if stretch.problems.has(:double_feed) or stretch.problems.has(:unlogged_barcode) {
+    // An envelope that no log has may be hidden here, or be stuck to a neighbor.
+    neighbors = [stretch.after, stretch.before].filter_map(envelope => envelope)
+    (stretch.envelopes + neighbors).any(envelope => last_round(state, tray, envelope) == round)
+  } else {
+    stretch.envelopes.any(envelope => {
+      last_round(state, tray, envelope) == round and not state.has_image(envelope)
+    })
+  }
+}
+
+fn last_round(state: State, tray: Str, envelope: EnvelopeNumber) -> Int {
+  state.sightings.get((tray, envelope))?.last_round
+    else panic("an aligned log's envelopes are sighted")
+}
