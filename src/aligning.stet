@@ -6,10 +6,11 @@ import server/rules
 import server/verbs { Verbs }
 import ./access { Operator }
 import ./alignment { max_pass_size }
+import ./linking
 import ./names { EnvelopeNumber, TrayName }
 import ./reports { PassView }
 import ./review { Review }
-import ./state { database, Image, ImageId, Link, Report, Sighting, State, Tray }
+import ./state { database, Image, ImageId, Report, Sighting, State, Tray }
 
 pub fn add_routes(edit router: http.Router<Text>) {
   router.write("POST /trays/:tray/passes/:pass/align", align)
@@ -76,11 +77,7 @@ fn save_review(edit state: State, tray: Str, number: Int, found: Review, now: Mo
   pass.report = Report { round, aligned_at: now, stretches: found.stretches }
   state.passes.put((tray, number), pass)
 
-  for i, link in found.links {
-    if link is some(envelope) {
-      link_image(edit state, ImageId { tray, pass: number, position: i + 1 }, envelope)
-    }
-  }
+  linking.add_links(edit state, tray, number, found.links, now)
 }
 
 // Records that one more of the tray's passes has logged these envelopes, and returns its round.
@@ -96,14 +93,4 @@ fn count_envelopes(edit state: State, tray: Str, log: [EnvelopeNumber]) -> Int {
   }
 
   round
-}
-
-fn link_image(edit state: State, id: ImageId, envelope: EnvelopeNumber) {
-  var image = state.images.get(id) else panic("the pass was complete")
-  image.link = Link {
-    envelope,
-    basis: if image.upload.barcodes.is_empty() { :order } else { :barcode },
-  }
-
-  state.images.put(id, image)
 }

@@ -6,14 +6,23 @@ import server/verbs { Verbs }
 import ./access { Clerk }
 import ./images { ImageView }
 import ./names { EnvelopeNumber }
-import ./state { Basis, database, Image, State }
+import ./state { Basis, Conflict, database, Image, State }
 
 pub fn add_routes(edit router: http.Router<Text>) {
   router.read("GET /envelopes/:number", show)
   router.stream("GET /envelopes/:number/image", download)
 }
 
-pub data EnvelopeView is Json { number: EnvelopeNumber, trays: List<Text>, images: List<ImageView> }
+pub data ConflictView is Json { opened_at: Moment, disputed: List<ImageView> }
+
+pub data EnvelopeView {
+  number: EnvelopeNumber,
+  trays: List<Text>,
+  images: List<ImageView>,
+  conflict: ConflictView?,
+}
+
+pub EnvelopeView is Json { writes_null = true }
 
 // Fails with 404 unless an aligned pass has logged this envelope.
 pub fn check_logged(state: State, number: Str) {
@@ -26,7 +35,14 @@ pub fn view(state: State, number: EnvelopeNumber) -> EnvelopeView {
     number,
     trays: state.sightings.all_with_key(it => it.envelope, number).keys().map(key => key.0),
     images: state.images_of(number).map(((id, image)) => images.view(id, image)),
+    conflict: state.conflicts.get(number).map(conflict => conflict_view(state, conflict)),
   }
+}
+
+fn conflict_view(state: State, conflict: Conflict) -> ConflictView {
+  disputed =
+    conflict.disputed.map(id => images.view(id, state.images.get(id) else panic("images stay")))
+  ConflictView { opened_at: conflict.opened_at, disputed }
 }
 
 fn show(_: Clerk, request: Request, number: EnvelopeNumber) -> EnvelopeView {
@@ -42,10 +58,19 @@ fn basis_of(image: Image) -> Basis {
 }
 
 // Of the images whose links are equally strong, this takes the one from the last pass.
-fn surest_image(state: State, number: Str) -> Image {
+fn surest_image(state: State, number: EnvelopeNumber) -> Image {
   check_logged(state, number)
   linked = state.images_of(number)
-  (_, surest) = linked.max_by(((id, image)) => (Int(basis_of(image)), id.pass))
-    else fail error.new(404, "This envelope has no image yet.", code: "no_image")
-  surest
+  surest = linked.max_by(((id, image)) => (Int(basis_of(image)), id.pass))?.1
+
+  // A guess from one pass casts no doubt on a barcode from another.
+  if state.conflicts.get(number) is some(conflict) {
+    is_sure =
+      conflict.disputed.is_empty() and surest is some(image) and basis_of(image) is not :order
+    if not is_sure {
+      fail error.conflict("A supervisor has to settle this envelope.", code: "in_conflict")
+    }
+  }
+
+  surest else fail error.new(404, "This envelope has no image yet.", code: "no_image")
 }

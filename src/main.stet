@@ -12,6 +12,7 @@ import server/saved_state
 import ./access { Role }
 import ./accounts
 import ./aligning
+import ./conflicts
 import ./envelopes
 import ./images
 import ./passes
@@ -27,6 +28,7 @@ fn add_routes(edit router: http.Router<Text>) {
   reports.add_routes(edit router)
   trays.add_routes(edit router)
   envelopes.add_routes(edit router)
+  conflicts.add_routes(edit router)
   router.health("/healthz", () => true)
 }
 

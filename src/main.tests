@@ -1,7 +1,7 @@
 // These tests run the real server on a simulated network, disk and clock.
 import tasks
 import server/scenarios { TestClient, anonymous, as_user, kill, start }
-import ./team { align, hire, log_in, open_pass, png, put_image, put_log, scan, upload }
+import ./team { align, hire, log_in, open_pass, png, put_image, put_log, scan, scan_file, upload }
 
 fn with_server(scenario: fn()) { scenarios.run(main, settings: team.admin_settings, scenario) }
 
@@ -279,5 +279,53 @@ test "the aligned trays are listed in pages" with scenarios {
     expect first.text_at("trays.1.tray") == "T2" and first.int_at("trays.1.envelopes_logged") == 1
     last = olga.get("/trays?limit=2&from={first.text_at("next")}")
     expect last.text_at("trays.0.tray") == "T3" and last.json_at("next") == "null"
+  })
+}
+
+test "passes conflict when they differ and one of them is a guess" with scenarios {
+  with_server(() => {
+    olga = hire("olga", "operator")
+    _ = scan(olga, "T1", "A B C D", "A ? ? ?")
+    _ = scan(olga, "T1", "A B C", "A ? C")
+    listed = olga.get("/conflicts")
+    expect listed.int_at("conflicts.size") == 2
+    expect listed.text_at("conflicts.0.envelope") == "B"
+      and listed.text_at("conflicts.1.envelope") == "C"
+    expect olga.get("/envelopes/A").json_at("conflict") == "null"
+    expect olga.get("/envelopes/B/image").text_at("error") == "in_conflict"
+    expect olga.get("/envelopes/C/image").bytes() == png("/trays/T1/passes/2/images/3")
+  })
+}
+
+test "a file that's sent again is no conflict, unless it's put with another envelope"
+    with scenarios {
+  with_server(() => {
+    olga = hire("olga", "operator")
+    for _ in 0..2 {
+      expect scan_file(olga, "A", png("one")).text_at("images.0.envelope") == "A"
+    }
+
+    expect olga.get("/conflicts").json_at("conflicts") == "[]"
+
+    expect scan_file(olga, "B", png("one")).json_at("images.0.envelope") == "null"
+    for envelope in ["A", "B"] {
+      expect olga.get("/envelopes/{envelope}").int_at("conflict.disputed.0.id.pass") == 3
+      expect olga.get("/envelopes/{envelope}/image").text_at("error") == "in_conflict"
+    }
+
+    expect olga.get("/trays/T1").json_at("envelopes_without_image") == `["B"]`
+  })
+}
+
+test "two passes that are aligned at once count each envelope once, and conflict" with scenarios {
+  with_server(() => {
+    olga = hire("olga", "operator")
+    uploaded = [upload(olga, "T1", "A B", "A ?"), upload(olga, "T1", "B A", "? A")]
+    statuses =
+      simulate(only: [], () => tasks.map_index(3, i => align(olga, uploaded[i % 2], 2).status()))
+    expect statuses == [200, 200, 200]
+    expect olga.get("/trays/T1").int_at("envelopes_logged") == 2
+    expect olga.get("/conflicts").int_at("conflicts.size") == 1
+    expect olga.get("/envelopes/B").int_at("images.size") == 2
   })
 }

@@ -50,13 +50,25 @@ pub data Link { envelope: EnvelopeNumber, basis: Basis }
 // An image has room for only one link, and no other table says whose it is.
 pub data Image { upload: Upload, link: Link? = none }
 
-pub data ImageIndexes { envelope: store.Index<Text> }
+// These have only the linked images. A file is known by its hash.
+pub data ImageIndexes {
+  envelope: store.Index<Text>,
+  file: store.Index<Text>,
+  file_and_envelope: store.Index<(Text, Text)>,
+}
 
 pub ImageIndexes is store.Indexes<ImageId, Image> {
   fn add_keys(edit self, _id: ImageId, image: Image) {
-    if image.link is some(link) { @envelope.add(link.envelope) }
+    link = image.link else return
+    @envelope.add(link.envelope)
+    @file.add(image.upload.file.sha256)
+    @file_and_envelope.add((image.upload.file.sha256, link.envelope))
   }
 }
+
+// Passes disagree about an envelope. `disputed` has the images that were left unlinked because of
+// what their files are already known to be.
+pub data Conflict { opened_at: Moment, disputed: List<ImageId> = [] }
 
 pub type State {
   pub passes: store.Table<(Text, Int), Pass> = store.Table(),  // by tray and number, from 1
@@ -64,6 +76,7 @@ pub type State {
   pub sightings: store.Table<(Text, EnvelopeNumber), Sighting, store.InMemory, SightingIndexes> =
     store.Table(),
   pub images: store.Table<ImageId, Image, store.InMemory, ImageIndexes> = store.Table(),
+  pub conflicts: store.Table<EnvelopeNumber, Conflict> = store.Table(),
 }
 
 pub State is store.Tables
@@ -94,6 +107,12 @@ pub fn State.has_image(self, envelope: Str) -> Bool {
   @images.count_by(it => it.envelope, envelope) > 0
 }
 
+// The envelope that this image's file is linked to, by this upload of it or by another.
+pub fn State.holder_of(self, image: Image) -> EnvelopeNumber? {
+  copies = @images.all_with_key(it => it.file, image.upload.file.sha256).limit(1).values()
+  copies.first()?.link?.envelope
+}
+
 pub const database = saved_state.Database<State>.new()
 
 pub State is saved_state.Stored {
@@ -103,7 +122,7 @@ pub State is saved_state.Stored {
   // This runs after every change, whichever route made it. If a rule is broken, nothing is saved.
   fn rules(before: State, after: State, edit tx: Tx) {
     // A new table won't compile until it's listed here.
-    State { passes, trays, sightings, images } = after
+    State { passes, trays, sightings, images, conflicts: _ } = after
 
     passes_stay = passes.all_changes(before.passes, (_, _, pass) => pass is not none)
     tx.guard_rule("a pass is never removed", passes_stay)
@@ -126,5 +145,15 @@ pub State is saved_state.Stored {
     })
 
     tx.guard_rule("no image is discarded or replaced", images_stay)
+
+    one_envelope_each = images.all_changes(before.images, (_, _, changed) => {
+      image = changed else return true
+      link = image.link else return true
+      file = image.upload.file.sha256
+      images.count_by(it => it.file, file)
+        == images.count_by(it => it.file_and_envelope, (file, link.envelope))
+    })
+
+    tx.guard_rule("a file belongs to at most one envelope", one_envelope_each)
   }
 }

@@ -9,6 +9,10 @@ fn image(contents: Str) -> Image {
   }
 }
 
+fn linked(contents: Str, envelope: EnvelopeNumber) -> Image {
+  Image { ..image(contents), link: Link { envelope, basis: :order } }
+}
+
 fn sample_state() -> State {
   var state = State {}
   state.passes.put(("T1", 1), Pass { opened_by: "olga", opened_at: Moment.epoch() })
@@ -16,7 +20,7 @@ fn sample_state() -> State {
   _ = state.passes.update(("T1", 1), pass => { pass.report = report })
   state.trays.put("T1", Tray { logged: 1, rounds: 1 })
   state.sightings.put(("T1", "A"), Sighting { first_round: 1, last_round: 1 })
-  state.images.put(image_id(1), image("first"))
+  state.images.put(image_id(1), linked("first", "A"))
   state
 }
 
@@ -55,4 +59,11 @@ test "a rescan never changes a tray's count" {
 test "a logged envelope is never forgotten" {
   expect broken_rule(state => state.sightings.remove(("T1", "A")))
     == "a logged envelope is never forgotten"
+}
+
+test "a file belongs to at most one envelope" {
+  expect broken_rule(state => state.images.put(image_id(2), linked("first", "B")))
+    == "a file belongs to at most one envelope"
+  expect broken_rule(state => state.images.put(image_id(2), linked("first", "A"))) is none
+  expect broken_rule(state => state.images.put(image_id(2), linked("other", "B"))) is none
 }

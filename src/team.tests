@@ -59,3 +59,11 @@ pub fn scan(operator: TestClient, tray: Str, log: Str, images: Str) -> Reply {
   expect report.status() == 200
   report
 }
+
+// Aligns a pass of one envelope and one unlabeled picture, whose file may have been sent before.
+pub fn scan_file(operator: TestClient, envelope: Str, file: [u8]) -> Reply {
+  pass = open_pass(operator, "T1")
+  _ = put_log(operator, pass, envelope)
+  _ = put_image(operator, pass, 1, "?", file)
+  align(operator, pass, 1)
+}

@@ -1,0 +1,48 @@
+// Adds a pass's links to those of the earlier passes, and opens a conflict where they disagree.
+import ./names { EnvelopeNumber }
+import ./state { Conflict, Image, ImageId, Link, State }
+
+// `links[i]` is the envelope that the pass found for the image at position i + 1.
+pub fn add_links(edit state: State, tray: Str, pass: Int, links: [EnvelopeNumber?], now: Moment) {
+  for i, link in links {
+    if link is some(envelope) {
+      add_link(edit state, ImageId { tray, pass, position: i + 1 }, envelope, now)
+    }
+  }
+
+  for envelope in Set.of(links.filter_map(link => link)) {
+    if passes_disagree(state.images_of(envelope)) { open_conflict(edit state, envelope, none, now) }
+  }
+}
+
+fn add_link(edit state: State, id: ImageId, envelope: EnvelopeNumber, now: Moment) {
+  var image = state.images.get(id) else panic("the pass was complete")
+  if state.holder_of(image) is some(holder) and holder != envelope {
+    // Either pass may be the wrong one.
+    open_conflict(edit state, holder, id, now)
+    open_conflict(edit state, envelope, id, now)
+    return
+  }
+
+  image.link = Link {
+    envelope,
+    basis: if image.upload.barcodes.is_empty() { :order } else { :barcode },
+  }
+
+  state.images.put(id, image)
+}
+
+// Two pictures that both show the envelope's barcode agree. If one is a guess, only a person can
+// tell whether they show the same envelope.
+fn passes_disagree(linked: [(ImageId, Image)]) -> Bool {
+  (first_id, first) = linked.first() else return false
+  linked.any(((_, image)) => image.link?.basis == :order)
+    and linked.any(((id, _)) => id.tray != first_id.tray or id.pass != first_id.pass)
+    and linked.any(((_, image)) => image.upload.file.sha256 != first.upload.file.sha256)
+}
+
+fn open_conflict(edit state: State, envelope: EnvelopeNumber, disputed: ImageId?, now: Moment) {
+  var conflict = state.conflicts.get(envelope) else Conflict { opened_at: now }
+  if disputed is some(id) { conflict.disputed.push(id) }
+  state.conflicts.put(envelope, conflict)
+}
