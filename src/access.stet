@@ -20,4 +20,5 @@ pub fn role_with_rank(rank: Int) -> Role {
 // A handler's first parameter is one of these.
 pub type Clerk = http.SignedIn<Text>
 pub type Operator = verbs.HasRole<Text, 1>
+pub type Supervisor = verbs.HasRole<Text, 2>
 pub type Admin = http.Staff<Text>

@@ -1,13 +1,20 @@
-// The routes for conflicts between passes.
+// The routes that list conflicts between passes, and by which a supervisor settles one.
+import error
 import json { Json }
-import server/http { Request }
+import server/http { Request, Response }
 import server/verbs { Verbs }
-import ./access { Clerk }
+import ./access { Clerk, Supervisor }
+import ./envelopes
 import ./names { EnvelopeNumber }
 import ./paging { Paging }
-import ./state { database }
+import ./state { database, Decision, ImageId, Link, State }
 
-pub fn add_routes(edit router: http.Router<Text>) { router.read("GET /conflicts", list) }
+pub fn add_routes(edit router: http.Router<Text>) {
+  router.read("GET /conflicts", list)
+
+  // allow(mass-assignment): an ImageId only names an image, which `keep` looks up.
+  router.write("POST /envelopes/:number/decisions", decide)
+}
 
 data ConflictSummary is Json { envelope: EnvelopeNumber, opened_at: Moment }
 
@@ -22,4 +29,73 @@ fn list(_: Clerk, request: Request, wanted: Paging) -> ConflictList {
 
     ConflictList { conflicts: page.items, next: page.next }
   })
+}
+
+type Note = Text where it.size <= 2_000
+
+// `keep` lists all the images that show the envelope. It may have some that aren't linked yet.
+data Ruling is Json { revision: Int, keep: List<ImageId>, note: Note = "" }
+
+// This needs no open conflict, so it also corrects a link, or adds one by hand.
+fn decide(
+  supervisor: Supervisor,
+  request: Request,
+  number: EnvelopeNumber,
+  ruling: Ruling,
+) -> Response {
+  database.write(request, supervisor.caller, (state, tx) => {
+    envelopes.check_logged(state, number)
+    if ruling.revision != state.revision(number) {
+      fail error.conflict("The envelope has changed. Look at it again.", code: "stale_revision")
+    }
+
+    kept = Set.of(ruling.keep)
+    rejected = candidates(state, number).filter(id => not kept.has(id))
+    for id in rejected { reject(edit state, id, number) }
+    for id in kept { keep(edit state, id, number) }
+    state.conflicts.remove(number)
+    state.revise(number)
+
+    decision = Decision {
+      member_id: tx.user_id,
+      member_name: tx.members.get(tx.user_id)?.name else panic("the caller is a member"),
+      decided_at: tx.now,
+      kept: kept.keys(),
+      rejected,
+      note: ruling.note,
+    }
+
+    state.decisions.insert((number, state.revision(number)), decision)
+    http.json_of(201, envelopes.view(state, number))
+  })
+}
+
+// The images that a pass or a supervisor has put with this envelope.
+fn candidates(state: State, envelope: EnvelopeNumber) -> List<ImageId> {
+  state.images_of(envelope).map(((id, _)) => id) + (state.conflicts.get(envelope)?.disputed else [])
+}
+
+// A disputed image may have gone to another envelope by now, and then it stays there.
+fn reject(edit state: State, id: ImageId, envelope: EnvelopeNumber) {
+  var image = state.images.get(id) else panic("images stay")
+  if image.link?.envelope == envelope { image.link = none }
+  image.rejected_for.push_unique(envelope)
+  state.images.put(id, image)
+}
+
+fn keep(edit state: State, id: ImageId, envelope: EnvelopeNumber) {
+  var image = error.check_field("keep", state.images.get(id), "has an image that doesn't exist")
+  if state.pass(id.tray, id.pass).report is none {
+    fail error.conflict("Align that image's pass first.", code: "pass_open")
+  }
+
+  if state.holder_of(image) is some(holder) and holder != envelope {
+    fail error.conflict(
+      "Another envelope has that image. Reject it there first.",
+      code: "image_taken",
+    )
+  }
+
+  image.link = Link { envelope, basis: :supervisor }
+  state.images.put(id, image)
 }

@@ -6,7 +6,7 @@ import server/verbs { Verbs }
 import ./access { Clerk }
 import ./images { ImageView }
 import ./names { EnvelopeNumber }
-import ./state { Basis, Conflict, database, Image, State }
+import ./state { Basis, Conflict, database, Decision, Image, State }
 
 pub fn add_routes(edit router: http.Router<Text>) {
   router.read("GET /envelopes/:number", show)
@@ -17,9 +17,11 @@ pub data ConflictView is Json { opened_at: Moment, disputed: List<ImageView> }
 
 pub data EnvelopeView {
   number: EnvelopeNumber,
+  revision: Int,
   trays: List<Text>,
   images: List<ImageView>,
   conflict: ConflictView?,
+  decisions: List<Decision>,
 }
 
 pub EnvelopeView is Json { writes_null = true }
@@ -33,9 +35,11 @@ pub fn view(state: State, number: EnvelopeNumber) -> EnvelopeView {
   check_logged(state, number)
   EnvelopeView {
     number,
+    revision: state.revision(number),
     trays: state.sightings.all_with_key(it => it.envelope, number).keys().map(key => key.0),
     images: state.images_of(number).map(((id, image)) => images.view(id, image)),
     conflict: state.conflicts.get(number).map(conflict => conflict_view(state, conflict)),
+    decisions: state.decisions.all().under(number).values(),
   }
 }
 

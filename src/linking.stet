@@ -24,12 +24,15 @@ fn add_link(edit state: State, id: ImageId, envelope: EnvelopeNumber, now: Momen
     return
   }
 
+  if state.is_rejected(image, envelope) { return open_conflict(edit state, envelope, id, now) }
+
   image.link = Link {
     envelope,
     basis: if image.upload.barcodes.is_empty() { :order } else { :barcode },
   }
 
   state.images.put(id, image)
+  state.revise(envelope)
 }
 
 // Two pictures that both show the envelope's barcode agree. If one is a guess, only a person can
@@ -45,4 +48,5 @@ fn open_conflict(edit state: State, envelope: EnvelopeNumber, disputed: ImageId?
   var conflict = state.conflicts.get(envelope) else Conflict { opened_at: now }
   if disputed is some(id) { conflict.disputed.push(id) }
   state.conflicts.put(envelope, conflict)
+  state.revise(envelope)
 }

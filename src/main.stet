@@ -45,7 +45,7 @@ fn main() {
   http_config = http.Config {
     max_body: 65_536,
     staff_role: Role.admin.rank,
-    logged_params: ["tray", "pass", "position", "id"],
+    logged_params: ["tray", "pass", "position", "number", "id"],
   }
 
   // Check the settings first, since opening the data may upgrade it, and that can't be undone.

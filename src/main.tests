@@ -1,7 +1,10 @@
 // These tests run the real server on a simulated network, disk and clock.
 import tasks
 import server/scenarios { TestClient, anonymous, as_user, kill, start }
-import ./team { align, hire, log_in, open_pass, png, put_image, put_log, scan, scan_file, upload }
+import ./team {
+  align, decide, decide_at, hire, log_in, open_pass, png, put_image, put_log, scan, scan_file,
+  upload,
+}
 
 fn with_server(scenario: fn()) { scenarios.run(main, settings: team.admin_settings, scenario) }
 
@@ -327,5 +330,83 @@ test "two passes that are aligned at once count each envelope once, and conflict
     expect olga.get("/trays/T1").int_at("envelopes_logged") == 2
     expect olga.get("/conflicts").int_at("conflicts.size") == 1
     expect olga.get("/envelopes/B").int_at("images.size") == 2
+  })
+}
+
+test "a supervisor settles a conflict, and the rejected image is still stored" with scenarios {
+  with_server(() => {
+    (olga, sue) = (hire("olga", "operator"), hire("sue", "supervisor"))
+    for _ in 0..2 { _ = scan(olga, "T1", "A", "?") }
+    expect decide(olga, "A", [(1, 1)]).status() == 403
+
+    settled = decide(sue, "A", [(1, 1)])
+    expect settled.int_at("images.size") == 1
+      and settled.text_at("images.0.linked_by") == "supervisor"
+    expect settled.text_at("decisions.0.member_name") == "sue"
+    expect settled.int_at("decisions.0.rejected.0.pass") == 2
+    expect olga.get("/conflicts").json_at("conflicts") == "[]"
+    expect olga.get("/envelopes/A/image").bytes() == png("/trays/T1/passes/1/images/1")
+    expect olga.get("/trays/T1/passes/2/images/1").bytes() == png("/trays/T1/passes/2/images/1")
+
+    // A later guess reopens it, but doesn't displace the supervisor's choice.
+    _ = scan(olga, "T1", "A", "?")
+    expect olga.get("/conflicts").int_at("conflicts.size") == 1
+    expect olga.get("/envelopes/A/image").bytes() == png("/trays/T1/passes/1/images/1")
+  })
+}
+
+test "a supervisor links an image by hand, but to only one envelope" with scenarios {
+  with_server(() => {
+    sue = hire("sue", "supervisor")
+    _ = scan(sue, "T1", "A B", "?")
+    _ = upload(sue, "T1", "A", "A")
+    expect decide(sue, "A", [(1, 1), (1, 1)]).int_at("decisions.0.kept.size") == 1
+    expect decide(sue, "B", [(1, 1)]).text_at("error") == "image_taken"
+    expect decide(sue, "B", [(2, 1)]).text_at("error") == "pass_open"
+    expect decide(sue, "A", [(1, 2)]).status() == 400
+    expect decide_at(sue, "X", 0, []).status() == 404
+    expect sue.get("/envelopes/A").int_at("images.size") == 1
+
+    expect decide(sue, "A", []).json_at("images") == "[]"
+    expect decide(sue, "B", [(1, 1)]).status() == 201
+    expect sue.get("/trays/T1").json_at("envelopes_without_image") == `["A"]`
+  })
+}
+
+test "a disputed file moves to the envelope that it shows, and doesn't come back" with scenarios {
+  with_server(() => {
+    sue = hire("sue", "supervisor")
+    for envelope in ["A", "B"] { _ = scan_file(sue, envelope, png("one")) }
+    expect decide(sue, "B", [(2, 1)]).text_at("error") == "image_taken"
+    expect decide(sue, "A", []).int_at("decisions.0.rejected.size") == 2
+    expect scan_file(sue, "A", png("one")).json_at("images.0.envelope") == "null"
+    expect decide(sue, "B", [(3, 1)]).status() == 201
+    expect decide(sue, "A", []).status() == 201
+    expect sue.get("/envelopes/B/image").bytes() == png("one")
+    expect sue.get("/envelopes/A/image").text_at("error") == "no_image"
+    expect sue.get("/conflicts").json_at("conflicts") == "[]"
+  })
+}
+
+test "a decision can't reject an image that the supervisor hasn't seen" with scenarios {
+  with_server(() => {
+    sue = hire("sue", "supervisor")
+    _ = scan(sue, "T1", "A", "A")
+    seen = sue.get("/envelopes/A").int_at("revision")
+    _ = scan(sue, "T1", "A", "A")
+    expect decide_at(sue, "A", seen, [(1, 1)]).text_at("error") == "stale_revision"
+  })
+}
+
+test "of two decisions that clash, one is saved" with scenarios {
+  with_server(() => {
+    sue = hire("sue", "supervisor")
+    _ = scan(sue, "T1", "A B C", "? ?")
+    rival = each(("A", 2), ("B", 1))
+    statuses = simulate(only: [], () => tasks.map([("A", 1), rival], ((envelope, position)) => {
+      decide_at(sue, envelope, 0, [(1, position)]).status()
+    }))
+
+    expect statuses.sorted() == [201, 409]
   })
 }

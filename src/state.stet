@@ -5,6 +5,7 @@ import json { Json }
 import server/attachments
 import server/saved_state { Tx }
 import server/store
+import ./access { Role }
 import ./alignment { Barcodes, max_pass_size }
 import ./names { EnvelopeNumber }
 import ./review { Stretch }
@@ -42,33 +43,50 @@ pub ImageId is Json, Ordered
 pub data Upload { file: attachments.File, media_type: Text, barcodes: Barcodes }
 
 // What a link rests on, from the weakest to the strongest.
-pub type Basis = order | barcode
+pub type Basis = order | barcode | supervisor
 pub Basis is Json
 
 pub data Link { envelope: EnvelopeNumber, basis: Basis }
 
-// An image has room for only one link, and no other table says whose it is.
-pub data Image { upload: Upload, link: Link? = none }
+// An image has room for only one link, and no other table says whose it is. `rejected_for` has
+// the envelopes that a supervisor has said it doesn't show.
+pub data Image { upload: Upload, link: Link? = none, rejected_for: List<EnvelopeNumber> = [] }
 
-// These have only the linked images. A file is known by its hash.
+// A file is known by its hash. The first three have only the linked images.
 pub data ImageIndexes {
   envelope: store.Index<Text>,
   file: store.Index<Text>,
   file_and_envelope: store.Index<(Text, Text)>,
+  file_and_rejection: store.Index<(Text, Text)>,
 }
 
 pub ImageIndexes is store.Indexes<ImageId, Image> {
   fn add_keys(edit self, _id: ImageId, image: Image) {
+    file = image.upload.file.sha256
+    for envelope in image.rejected_for { @file_and_rejection.add((file, envelope)) }
     link = image.link else return
     @envelope.add(link.envelope)
-    @file.add(image.upload.file.sha256)
-    @file_and_envelope.add((image.upload.file.sha256, link.envelope))
+    @file.add(file)
+    @file_and_envelope.add((file, link.envelope))
   }
 }
 
 // Passes disagree about an envelope. `disputed` has the images that were left unlinked because of
 // what their files are already known to be.
 pub data Conflict { opened_at: Moment, disputed: List<ImageId> = [] }
+
+// A supervisor's ruling on which images show an envelope. It has their name too, since their
+// account may be removed.
+pub data Decision {
+  member_id: Text,
+  member_name: Text,
+  decided_at: Moment,
+  kept: List<ImageId>,
+  rejected: List<ImageId>,
+  note: Text,
+}
+
+pub Decision is Json
 
 pub type State {
   pub passes: store.Table<(Text, Int), Pass> = store.Table(),  // by tray and number, from 1
@@ -77,6 +95,8 @@ pub type State {
     store.Table(),
   pub images: store.Table<ImageId, Image, store.InMemory, ImageIndexes> = store.Table(),
   pub conflicts: store.Table<EnvelopeNumber, Conflict> = store.Table(),
+  pub revisions: store.Table<EnvelopeNumber, Int> = store.Table(),
+  pub decisions: store.Table<(EnvelopeNumber, Int), Decision> = store.Table(),  // by revision
 }
 
 pub State is store.Tables
@@ -113,6 +133,19 @@ pub fn State.holder_of(self, image: Image) -> EnvelopeNumber? {
   copies.first()?.link?.envelope
 }
 
+// Whether a supervisor has said that this image's file doesn't show the envelope.
+pub fn State.is_rejected(self, image: Image, envelope: Str) -> Bool {
+  @images.count_by(it => it.file_and_rejection, (image.upload.file.sha256, envelope)) > 0
+}
+
+// This goes up whenever the envelope's images or its conflict change, so that a supervisor can't
+// rule on a view that's out of date.
+pub fn State.revision(self, envelope: EnvelopeNumber) -> Int { @revisions.get(envelope) else 0 }
+
+pub fn State.revise(edit self, envelope: EnvelopeNumber) {
+  @revisions.put(envelope, @revision(envelope) + 1)
+}
+
 pub const database = saved_state.Database<State>.new()
 
 pub State is saved_state.Stored {
@@ -122,7 +155,7 @@ pub State is saved_state.Stored {
   // This runs after every change, whichever route made it. If a rule is broken, nothing is saved.
   fn rules(before: State, after: State, edit tx: Tx) {
     // A new table won't compile until it's listed here.
-    State { passes, trays, sightings, images, conflicts: _ } = after
+    State { passes, trays, sightings, images, conflicts, revisions: _, decisions } = after
 
     passes_stay = passes.all_changes(before.passes, (_, _, pass) => pass is not none)
     tx.guard_rule("a pass is never removed", passes_stay)
@@ -155,5 +188,17 @@ pub State is saved_state.Stored {
     })
 
     tx.guard_rule("a file belongs to at most one envelope", one_envelope_each)
+
+    undoes_nothing = images.all_old_rows(before.images, image => image.link is none)
+      and conflicts.all_changes(before.conflicts, (_, _, conflict) => conflict is not none)
+    tx.guard_rule(
+      "only a supervisor changes a link or settles a conflict",
+      undoes_nothing or tx.role >= Role.supervisor.rank,
+    )
+
+    tx.guard_rule(
+      "a decision stays on record",
+      decisions.all_old_rows(before.decisions, _ => false),
+    )
   }
 }

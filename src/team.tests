@@ -2,6 +2,7 @@
 import json
 import server/scenarios { Reply, TestClient, anonymous, as_user }
 import ./shorthand
+import ./state { ImageId }
 
 pub const admin_settings: List<Text> = ["ADMIN_NAME=ada", "ADMIN_PASSWORD=ada password"]
 
@@ -66,4 +67,20 @@ pub fn scan_file(operator: TestClient, envelope: Str, file: [u8]) -> Reply {
   _ = put_log(operator, pass, envelope)
   _ = put_image(operator, pass, 1, "?", file)
   align(operator, pass, 1)
+}
+
+// `keep` has the pass and the position of each image, in tray T1.
+pub fn decide_at(
+  supervisor: TestClient,
+  envelope: Str,
+  revision: Int,
+  keep: [(Int, Int)],
+) -> Reply {
+  ids = keep.map(((pass, position)) => ImageId { tray: "T1", pass, position })
+  body = json.object().put("revision", revision).put("keep", ids)
+  supervisor.post("/envelopes/{envelope}/decisions", body.finish())
+}
+
+pub fn decide(supervisor: TestClient, envelope: Str, keep: [(Int, Int)]) -> Reply {
+  decide_at(supervisor, envelope, supervisor.get("/envelopes/{envelope}").int_at("revision"), keep)
 }
