@@ -1,6 +1,10 @@
 // These tests run the real server on a simulated network, disk and clock.
+import json
 import tasks
+import server/access_test { Customer }
+import server/request_search
 import server/scenarios { TestClient, anonymous, as_user, kill, start }
+import ./state { ImageId }
 import ./team {
   align, decide, decide_at, hire, log_in, open_pass, png, put_image, put_log, scan, scan_file,
   upload,
@@ -408,5 +412,141 @@ test "of two decisions that clash, one is saved" with scenarios {
     }))
 
     expect statuses.sorted() == [201, 409]
+  })
+}
+
+// This passes through a stretch, a conflict and a decision, and leaves one pass open, so that the
+// next two tests can find a working request for each route.
+fn set_up_team(name: Str) -> Customer {
+  clerk = hire("{name}-clerk", "clerk")
+  operator = hire("{name}-operator", "operator")
+  supervisor = hire("{name}-supervisor", "supervisor")
+  _ = scan(operator, "T1", "A B C D", "? B ?")
+  _ = scan(operator, "T1", "A C", "? C")
+  keep = [
+    ImageId { tray: "T1", pass: 1, position: 3 },
+    ImageId { tray: "T1", pass: 2, position: 1 },
+  ]
+  _ = decide(supervisor, "A", [(1, 1)])
+  _ = scan(operator, "T1", "B", "?")
+  revision = supervisor.get("/envelopes/D").int_at("revision")
+  ruling = json.object().put("revision", revision).put("keep", keep).put("note", "By the postmark.")
+  _ = supervisor.post("/envelopes/D/decisions", ruling.finish())
+  _ = upload(operator, "T1", "C D", "C ?")
+  _ = clerk.get("/envelopes/B/image")
+  passwords =
+    json.object().put("old_password", "{name}-spare password").put("new_password", "a new password")
+  _ = hire("{name}-spare", "clerk").post("/password", passwords.finish())
+
+  Customer {
+    people: [log_in("ada"), supervisor, operator, clerk],
+    refused: [
+      (clerk, "POST PUT DELETE /* except /login /logout /password"),
+      (operator, "POST /envelopes/*"),
+      (operator, "/members/*"),
+      (supervisor, "/members/*"),
+    ],
+  }
+}
+
+// The team shares all of its data, so this tests the roles, and that a stranger sees nothing.
+test "each route turns away those who may not use it" with scenarios {
+  set_time_limit(5m)
+  access_test.run(with_server, set_up_team, [:shared("/*")])
+}
+
+// This fails if a generated request breaks a rule in state.stet, causes a panic or gets a 500.
+test "no sequence of requests breaks a rule" (seed: request_search.Seed) with scenarios {
+  set_time_limit(5m)
+  request_search.run(with_server, seed, set_up_team)
+}
+
+test "whatever fails, an acknowledged image is kept, and a retry saves nothing twice"
+    with scenarios {
+  with_server(() => {
+    olga = hire("olga", "operator")
+    pass = upload(olga, "T1", "A B", "A")
+    (uploaded, aligned) =
+      simulate(() => (put_image(olga, pass, 2, "?", png("two")), align(olga, pass, 2)))
+    if uploaded.end is :status(201) { expect olga.get("{pass}/images/2").bytes() == png("two") }
+    if aligned.end is :status(200) { expect olga.get(pass).body == aligned.body }
+
+    // The pass is aligned whole or not at all.
+    is_aligned = olga.get(pass).json_at("aligned_at") != "null"
+    expect olga.get("/envelopes/B/image").status() == if is_aligned { 200 } else { 404 }
+
+    if not is_aligned {
+      expect put_image(olga, pass, 2, "?", png("two")).status() is 200 | 201
+    }
+
+    expect align(olga, pass, 2).status() == 200
+    expect olga.get("/envelopes/B/image").bytes() == png("two")
+    expect olga.get("/envelopes/B").int_at("revision") == 1
+    expect olga.get("/trays/T1").int_at("envelopes_logged") == 2
+  })
+}
+
+type Name = a | b | c
+type Shot = unlabeled | labeled(Name) | doubled
+type FewShots = List<(Shot, Name?)> where it.size <= 4
+type FewNames = List<Name> where 1 <= it.size <= 4
+
+// A shot's `Name?` picks one of three files that may be sent again, or else a new one.
+type Step = rescan(FewNames, FewShots) | rule(Name, u8?)
+type FewSteps = List<Step> where it.size <= 6
+
+// Returns the files that were uploaded, in order.
+fn rescan(operator: TestClient, log: [Name], shots: [(Shot, Name?)]) -> List<(Text, List<u8>)> {
+  pass = open_pass(operator, "T1")
+  _ = put_log(operator, pass, log.map(it => it.name).join(" "))
+  var files = List<(Text, List<u8>)>()
+  for i, (shot, reused) in shots {
+    url = "{pass}/images/{i + 1}"
+    file = png(if reused is some(label) { label.name } else { url })
+    read = match shot {
+      :unlabeled => "?"
+      :labeled(envelope) => envelope.name
+      :doubled => "a+b"
+    }
+
+    expect put_image(operator, pass, i + 1, read, file).status() == 201
+    files.push((url, file))
+  }
+
+  expect align(operator, pass, shots.size).status() == 200
+  files
+}
+
+test "no history of rescans and decisions loses an image, shares one or hides a gap" (
+  steps: FewSteps,
+) with scenarios {
+  set_time_limit(120s)
+  with_server(() => {
+    sue = hire("sue", "supervisor")
+    var files = rescan(sue, [:a, :b, :a], [(:unlabeled, :a), (:unlabeled, none)])
+    for step in steps {
+      match step {
+        :rescan(log, shots) => files.append(rescan(sue, log, shots))
+        :rule(envelope, choice) => if sue.get("/envelopes/{envelope.name}").status() == 200 {
+          keep = [choice].filter_map(it => it).map(n => (Int(n) / 2 % 3 + 1, Int(n) % 2 + 1))
+          expect decide(sue, envelope.name, keep).status() is 201 | 400 | 409
+        }
+      }
+
+      tray = sue.get("/trays/T1")
+      expect tray.int_at("envelopes_logged") == 2
+      var owners = Map<Text, Name>()
+      for envelope in Name.all {
+        shown = sue.get("/envelopes/{envelope.name}")
+        if shown.status() == 404 { continue }
+        count = shown.int_at("images.size")
+        expect (count == 0) == tray.json_at("envelopes_without_image").contains(envelope.name)
+        for i in 0..count {
+          expect owners.get_or_insert(shown.text_at("images.{i}.sha256"), envelope) == envelope
+        }
+      }
+    }
+
+    for (url, file) in files { expect sue.get(url).bytes() == file }
   })
 }
