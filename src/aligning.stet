@@ -88,6 +88,10 @@ fn count_envelopes(edit state: State, tray: Str, log: [EnvelopeNumber]) -> Int {
   state.trays.put(tray, counts)
 
   for envelope in log {
+    invariant every key: (Text, EnvelopeNumber) {
+      if (old state).sightings.row(key) is not none { state.sightings.row(key) is not none }
+    }
+
     first_round = state.sightings.get((tray, envelope))?.first_round else round
     state.sightings.put((tray, envelope), Sighting { first_round, last_round: round })
   }

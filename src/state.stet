@@ -158,26 +158,32 @@ pub State is saved_state.Stored {
     State { passes, trays, sightings, images, conflicts, revisions: _, decisions } = after
 
     passes_stay = passes.all_changes(before.passes, (_, _, pass) => pass is not none)
-    tx.guard_rule("a pass is never removed", passes_stay)
+    kept_passes_stay = tx.keeps_rule("a pass is never removed", passes_stay)
+    proved require kept_passes_stay
 
     only_open_passes_change = passes.all_old_rows(before.passes, pass => pass.report is none)
-    tx.guard_rule("an aligned pass never changes", only_open_passes_change)
+    kept_only_open_passes_change =
+      tx.keeps_rule("an aligned pass never changes", only_open_passes_change)
+    proved require kept_only_open_passes_change
 
     counts_stay = trays.all_changes(before.trays, (_, earlier, tray) => {
       earlier is none or earlier?.logged == tray?.logged
     })
 
-    tx.guard_rule("a rescan never changes a tray's count", counts_stay)
+    kept_counts_stay = tx.keeps_rule("a rescan never changes a tray's count", counts_stay)
+    proved require kept_counts_stay
 
     sightings_stay =
       sightings.all_changes(before.sightings, (_, _, sighting) => sighting is not none)
-    tx.guard_rule("a logged envelope is never forgotten", sightings_stay)
+    kept_sightings_stay = tx.keeps_rule("a logged envelope is never forgotten", sightings_stay)
+    proved require kept_sightings_stay
 
     images_stay = images.all_changes(before.images, (_, earlier, image) => {
       earlier is none or earlier?.upload == image?.upload
     })
 
-    tx.guard_rule("no image is discarded or replaced", images_stay)
+    kept_images_stay = tx.keeps_rule("no image is discarded or replaced", images_stay)
+    proved require kept_images_stay
 
     one_envelope_each = images.all_changes(before.images, (_, _, changed) => {
       image = changed else return true
