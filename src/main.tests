@@ -262,6 +262,18 @@ test "a double feed stays open until its neighbors are rescanned" with scenarios
   })
 }
 
+test "a stretch whose log is in doubt stays open, though each logged envelope has an image"
+    with scenarios {
+  with_server(() => {
+    olga = hire("olga", "operator")
+    (log, images) = each(("A B B", "A B ?"), ("A B", "A B X"))
+    _ = scan(olga, "T1", log, images)
+    tray = olga.get("/trays/T1")
+    expect tray.json_at("envelopes_without_image") == "[]"
+    expect tray.json_at("needs_another_pass") == "true"
+  })
+}
+
 test "an open pass counts for nothing, and passes may be aligned in any order" with scenarios {
   with_server(() => {
     olga = hire("olga", "operator")

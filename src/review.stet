@@ -6,8 +6,21 @@ import json { Json }
 import ./alignment { Barcodes }
 import ./names { EnvelopeNumber }
 
-pub type Problem = skipped_picture | double_feed | unlogged_barcode | out_of_order | repeated_file
+pub type Problem =
+  | skipped_picture
+  | double_feed
+  | unlogged_barcode
+  | out_of_order
+  | repeated_entry
+  | repeated_file
+
 pub Problem is Json
+
+// Whether an envelope may have gone through the sorter without being logged.
+pub table may_hide_envelope(problem: Problem) -> Bool {
+  :double_feed or :unlogged_barcode or :repeated_entry => true
+  :skipped_picture or :out_of_order or :repeated_file  => false
+}
 
 // The indexes from `start` up to, but not including, `end`.
 pub data Span { start: Int, end: Int }
@@ -69,7 +82,10 @@ fn troubled_stretches(
 
   stretches.push(between(first_entry, log.size, first_image, images.size))
 
-  evidence = Evidence { logged: Set.of(log), strays, repeats }
+  var times_logged = Map<EnvelopeNumber, Int>()
+  for envelope in log { times_logged.increment(envelope) }
+
+  evidence = Evidence { times_logged, strays, repeats }
   for edit stretch in stretches {
     stretch.problems = Problem.all.filter(problem => shows(problem, stretch, log, images, evidence))
   }
@@ -85,7 +101,7 @@ fn between(first_entry: Int, end_entry: Int, first_image: Int, end_image: Int) -
 }
 
 // What's known of the whole pass. `strays` are the barcodes on images that aren't anchors.
-data Evidence { logged: Set<EnvelopeNumber>, strays: Set<Text>, repeats: Set<Int> }
+data Evidence { times_logged: Map<EnvelopeNumber, Int>, strays: Set<Text>, repeats: Set<Int> }
 
 fn shows(
   problem: Problem,
@@ -100,7 +116,9 @@ fn shows(
     // An image with two barcodes accounts for two envelopes.
     :skipped_picture => images.sum(barcodes => max(barcodes.size, 1)) < entries.size
     :double_feed => images.size > entries.size or images.any(barcodes => barcodes.size > 1)
-    :unlogged_barcode => images.any(barcodes => barcodes.any(read => not evidence.logged.has(read)))
+    :unlogged_barcode =>
+      images.any(barcodes => barcodes.any(read => not evidence.times_logged.has(read)))
+    :repeated_entry => entries.any(envelope => evidence.times_logged[envelope] > 1)
     :repeated_file => evidence.repeats.any(i => stretch.images.start <= i < stretch.images.end)
 
     // A logged barcode here couldn't be placed, or an envelope logged here was seen somewhere else.
@@ -108,7 +126,7 @@ fn shows(
       seen_here = Set.of(images.flat_map(barcodes => barcodes))
       for at, barcodes in images {
         is_repeat = evidence.repeats.has(stretch.images.start + at)
-        if barcodes is [only] and evidence.logged.has(only) and not is_repeat { return true }
+        if barcodes is [only] and evidence.times_logged.has(only) and not is_repeat { return true }
       }
 
       entries.any(envelope => evidence.strays.has(envelope) and not seen_here.has(envelope))

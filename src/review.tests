@@ -51,6 +51,10 @@ test "a frame that the camera repeated isn't taken for the next envelope" {
   expect outcome("A B C", "A ? C", [0, 1]) == "- - C; 0..2 0..2 repeated_file"
 }
 
+test "a log that's stuck on one number doesn't give it other envelopes' images" {
+  expect outcome("A B B B E", "A B ? ? E") == "A B - - E; 2..4 2..4 repeated_entry"
+}
+
 type Letter = a | b | c | d | e | f
 
 fn numbers(letters: [Letter]) -> List<EnvelopeNumber> {

@@ -7,6 +7,7 @@ import ./access { Clerk }
 import ./names { EnvelopeNumber, TrayName }
 import ./paging { Paging }
 import ./reports { StretchView }
+import ./review
 import ./state { database, State }
 
 pub fn add_routes(edit router: http.Router<Text>) {
@@ -79,8 +80,8 @@ fn view(state: State, tray: Str) -> TrayView {
 // Whether a stretch from this round still needs another pass. A rescan that goes wrong too reports
 // a stretch of its own, so an envelope stops holding this one open once it has been logged again.
 fn is_open(state: State, tray: Str, round: Int, stretch: StretchView) -> Bool {
-  if stretch.problems.has(:double_feed) or stretch.problems.has(:unlogged_barcode) {
-    // An envelope that no log has may be hidden here, or be stuck to a neighbor.
+  if stretch.problems.any(review.may_hide_envelope) {
+    // The hidden envelope may be stuck to a neighbor.
     neighbors = [stretch.after, stretch.before].filter_map(envelope => envelope)
     (stretch.envelopes + neighbors).any(envelope => last_round(state, tray, envelope) == round)
   } else {
