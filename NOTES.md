@@ -22,3 +22,25 @@
 5. No image is ever discarded or replaced.
 6. No gap is hidden: each logged envelope gets an image or is reported as needing another pass.
 7. Only a supervisor undoes a link or settles a conflict, and only the team sees any image.
+
+## Other rules
+- Envelope numbers and tray names are compared exactly, so `007` isn't `7` and `a` isn't `A`.
+- A pass with no readable barcode is linked by order, if it has as many images as log entries.
+- An open pass links and counts nothing. Its log may be replaced, but an image can't: the same file
+  and barcodes get 200, and anything else 409. After a wrong upload, open another pass.
+- Aligning is refused unless positions 1 to `image_count` are all uploaded, and no others. Aligning
+  again changes nothing.
+- A tray's stretch stays open while one of its envelopes has no image and hasn't been rescanned. If it
+  may hide an envelope (`double_feed`, `unlogged_barcode` or `repeated_entry`), it stays open until all
+  of its envelopes and the two beside it are rescanned, whatever a supervisor links.
+- A number that's logged in two trays is one envelope, and counts in both.
+- A clerk gets the image that a supervisor chose, else one linked by barcode, else one linked by
+  order. Among equals it's the one with the highest pass number. During a conflict they get 409 if
+  there are only guesses, or if a file is disputed.
+- A file isn't linked automatically if another envelope has it, or if a supervisor has rejected it for
+  this one. It's listed as `disputed` in a conflict instead.
+- A decision is refused if the envelope has changed since its `revision` was read. It may keep any image
+  of an aligned pass, whatever its barcode, unless another envelope has that file. A later guess that
+  differs from what was kept opens a new conflict.
+- A password that the admin chose works until the member changes it. An admin can't remove an admin.
+  To change someone's role or reset their password, remove them and add them again.
