@@ -84,15 +84,7 @@ pub fn certain_places(log: [EnvelopeNumber], images: [Barcodes]) -> List<Int?> {
   best = after[0][0]
   var places = List<Int?>(), before = List.filled(log.size + 1, 0)
   for i, barcodes in images {
-    invariant places.size == i and before.size == log.size + 1
     invariant every j in 0..log.size + 1 { before[j] == best_before(log, images, i, j) }
-    invariant every k in 0..i {
-      if places[k] is some(j) {
-        0 <= j < log.size
-          and (images[k].size == 0 or images[k].has(log[j]))
-          and is_certain(log, images, k, j)
-      }
-    }
 
     place = only_place(log, barcodes, before, after[i + 1], best)
     prove if place is some(j) { is_certain(log, images, i, j) } by {
@@ -134,7 +126,6 @@ fn only_place(
 
   var place: Int? = none
   for j, envelope in log {
-    invariant if place is some(found) { 0 <= found < j and fits(barcodes, log[found]) }
     invariant every k in 0..j {
       if place != some(k) and fits(barcodes, log[k]) {
         before[k] + value(barcodes) + after[k + 1] < best
@@ -165,9 +156,6 @@ fn next_prefix_scores(
 
   var row = List.filled(log.size + 1, 0)
   for j in 0..log.size {
-    invariant row.size == log.size + 1
-    invariant every k in 0..j + 1 { row[k] == best_before(log, images, i + 1, k) }
-
     unpaired = max(row[j], without[j + 1])
     row[j + 1] = if can_pair(images[i], log[j]) {
       max(unpaired, without[j] + worth(images[i]))
@@ -185,12 +173,7 @@ fn suffix_scores(log: [EnvelopeNumber], images: [Barcodes]) -> List<List<Int>> {
   claim every i in 0..images.size + 1 { is_suffix_row(log, images, i, result[i]) }
 
   var rows = List.filled(images.size + 1, List.filled(log.size + 1, 0))
-  for i in reverse 0..images.size {
-    invariant rows.size == images.size + 1
-    invariant every k in i..images.size + 1 { is_suffix_row(log, images, k, rows[k]) }
-
-    rows[i] = next_suffix_scores(log, images, i, rows[i + 1])
-  }
+  for i in reverse 0..images.size { rows[i] = next_suffix_scores(log, images, i, rows[i + 1]) }
 
   rows
 }
@@ -209,9 +192,6 @@ fn next_suffix_scores(
 
   var row = List.filled(log.size + 1, 0)
   for j in reverse 0..log.size {
-    invariant row.size == log.size + 1
-    invariant every k in j..log.size + 1 { row[k] == best_after(log, images, i, k) }
-
     unpaired = max(row[j + 1], without[j])
     row[j] = if can_pair(images[i], log[j]) {
       max(unpaired, without[j + 1] + worth(images[i]))

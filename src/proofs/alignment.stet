@@ -143,13 +143,6 @@ proof fn score_ignores_earlier(images: [Barcodes], a: [Int?], b: [Int?], first: 
   if first < images.size { score_ignores_earlier(images, a, b, first + 1) }
 }
 
-proof fn score_is_positive(images: [Barcodes], places: [Int?], first: Int) {
-  decreases images.size - first
-  claim score(images, places, first) >= 0
-
-  if 0 <= first < images.size { score_is_positive(images, places, first + 1) }
-}
-
 proof fn example_reaches_best(log: [EnvelopeNumber], images: [Barcodes], i: Int, j: Int) {
   require 0 <= i <= images.size, 0 <= j <= log.size
   decreases images.size - i + log.size - j
@@ -160,10 +153,7 @@ proof fn example_reaches_best(log: [EnvelopeNumber], images: [Barcodes], i: Int,
 
   claim score(images, example(log, images, i, j), i) >= best_after(log, images, i, j)
 
-  if i == images.size or j == log.size {
-    score_is_positive(images, example(log, images, i, j), i)
-    return
-  }
+  if i == images.size or j == log.size { return }
 
   best = best_after(log, images, i, j)
   if best == best_after(log, images, i, j + 1) {
@@ -199,7 +189,6 @@ proof fn best_scores_most(log: [EnvelopeNumber], images: [Barcodes], places: [In
   example_reaches_best(log, images, 0, 0)
   score_counts_pairs(images, places, 0)
   score_counts_pairs(images, other, 0)
-  prove not is_better(images, other, places)
 }
 
 // Every fate of image i, but for pairing it with `place`, falls short of the best score.
@@ -233,9 +222,10 @@ proof fn best_has_place(
     prefix_is_bounded(log, images, places, i, j)
     suffix_is_bounded(log, images, places, i + 1, j + 1)
   } else {
+    // The image is left out, so the score is just that of the two sides of its cut.
     cut_separates(log, images, places, i)
-    prefix_is_bounded(log, images, places, i, cut(places, i))
-    suffix_is_bounded(log, images, places, i + 1, cut(places, i))
+    prefix_is_bounded(log, images, places, i, cut(places, i))      // the side before
+    suffix_is_bounded(log, images, places, i + 1, cut(places, i))  // the side after
   }
 }
 
