@@ -1,3 +1,4 @@
+import ./plain_pass { places_by_trying_all }
 import ./shorthand { barcodes_of, log_of }
 
 // Returns each image's certain place, or - if it has none.
@@ -19,41 +20,6 @@ test places {
   "A B", "X Y"           => "- -"
   "", "?"                => "-"
   "A", ""                => ""
-}
-
-// Lists every alignment of `images` with the log's entries from `first` on.
-fn all_alignments(log: [EnvelopeNumber], images: [Barcodes], first: Int) -> List<List<Int?>> {
-  image = images.first() else return [[]]
-  var found = List<List<Int?>>()
-  for rest in all_alignments(log, images[1..], first) { found.push([none] + rest) }
-  for entry in first..log.size {
-    if image.size > 0 and image.all(barcode => barcode != log[entry]) { continue }
-    for rest in all_alignments(log, images[1..], entry + 1) { found.push([some(entry)] + rest) }
-  }
-
-  found
-}
-
-// The slow, obvious version, which shares no code with the real one.
-fn places_by_trying_all(log: [EnvelopeNumber], images: [Barcodes]) -> List<Int?> {
-  var best = List<List<Int?>>(), best_rank = (-1, -1)
-  for alignment in all_alignments(log, images, 0) {
-    var rank = (0, 0)
-    for i, place in alignment {
-      if place is not none { rank = (rank.0 + min(images[i].size, 1), rank.1 + 1) }
-    }
-
-    if rank > best_rank {
-      best.clear()
-      best_rank = rank
-    }
-
-    if rank == best_rank { best.push(alignment) }
-  }
-
-  List.filled_by(images.size, i => {
-    if best.all(alignment => alignment[i] == best[0][i]) { best[0][i] } else { none }
-  })
 }
 
 test "agrees with trying every alignment, on all small passes" {

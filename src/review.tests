@@ -1,3 +1,4 @@
+import ./plain_pass { plain_review }
 import ./shorthand { barcodes_of, log_of }
 
 // Returns each image's envelope, or - if it has none, and then each stretch's entries, images and
@@ -53,6 +54,19 @@ test "a frame that the camera repeated isn't taken for the next envelope" {
 
 test "a log that's stuck on one number doesn't give it other envelopes' images" {
   expect outcome("A B B B E", "A B ? ? E") == "A B - - E; 2..4 2..4 repeated_entry"
+}
+
+test "agrees with the plain version, on all small passes" {
+  kinds = ["?", "A", "B", "C", "X", "A+C"]
+  log = log_of(each("A", "A B", "A B C", "A B A", "C C", "D A D B", "A D C B"))
+  repeats: List<Int> = each([], [0, 1], [1, 3])
+  for size in (repeats.last() else -1) + 1..=4 {
+    for choice in 0..kinds.size.pow(size) {
+      images =
+        List.filled_by(size, i => barcodes_of(kinds[choice / kinds.size.pow(i) % kinds.size]))
+      expect review(log, images, Set.of(repeats)) == plain_review(log, images, repeats)
+    }
+  }
 }
 
 type Letter = a | b | c | d | e | f

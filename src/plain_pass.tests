@@ -1,0 +1,105 @@
+// A slow, obvious version of "How a pass is aligned" in README.md. It shares no code with the real
+// one, and mustn't, or one slip would change both.
+import ./alignment { Barcodes }
+import ./names { EnvelopeNumber }
+import ./review { Problem, Review, Span, Stretch }
+
+// Lists every alignment of `images` with the log's entries from `first` on.
+fn all_alignments(log: [EnvelopeNumber], images: [Barcodes], first: Int) -> List<List<Int?>> {
+  image = images.first() else return [[]]
+  var found = List<List<Int?>>()
+  for rest in all_alignments(log, images[1..], first) { found.push([none] + rest) }
+  for entry in first..log.size {
+    if image.size > 0 and image.all(barcode => barcode != log[entry]) { continue }
+    for rest in all_alignments(log, images[1..], entry + 1) { found.push([some(entry)] + rest) }
+  }
+
+  found
+}
+
+// For each image, the entry that every best alignment pairs it with, if they all agree.
+pub fn places_by_trying_all(log: [EnvelopeNumber], images: [Barcodes]) -> List<Int?> {
+  var best = List<List<Int?>>(), best_rank = (-1, -1)
+  for alignment in all_alignments(log, images, 0) {
+    var rank = (0, 0)
+    for i, place in alignment {
+      if place is not none { rank = (rank.0 + min(images[i].size, 1), rank.1 + 1) }
+    }
+
+    if rank > best_rank {
+      best.clear()
+      best_rank = rank
+    }
+
+    if rank == best_rank { best.push(alignment) }
+  }
+
+  List.filled_by(images.size, i => {
+    if best.all(alignment => alignment[i] == best[0][i]) { best[0][i] } else { none }
+  })
+}
+
+// `repeats` has the index of each image whose file comes more than once.
+pub fn plain_review(log: [EnvelopeNumber], images: [Barcodes], repeats: [Int]) -> Review {
+  // Each cut is an image and its entry. The first and the last are just outside the pass.
+  var cuts: List<(Int, Int)> = [(-1, -1)]
+  for i, place in places_by_trying_all(log, images) {
+    if place is some(j) and images[i].size == 1 and not repeats.has(i) { cuts.push((i, j)) }
+  }
+
+  cuts.push((images.size, log.size))
+
+  var found = Review { links: [], stretches: [] }
+  for at in 1..cuts.size {
+    shown = Span { start: cuts[at - 1].0 + 1, end: cuts[at].0 }
+    entries = Span { start: cuts[at - 1].1 + 1, end: cuts[at].1 }
+    problems = problems_of(log, images, repeats, cuts.map(cut => cut.0), entries, shown)
+    if problems.is_empty() {
+      for j in entries.start..entries.end { found.links.push(log[j]) }
+    } else {
+      for _ in shown.start..shown.end { found.links.push(none) }
+      found.stretches.push(Stretch { entries, images: shown, problems })
+    }
+
+    if entries.end < log.size { found.links.push(log[entries.end]) }
+  }
+
+  found
+}
+
+fn problems_of(
+  log: [EnvelopeNumber],
+  images: [Barcodes],
+  repeats: [Int],
+  anchors: [Int],
+  entries: Span,
+  shown: Span,
+) -> List<Problem> {
+  logged = log[entries.start..entries.end]
+  var seen = Set<Problem>(), pictured = 0
+  for i in shown.start..shown.end {
+    pictured += if images[i].is_empty() { 1 } else { images[i].size }
+    if images[i].size > 1 { seen.add(:double_feed) }
+    if images[i].any(barcode => not log.has(barcode)) { seen.add(:unlogged_barcode) }
+    if repeats.has(i) {
+      seen.add(:repeated_file)
+    } else if images[i].size == 1 and log.has(images[i][0]) {
+      seen.add(:out_of_order)
+    }
+  }
+
+  if pictured < logged.size { seen.add(:skipped_picture) }
+  if shown.end - shown.start > logged.size { seen.add(:double_feed) }
+
+  for envelope in logged {
+    if log.count(other => other == envelope) > 1 { seen.add(:repeated_entry) }
+    sighted = List
+      .filled_by(images.size, i => i)
+      .filter(i => images[i].has(envelope) and not anchors.has(i))
+    if not sighted.is_empty() and sighted.all(i => i < shown.start or i >= shown.end) {
+      seen.add(:out_of_order)
+    }
+  }
+
+  Problem.all.filter(problem => seen.has(problem))
+}
