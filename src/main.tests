@@ -4,6 +4,7 @@ import tasks
 import server/access_test { Customer }
 import server/request_search
 import server/scenarios { TestClient, anonymous, as_user, kill, start }
+import ./history
 import ./state { ImageId }
 import ./team {
   align, decide, decide_at, hire, log_in, open_pass, png, put_image, put_log, scan, scan_file,
@@ -561,4 +562,9 @@ test "no history of rescans and decisions loses an image, shares one or hides a 
 
     for (url, file) in files { expect sue.get(url).bytes() == file }
   })
+}
+
+test "trays, conflicts and each clerk's image agree with a plain model" (seed: u32) with scenarios {
+  set_time_limit(5m)
+  with_server(() => history.play(seed, steps: 20))
 }

@@ -1,0 +1,165 @@
+// Plays a random history on the server and on the model, and compares them after each step.
+import json
+import random
+import server/scenarios { TestClient, kill, start }
+import ./model { EnvelopeReply, Model, PassReply, Picture, Scan, TrayReply }
+import ./shorthand
+import ./state { ImageId }
+import ./team
+
+// These are few, so that passes overlap. X is never logged.
+const trays: List<Text> = ["T1", "T10"]
+const envelopes: List<Text> = ["A", "B", "C", "D", "E", "X"]
+
+type History {
+  operator: TestClient,
+  supervisor: TestClient,
+  clerk: TestClient,
+  rng: random.Rng,
+  model: Model = Model {},
+  waiting: List<(Scan, List<Picture>)> = [],  // uploaded, but not yet aligned
+  files: Map<Text, List<u8>> = Map(),         // by hash
+}
+
+pub fn play(seed: Int, steps: Int) {
+  var history = History {
+    operator: team.hire("olga", "operator"),
+    supervisor: team.hire("sue", "supervisor"),
+    clerk: team.hire("cleo", "clerk"),
+    rng: random.new(seed),
+  }
+
+  for _ in 0..steps {
+    match history.rng.below(12) {
+      0 => {
+        kill()
+        start([])
+      }
+      1 => history.upload()  // This stays open, so passes are aligned out of order.
+      2..=5 => history.decide()
+      else => {
+        history.upload()
+        history.align()
+      }
+    }
+
+    history.compare()
+  }
+
+  for scan in history.model.scans {
+    expect json.decode<PassReply>(history.clerk.get(scan.path()).body) == history.model.pass(scan)
+  }
+
+  for picture in history.model.pictures {
+    ImageId { tray, pass, position } = picture.id
+    expect history.clerk.get("/trays/{tray}/passes/{pass}/images/{position}").bytes()
+      == history.files[picture.sha256]
+  }
+}
+
+fn Scan.path(self) -> Text { "/trays/{@tray}/passes/{@pass}" }
+
+// Returns a log and its images, in shorthand. Most envelopes go through the sorter without a fault.
+fn History.run_sorter(edit self) -> (Text, List<Text>) {
+  var fed = copy envelopes[..5]
+  @rng.shuffle(edit fed)
+  fed.truncate(1 + @rng.below(4))
+  if @rng.below(10) == 0 { fed.push(fed[0]) }
+
+  var images = List<Text>()
+  for envelope in fed {
+    match @rng.below(20) {
+      0 | 1 => {}
+      2 => images.extend([envelope, "?"])
+      3 => images.push("{envelope}+X")
+      4 => images.push(envelopes[@rng.below(envelopes.size)])
+      5..=11 => images.push(envelope)
+      else => images.push("?")
+    }
+  }
+
+  (fed.join(" "), images)
+}
+
+fn History.upload(edit self) {
+  tray = trays[@rng.below(4) / 3]
+  (log, images) = @run_sorter()
+  pass = @operator.post("/trays/{tray}/passes", "").int_at("pass")
+  scan = Scan { tray, pass, log: shorthand.log_of(log) }
+  expect team.put_log(@operator, scan.path(), log).status() == 204
+
+  var pictures = List<Picture>()
+  for i, image in images {
+    is_resent = @rng.below(3) == 0
+    file = team.png(if is_resent { "{@rng.below(3)}" } else { "{scan.path()} {i}" })
+    sha256 = team.put_image(@operator, scan.path(), i + 1, image, file).text_at("sha256")
+    expect @files.get_or_insert(sha256, file) == file
+    id = ImageId { tray, pass, position: i + 1 }
+    pictures.push(Picture { id, sha256, barcodes: shorthand.barcodes_of(image) })
+  }
+
+  @waiting.push((scan, pictures))
+}
+
+fn History.align(edit self) {
+  (scan, pictures) = @waiting.remove(@rng.below(@waiting.size))
+  expect team.align(@operator, scan.path(), pictures.size).status() == 200
+  @model.align(scan, pictures)
+}
+
+// The supervisor mostly settles a conflict among its own images, but may keep any for any envelope.
+fn History.decide(edit self) {
+  choices = if @model.conflicts.is_empty() or @rng.below(4) == 0 {
+    envelopes
+  } else {
+    @model.conflicts.keys()
+  }
+
+  envelope = choices[@rng.below(choices.size)]
+  disputed = @model.conflicts.get(envelope) else []
+  var keep = List<ImageId>()
+  for picture in @model.pictures {
+    is_candidate = picture.envelope == envelope or disputed.has(picture.id)
+    if @rng.below(if is_candidate { 2 } else { 25 }) == 0 { keep.push(picture.id) }
+  }
+
+  shown = @supervisor.get("/envelopes/{envelope}")
+  revision = if shown.status() == 200 { shown.int_at("revision") } else { 0 }
+  ruling = json.object().put("revision", revision).put("keep", keep)
+  reply = @supervisor.post("/envelopes/{envelope}/decisions", ruling.finish())
+  match @model.decide(envelope, keep) {
+    none => expect reply.status() == 201
+    some(error) => expect reply.text_at("error") == error
+  }
+}
+
+fn History.compare(self) {
+  for tray in trays {
+    reply = @clerk.get("/trays/{tray}")
+    if @model.scans.any(it => it.tray == tray) or @waiting.any(it => it.0.tray == tray) {
+      expect json.decode<TrayReply>(reply.body) == @model.tray(tray)
+    } else {
+      expect reply.status() == 404
+    }
+  }
+
+  listed = @clerk.get("/conflicts")
+  expect List.filled_by(
+    listed.int_at("conflicts.size"),
+    i => listed.text_at("conflicts.{i}.envelope"),
+  ) == @model.conflicts.keys().sorted()
+
+  for envelope in envelopes {
+    reply = @clerk.get("/envelopes/{envelope}")
+    match @model.envelope(envelope) {
+      none => expect reply.status() == 404
+      some(expected) => expect json.decode<EnvelopeReply>(reply.body) == expected
+    }
+
+    image = @clerk.get("/envelopes/{envelope}/image")
+    match @model.fetch(envelope) {
+      :one_of(surest) => expect surest.any(picture => image.bytes() == @files[picture.sha256])
+      :refused(error) => expect image.text_at("error") == error
+    }
+  }
+}

@@ -1,0 +1,189 @@
+// A slow, obvious model of the whole service, written from README.md and NOTES.md. It keeps no
+// counts, rounds or indexes, and works each answer out from the list of aligned passes. It shares
+// no code with the server, and mustn't.
+import json { Json }
+import ./alignment { Barcodes }
+import ./names { EnvelopeNumber }
+import ./plain_pass { plain_review }
+import ./review { Problem }
+import ./state { Basis, ImageId }
+
+// These are the parts of the server's replies that the model predicts.
+pub data Picture is Json {
+  id: ImageId,
+  sha256: Text,
+  barcodes: Barcodes,
+  envelope: Text? = none,
+  linked_by: Basis? = none,
+}
+
+pub data Gap is Json {
+  pass: Int,
+  problems: List<Problem>,
+  after: Text?,
+  before: Text?,
+  envelopes: List<Text>,
+  image_positions: List<Int>,
+}
+
+pub data PassReply is Json { images: List<Picture>, stretches: List<Gap> }
+
+pub data TrayReply is Json {
+  envelopes_logged: Int?,
+  found_on_rescan: List<Text>,
+  envelopes_without_image: List<Text>,
+  stretches: List<Gap>,
+  needs_another_pass: Bool,
+}
+
+pub data Dispute is Json { disputed: List<Picture> }
+pub data EnvelopeReply is Json { trays: List<Text>, images: List<Picture>, conflict: Dispute? }
+
+pub data Scan { tray: Text, pass: Int, log: List<EnvelopeNumber>, gaps: List<Gap> = [] }
+
+pub data Model {
+  scans: List<Scan> = [],                       // in the order that they were aligned
+  pictures: List<Picture> = [],                 // of aligned passes
+  rejections: List<(Text, Text)> = [],          // each is a file and an envelope
+  conflicts: Map<Text, List<ImageId>> = Map(),  // with their disputed images
+}
+
+pub fn Model.align(edit self, take scan: Scan, pictures: [Picture]) {
+  repeats = List
+    .filled_by(pictures.size, i => i)
+    .filter(i => pictures.count(other => other.sha256 == pictures[i].sha256) > 1)
+  found = plain_review(scan.log, pictures.map(picture => picture.barcodes), repeats)
+  log = scan.log.map(envelope => "{envelope}")
+  gaps = found.stretches.map(stretch => Gap {
+    pass: scan.pass,
+    problems: stretch.problems,
+    after: log[..stretch.entries.start].last(),
+    before: log[stretch.entries.end..].first(),
+    envelopes: log[stretch.entries.start..stretch.entries.end],
+    image_positions: pictures[stretch.images.start..stretch.images.end].map(it => it.id.position),
+  })
+
+  @scans.push(Scan { ..scan, gaps })
+  for i, picture in pictures { @add(picture, found.links[i].map(envelope => "{envelope}")) }
+}
+
+fn Model.add(edit self, take picture: Picture, found: Text?) {
+  envelope = found else return @pictures.push(picture)
+  rival = @rival(picture, envelope)
+  if rival is not none or @rejections.has((picture.sha256, envelope)) {
+    if rival is some(holder) { @conflicts.get_or_insert(holder, []).push(picture.id) }
+    @conflicts.get_or_insert(envelope, []).push(picture.id)
+    return @pictures.push(picture)
+  }
+
+  basis: Basis = if picture.barcodes.is_empty() { :order } else { :barcode }
+  disagrees = @linked(envelope).any(other => {
+    (other.id.tray, other.id.pass) != (picture.id.tray, picture.id.pass)
+      and other.sha256 != picture.sha256
+      and (basis is :order or other.linked_by == :order)
+  })
+
+  if disagrees and not @conflicts.has(envelope) { @conflicts[envelope] = [] }
+  @pictures.push(Picture { ..picture, envelope, linked_by: basis })
+}
+
+// Another envelope that has this picture's file.
+fn Model.rival(self, picture: Picture, envelope: Str) -> Text? {
+  @pictures.first_where(other => {
+    other.sha256 == picture.sha256 and other.envelope is some(holder) and holder != envelope
+  })?.envelope
+}
+
+// Returns the error that the decision is refused with, if any.
+pub fn Model.decide(edit self, envelope: Text, keep: [ImageId]) -> Text? {
+  if @envelope(envelope) is none { return "not_found" }
+  if keep.any(id => @rival(@picture(id), envelope) is not none) { return "image_taken" }
+
+  disputed = @conflicts.swap_remove(envelope) else []
+  for edit picture in @pictures {
+    if keep.has(picture.id) {
+      (picture.envelope, picture.linked_by) = (envelope, :supervisor)
+    } else if picture.envelope == envelope {
+      (picture.envelope, picture.linked_by) = (none, none)
+      @rejections.push((picture.sha256, envelope))
+    } else if disputed.has(picture.id) {
+      @rejections.push((picture.sha256, envelope))
+    }
+  }
+
+  none
+}
+
+fn Model.picture(self, id: ImageId) -> Picture {
+  @pictures.first_where(picture => picture.id == id) else panic("no such picture")
+}
+
+fn Model.linked(self, envelope: Str) -> List<Picture> {
+  @pictures.filter(picture => picture.envelope == envelope).sorted_by(picture => picture.id)
+}
+
+fn Scan.lists(self, envelope: Str) -> Bool { @log.any(entry => entry == envelope) }
+
+pub fn Model.pass(self, scan: Scan) -> PassReply {
+  images = @pictures.filter(it => it.id.tray == scan.tray and it.id.pass == scan.pass)
+  PassReply { images, stretches: scan.gaps }
+}
+
+pub fn Model.tray(self, tray: Str) -> TrayReply {
+  scans = @scans.filter(scan => scan.tray == tray)
+  var logged = scans.flat_map(scan => scan.log.map(envelope => "{envelope}")).sorted()
+  logged.dedup()
+  found_on_rescan = logged.filter(envelope => not scans[0].lists(envelope))
+  without_image = logged.filter(envelope => @linked(envelope).is_empty())
+
+  var open = List<Gap>()
+  for at, scan in scans {
+    waiting = logged.filter(envelope => scans[at + 1..].all(later => not later.lists(envelope)))
+    open.append(scan.gaps.filter(gap => waiting.any(envelope => {
+      if gap.problems.any(it => it is :double_feed | :unlogged_barcode | :repeated_entry) {
+        gap.envelopes.has(envelope) or gap.after == envelope or gap.before == envelope
+      } else {
+        gap.envelopes.has(envelope) and without_image.has(envelope)
+      }
+    })))
+  }
+
+  TrayReply {
+    envelopes_logged: if scans.is_empty() { none } else { logged.size - found_on_rescan.size },
+    found_on_rescan,
+    envelopes_without_image: without_image,
+    stretches: open.sorted_by(gap => gap.pass),
+    needs_another_pass: without_image.size + open.size > 0,
+  }
+}
+
+// This is none if no aligned pass has logged the envelope.
+pub fn Model.envelope(self, number: Str) -> EnvelopeReply? {
+  var trays = @scans.filter(scan => scan.lists(number)).map(scan => scan.tray).sorted()
+  trays.dedup()
+  if trays.is_empty() { return none }
+  conflict = @conflicts.get(number).map(ids => Dispute { disputed: ids.map(id => @picture(id)) })
+  EnvelopeReply { trays, images: @linked(number), conflict }
+}
+
+// NOTES.md doesn't choose among equally sure images with the same pass number, so any of them does.
+pub type Fetched = one_of(List<Picture>) | refused(Text)
+
+pub fn Model.fetch(self, number: Str) -> Fetched {
+  if @envelope(number) is none { return :refused("not_found") }
+  linked = @linked(number)
+  if @conflicts.get(number) is some(disputed) {
+    if disputed.size > 0 or linked.all(it => it.linked_by == :order) {
+      return :refused("in_conflict")
+    }
+  }
+
+  for basis in [Basis.supervisor, :barcode, :order] {
+    equals = linked.filter(picture => picture.linked_by == basis)
+    if equals.map(picture => picture.id.pass).max() is some(last) {
+      return :one_of(equals.filter(picture => picture.id.pass == last))
+    }
+  }
+
+  :refused("no_image")
+}
