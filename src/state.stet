@@ -195,11 +195,18 @@ pub State is saved_state.Stored {
 
     tx.guard_rule("a file belongs to at most one envelope", one_envelope_each)
 
-    undoes_nothing = images.all_old_rows(before.images, image => image.link is none)
-      and conflicts.all_changes(before.conflicts, (_, _, conflict) => conflict is not none)
+    only_adds = images.all_changes(
+      before.images,
+      (_, earlier, image) => overrules_nothing(earlier, image),
+    )
+      and conflicts.all_changes(
+        before.conflicts,
+        (_, earlier, conflict) => settles_nothing(earlier, conflict),
+      )
+      and decisions.all_changes(before.decisions, (_, _, _) => false)
     tx.guard_rule(
       "only a supervisor changes a link or settles a conflict",
-      undoes_nothing or tx.role >= Role.supervisor.rank,
+      tx.role >= Role.supervisor.rank or only_adds,
     )
 
     tx.guard_rule(
@@ -207,4 +214,18 @@ pub State is saved_state.Stored {
       decisions.all_old_rows(before.decisions, _ => false),
     )
   }
+}
+
+// Whether an edit leaves an image's link and rejections alone, but for adding an automatic link.
+fn overrules_nothing(earlier: Image?, image: Image?) -> Bool {
+  if (image?.rejected_for else []) != (earlier?.rejected_for else []) { return false }
+  if earlier?.link is some(link) { image?.link == link } else { image?.link?.basis != :supervisor }
+}
+
+// Whether an edit only opens a conflict, or adds to its disputed images.
+fn settles_nothing(earlier: Conflict?, changed: Conflict?) -> Bool {
+  was = earlier else return true
+  conflict = changed else return false
+  conflict.opened_at == was.opened_at
+    and conflict.disputed.first_items(was.disputed.size) == was.disputed
 }

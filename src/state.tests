@@ -13,6 +13,21 @@ fn linked(contents: Str, envelope: EnvelopeNumber) -> Image {
   Image { ..image(contents), link: Link { envelope, basis: :order } }
 }
 
+fn conflict(disputed: [Int]) -> Conflict {
+  Conflict { opened_at: Moment.epoch(), disputed: disputed.map(image_id) }
+}
+
+fn decision() -> Decision {
+  Decision {
+    member_id: "s",
+    member_name: "sue",
+    decided_at: Moment.epoch(),
+    kept: [],
+    rejected: [],
+    note: "",
+  }
+}
+
 fn sample_state() -> State {
   var state = State {}
   state.passes.put(("T1", 1), Pass { opened_by: "olga", opened_at: Moment.epoch() })
@@ -21,17 +36,9 @@ fn sample_state() -> State {
   state.trays.put("T1", Tray { logged: 1, rounds: 1 })
   state.sightings.put(("T1", "A"), Sighting { first_round: 1, last_round: 1 })
   state.images.put(image_id(1), linked("first", "A"))
-  state.conflicts.put("A", Conflict { opened_at: Moment.epoch() })
-  decision = Decision {
-    member_id: "s",
-    member_name: "sue",
-    decided_at: Moment.epoch(),
-    kept: [],
-    rejected: [],
-    note: "",
-  }
-
-  state.decisions.put(("A", 1), decision)
+  state.images.put(image_id(3), Image { ..image("third"), rejected_for: ["A"] })
+  state.conflicts.put("A", conflict([3]))
+  state.decisions.put(("A", 1), decision())
   state
 }
 
@@ -88,6 +95,28 @@ test "only a supervisor changes a link or settles a conflict" {
   expect broken_rule(role, state => state.images.put(image_id(1), image("first"))) == expected
   expect broken_rule(role, state => state.images.put(image_id(1), linked("first", "B"))) == expected
   expect broken_rule(role, state => state.conflicts.remove("A")) == expected
+}
+
+test "nobody below a supervisor forges or erases a ruling" {
+  rule = "only a supervisor changes a link or settles a conflict"
+  role = each(Role.all)
+  expected: Text? = if role is :clerk | :operator { rule } else { none }
+  by_hand = Link { envelope: "A", basis: :supervisor }
+  edited = each(
+    Image { ..image("third"), link: by_hand, rejected_for: ["A"] },
+    image("third"),
+    Image { ..image("third"), rejected_for: ["A", "B"] },
+  )
+
+  expect broken_rule(role, state => state.images.put(image_id(3), edited)) == expected
+  expect broken_rule(role, state => state.conflicts.put("A", conflict([]))) == expected
+  expect broken_rule(role, state => state.conflicts.put("A", conflict([1]))) == expected
+  expect broken_rule(role, state => state.decisions.put(("A", 2), decision())) == expected
+}
+
+test "an operator's pass may open a conflict, or add to one" {
+  expect broken_rule(:operator, state => state.conflicts.put("A", conflict([3, 1]))) is none
+  expect broken_rule(:operator, state => state.conflicts.put("B", conflict([]))) is none
 }
 
 test "a decision stays on record" {
