@@ -111,6 +111,11 @@ pub fn Pass.check_open(self) {
   }
 }
 
+// Whether the pass exists, and isn't aligned yet.
+fn State.is_open(self, tray: Str, number: Int) -> Bool {
+  @passes.read((tray, number), pass => pass.report is none) == true
+}
+
 // In the order of their positions.
 pub fn State.images_in(self, tray: Str, pass: Int) -> List<(ImageId, Image)> {
   (first, last) =
@@ -185,6 +190,27 @@ pub State is saved_state.Stored {
     kept_images_stay = tx.keeps_rule("no image is discarded or replaced", images_stay)
     proved require kept_images_stay
 
+    only_open_passes_grow = images.all_changes(before.images, (id, earlier, _) => {
+      earlier is not none or after.is_open(id.tray, id.pass)
+    })
+
+    tx.guard_rule("only an open pass takes a new image", only_open_passes_grow)
+
+    links_are_founded = images.all_changes(before.images, (id, earlier, changed) => {
+      image = changed else return true
+      link = image.link else return true
+      if link.basis is :supervisor or earlier?.link == link { return true }
+      before.is_open(id.tray, id.pass)
+        and passes.read((id.tray, id.pass), pass => pass_allows(pass, id, link)) == true
+        and barcodes_allow(image.upload.barcodes, link)
+        and not before.is_rejected(image, link.envelope)
+    })
+
+    tx.guard_rule(
+      "an automatic link agrees with its pass, barcodes and rejections",
+      links_are_founded,
+    )
+
     one_envelope_each = images.all_changes(before.images, (_, _, changed) => {
       image = changed else return true
       link = image.link else return true
@@ -214,6 +240,19 @@ pub State is saved_state.Stored {
       decisions.all_old_rows(before.decisions, _ => false),
     )
   }
+}
+
+// Whether the pass is aligned, has logged the envelope, and reports no problem around this image.
+fn pass_allows(pass: Pass, id: ImageId, link: Link) -> Bool {
+  report = pass.report else return false
+  pass.log.has(link.envelope)
+    and report.stretches.all(held => not (held.images.start < id.position <= held.images.end))
+}
+
+// Whether the image shows no other envelope's barcode, and the link says truly what it rests on.
+fn barcodes_allow(barcodes: Barcodes, link: Link) -> Bool {
+  barcodes.all(barcode => barcode == link.envelope)
+    and (link.basis is :order) == barcodes.is_empty()
 }
 
 // Whether an edit leaves an image's link and rejections alone, but for adding an automatic link.

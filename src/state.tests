@@ -1,16 +1,20 @@
 // These tests break each rule in `State.rules` on purpose. The routes never do, so nothing else
 // would notice if a rule were weakened or removed.
 
-fn image_id(position: Int) -> ImageId { ImageId { tray: "T1", pass: 1, position } }
+import ./review { Span }
 
-fn image(contents: Str) -> Image {
+// In the sample, pass 1 is aligned and pass 2 is open.
+fn image_id(position: Int) -> ImageId { ImageId { tray: "T1", pass: 1, position } }
+fn rescan_id(position: Int) -> ImageId { ImageId { tray: "T1", pass: 2, position } }
+
+fn image(contents: Str, barcodes: Barcodes = []) -> Image {
   Image {
-    upload: Upload { file: attachments.fake_file(contents), media_type: "image/png", barcodes: [] },
+    upload: Upload { file: attachments.fake_file(contents), media_type: "image/png", barcodes },
   }
 }
 
-fn linked(contents: Str, envelope: EnvelopeNumber) -> Image {
-  Image { ..image(contents), link: Link { envelope, basis: :order } }
+fn linked(contents: Str, envelope: EnvelopeNumber, basis: Basis = :supervisor) -> Image {
+  Image { ..image(contents), link: Link { envelope, basis } }
 }
 
 fn conflict(disputed: [Int]) -> Conflict {
@@ -30,13 +34,26 @@ fn decision() -> Decision {
 
 fn sample_state() -> State {
   var state = State {}
-  state.passes.put(("T1", 1), Pass { opened_by: "olga", opened_at: Moment.epoch() })
+  state.passes.put(("T1", 1), Pass { opened_by: "olga", opened_at: Moment.epoch(), log: ["A"] })
   report = Report { round: 1, aligned_at: Moment.epoch(), stretches: [] }
   _ = state.passes.update(("T1", 1), pass => { pass.report = report })
   state.trays.put("T1", Tray { logged: 1, rounds: 1 })
   state.sightings.put(("T1", "A"), Sighting { first_round: 1, last_round: 1 })
-  state.images.put(image_id(1), linked("first", "A"))
+  state.images.put(image_id(1), linked("first", "A", :order))
+  state.images.put(image_id(2), image("second"))
   state.images.put(image_id(3), Image { ..image("third"), rejected_for: ["A"] })
+  state.passes.put(("T1", 2), Pass {
+    opened_by: "olga",
+    opened_at: Moment.epoch(),
+    log: ["A", "B"],
+  })
+
+  state.images.put(rescan_id(1), image("unlabeled"))
+  state.images.put(rescan_id(2), image("labeled", ["B"]))
+  state.images.put(rescan_id(3), image("third"))
+  state.images.put(rescan_id(4), image("doubled", ["A", "B"]))
+  state.images.put(rescan_id(5), image("in a stretch"))
+  state.images.put(rescan_id(6), image("after a stretch"))
   state.conflicts.put("A", conflict([3]))
   state.decisions.put(("A", 1), decision())
   state
@@ -59,7 +76,7 @@ test "no image is discarded or replaced" {
   rule = "no image is discarded or replaced"
   expect broken_rule(:admin, state => state.images.remove(image_id(1))) == rule
   expect broken_rule(:admin, state => state.images.put(image_id(1), image("other"))) == rule
-  expect broken_rule(:admin, state => state.images.put(image_id(9), image("other"))) is none
+  expect broken_rule(:admin, state => state.images.put(rescan_id(9), image("other"))) is none
 }
 
 test "an aligned pass never changes" {
@@ -67,6 +84,48 @@ test "an aligned pass never changes" {
     :admin,
     state => _ = state.passes.update(("T1", 1), pass => pass.log.push("B")),
   ) == "an aligned pass never changes"
+}
+
+test "only an open pass takes a new image" {
+  id = each(image_id(9), ImageId { tray: "T1", pass: 3, position: 1 })
+  expect broken_rule(:admin, state => state.images.put(id, image("late")))
+    == "only an open pass takes a new image"
+}
+
+fn set_link(edit state: State, id: ImageId, envelope: EnvelopeNumber, basis: Basis) {
+  expect state.images.update(id, it => { it.link = Link { envelope, basis } })
+}
+
+// Returns the rule that's broken by aligning pass 2, and linking its image at this position.
+fn rule_broken_by_link(position: Int, envelope: EnvelopeNumber, basis: Basis) -> Text? {
+  held = Stretch { entries: Span { start: 2, end: 2 }, images: Span { start: 4, end: 5 } }
+  report = Report { round: 2, aligned_at: Moment.epoch(), stretches: [held] }
+  broken_rule(:operator, state => {
+    _ = state.passes.update(("T1", 2), pass => { pass.report = report })
+    set_link(edit state, rescan_id(position), envelope, basis)
+  })
+}
+
+const link_rule = "an automatic link agrees with its pass, barcodes and rejections"
+
+test rule_broken_by_link {
+  1, "A", :order   => none
+  2, "B", :barcode => none
+  3, "B", :order   => none
+  6, "B", :order   => none
+  1, "C", :order   => link_rule  // C isn't in the log.
+  1, "A", :barcode => link_rule  // A guess can't pass for a barcode,
+  2, "B", :order   => link_rule  // nor a barcode for a guess.
+  2, "A", :barcode => link_rule  // It shows B.
+  3, "A", :order   => link_rule  // Another upload of its file was rejected for A.
+  4, "A", :barcode => link_rule  // It shows B too.
+  5, "B", :order   => link_rule  // It's in a stretch.
+}
+
+test "a link is only made automatically as its pass is aligned" {
+  id = each(rescan_id(1), image_id(2))
+  expect broken_rule(:admin, state => set_link(edit state, id, "A", :order)) == link_rule
+  expect broken_rule(:supervisor, state => set_link(edit state, id, "A", :supervisor)) is none
 }
 
 test "a rescan never changes a tray's count" {
@@ -82,10 +141,10 @@ test "a logged envelope is never forgotten" {
 }
 
 test "a file belongs to at most one envelope" {
-  expect broken_rule(:admin, state => state.images.put(image_id(2), linked("first", "B")))
+  expect broken_rule(:admin, state => state.images.put(rescan_id(9), linked("first", "B")))
     == "a file belongs to at most one envelope"
-  expect broken_rule(:admin, state => state.images.put(image_id(2), linked("first", "A"))) is none
-  expect broken_rule(:admin, state => state.images.put(image_id(2), linked("other", "B"))) is none
+  expect broken_rule(:admin, state => state.images.put(rescan_id(9), linked("first", "A"))) is none
+  expect broken_rule(:admin, state => state.images.put(rescan_id(9), linked("other", "B"))) is none
 }
 
 test "only a supervisor changes a link or settles a conflict" {
