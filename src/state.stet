@@ -1,5 +1,7 @@
 // The stored data, and the rules that it follows. Rows are kept in memory, and each change is
 // synced to a log on disk before its response is sent.
+part invariants
+
 import error
 import json { Json }
 import server/attachments
@@ -62,6 +64,22 @@ pub data ImageIndexes {
 
 pub ImageIndexes is store.Indexes<ImageId, Image> {
   fn add_keys(edit self, _id: ImageId, image: Image) {
+    // A proof can't follow the loop below, so these say which keys the lookups find a row by.
+    claim every key: Text {
+      @envelope.has(key) == ((old @envelope).has(key) or image.is_linked_to(key))
+    }
+
+    claim every key: Text {
+      @file.has(key)
+        == ((old @file).has(key) or image.link is not none and image.upload.file.sha256 == key)
+    }
+
+    claim every key: (Text, Text) {
+      @file_and_rejection.has(key)
+        == ((old @file_and_rejection).has(key)
+          or image.upload.file.sha256 == key.0 and image.rejected_for.any(it => it == key.1))
+    }
+
     file = image.upload.file.sha256
     for envelope in image.rejected_for { @file_and_rejection.add((file, envelope)) }
     link = image.link else return
@@ -125,21 +143,43 @@ pub fn State.images_in(self, tray: Str, pass: Int) -> List<(ImageId, Image)> {
 
 // The images that are linked to this envelope.
 pub fn State.images_of(self, envelope: Str) -> List<(ImageId, Image)> {
+  claim every (id, image) in result {
+    identical(@images.row(id), some(image)) and image.is_linked_to(envelope)
+  }
+
+  claim every id: ImageId {
+    if @is_linked(id, envelope) {
+      any row in result { row.0 == id }
+    }
+  }
+
   @images.all_with_key(it => it.envelope, envelope).to_list()
 }
 
 pub fn State.has_image(self, envelope: Str) -> Bool {
+  claim result == any id: ImageId { @is_linked(id, envelope) }
+
   @images.count_by(it => it.envelope, envelope) > 0
 }
 
 // The envelope that this image's file is linked to, by this upload of it or by another.
 pub fn State.holder_of(self, image: Image) -> EnvelopeNumber? {
+  claim if result is some(holder) {
+    @holds_file(holder, image.upload.file.sha256)
+  } else {
+    every id: ImageId {
+      if @has_file(id, image.upload.file.sha256) { @images.row(id)?.link is none }
+    }
+  }
+
   copies = @images.all_with_key(it => it.file, image.upload.file.sha256).limit(1).values()
   copies.first()?.link?.envelope
 }
 
 // Whether a supervisor has said that this image's file doesn't show the envelope.
 pub fn State.is_rejected(self, image: Image, envelope: Str) -> Bool {
+  claim result == @rejects_file(envelope, image.upload.file.sha256)
+
   @images.count_by(it => it.file_and_rejection, (image.upload.file.sha256, envelope)) > 0
 }
 
@@ -239,6 +279,10 @@ pub State is saved_state.Stored {
       "a decision stays on record",
       decisions.all_old_rows(before.decisions, _ => false),
     )
+
+    if not tx.skips_proof {
+      proved require if before.has_one_envelope_per_file() { after.has_one_envelope_per_file() }
+    }
   }
 }
 

@@ -1,0 +1,48 @@
+// What's true of all the saved rows together. `State.rules` proves that every change keeps these
+// true. Nothing checks them as the server runs, since they read every row.
+part of state
+
+pub proof fn new_state_is_valid() { claim State {}.has_one_envelope_per_file() }
+
+// A file belongs to at most one envelope, however often it's uploaded.
+pub spec fn State.has_one_envelope_per_file(self) -> Bool {
+  every a: ImageId {
+    every b: ImageId {
+      if @images.row(a) is some(one)
+          and @images.row(b) is some(other)
+          and one.upload.file.sha256 == other.upload.file.sha256
+          and one.link is some(link)
+          and other.link is some(other_link) {
+        link.envelope == other_link.envelope
+      }
+    }
+  }
+}
+
+// ## Terms for claims
+
+pub spec fn Image.is_linked_to(self, envelope: Str) -> Bool {
+  @link is some(link) and link.envelope == envelope
+}
+
+pub spec fn State.is_linked(self, id: ImageId, envelope: Str) -> Bool {
+  @images.row(id) is some(image) and image.is_linked_to(envelope)
+}
+
+pub spec fn State.has_file(self, id: ImageId, file: Str) -> Bool {
+  @images.row(id) is some(image) and image.upload.file.sha256 == file
+}
+
+// Some upload of the file is linked to the envelope.
+pub spec fn State.holds_file(self, envelope: Str, file: Str) -> Bool {
+  any id: ImageId { @has_file(id, file) and @is_linked(id, envelope) }
+}
+
+// A supervisor has rejected some upload of the file for the envelope.
+pub spec fn State.rejects_file(self, envelope: Str, file: Str) -> Bool {
+  any id: ImageId {
+    @has_file(id, file)
+      and @images.row(id) is some(image)
+      and image.rejected_for.any(it => it == envelope)
+  }
+}
