@@ -3,7 +3,7 @@ import error
 import json { Json }
 import server/http { Request, Response }
 import server/verbs { Verbs }
-import ./access { Clerk, Supervisor }
+import ./access { Clerk, Role, Supervisor }
 import ./envelopes
 import ./names { EnvelopeNumber }
 import ./paging { Paging }
@@ -44,6 +44,9 @@ fn decide(
   ruling: Ruling,
 ) -> Response {
   database.write(request, supervisor.caller, (state, tx) => {
+    // The route has checked this, but a proof only knows of `tx`.
+    if tx.role < Role.supervisor.rank { fail error.forbidden() }
+
     envelopes.check_logged(state, number)
     if ruling.revision != state.revision(number) {
       fail error.conflict("The envelope has changed. Look at it again.", code: "stale_revision")

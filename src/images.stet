@@ -77,10 +77,12 @@ fn upload(
     edit out,
     database,
     (state, _) => {
-      state.pass(tray, pass).check_open()
+      state.check_open(tray, pass)
       tray
     },
     (state, _, file, file_type) => {
+      // The library has just run the check above again, but a proof doesn't know that.
+      state.check_open(tray, pass)
       if state.images.get(id) is some(earlier) {
         if earlier.upload.file.sha256 != file.sha256 or earlier.upload.barcodes != barcodes {
           fail error.conflict("That position has another image.", code: "position_taken")

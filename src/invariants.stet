@@ -2,7 +2,10 @@
 // true. Nothing checks them as the server runs, since they read every row.
 part of state
 
-pub proof fn new_state_is_valid() { claim State {}.has_one_envelope_per_file() }
+pub proof fn new_state_is_valid() {
+  claim State {}.has_one_envelope_per_file()
+  claim State {}.links_only_aligned_passes()
+}
 
 // A file belongs to at most one envelope, however often it's uploaded.
 pub spec fn State.has_one_envelope_per_file(self) -> Bool {
@@ -16,6 +19,13 @@ pub spec fn State.has_one_envelope_per_file(self) -> Bool {
         link.envelope == other_link.envelope
       }
     }
+  }
+}
+
+// An open pass has no links, so aligning it can't replace one.
+pub spec fn State.links_only_aligned_passes(self) -> Bool {
+  every id: ImageId {
+    if @images.row(id)?.link is not none { @passes.row((id.tray, id.pass))?.report is not none }
   }
 }
 
@@ -44,5 +54,16 @@ pub spec fn State.rejects_file(self, envelope: Str, file: Str) -> Bool {
     @has_file(id, file)
       and @images.row(id) is some(image)
       and image.rejected_for.any(it => it == envelope)
+  }
+}
+
+// Each conflict that was open `before` still is, and has lost none of its disputed images.
+pub spec fn State.keeps_conflicts(self, before: State) -> Bool {
+  every envelope: EnvelopeNumber {
+    if before.conflicts.row(envelope) is some(was) {
+      @conflicts.row(envelope) is some(conflict)
+        and conflict.opened_at == was.opened_at
+        and was.disputed.is_prefix_of(conflict.disputed)
+    }
   }
 }

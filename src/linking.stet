@@ -4,13 +4,19 @@ import ./state { Conflict, Image, ImageId, Link, State }
 
 // `links[i]` is the envelope that the pass found for the image at position i + 1.
 pub fn add_links(edit state: State, tray: Str, pass: Int, links: [EnvelopeNumber?], now: Moment) {
+  claim state.keeps_conflicts(old state)
+
   for i, link in links {
+    invariant state.keeps_conflicts(old state)
+
     if link is some(envelope) {
       add_link(edit state, ImageId { tray, pass, position: i + 1 }, envelope, now)
     }
   }
 
   for envelope in Set.of(links.filter_map(link => link)) {
+    invariant state.keeps_conflicts(old state)
+
     if passes_disagree(state.images_of(envelope)) { open_conflict(edit state, envelope, none, now) }
   }
 }

@@ -187,6 +187,24 @@ test "an upload that races with aligning is either part of the result or refused
   })
 }
 
+test "an upload that's still arriving when its pass is aligned is refused" with scenarios {
+  with_server(() => {
+    olga = hire("olga", "operator")
+    pass = upload(olga, "T1", "A B", "A")
+    [late, aligned] = tasks.map_index(2, i => {
+      if i == 0 {
+        return put_image(olga.with_slow_body(4s), pass, 2, "B", png("late"))
+      }
+
+      _ = tasks.sleep(2s)
+      align(olga, pass, 1)
+    }) else panic("there are two calls")
+
+    expect aligned.status() == 200 and late.text_at("error") == "pass_aligned"
+    expect olga.get("{pass}/images/2").status() == 404
+  })
+}
+
 test "a file that comes twice in a pass isn't linked" with scenarios {
   with_server(() => {
     olga = hire("olga", "operator")

@@ -47,8 +47,8 @@ fn put_log(
   log: MachineLog,
 ) -> Response {
   database.write(request, operator.caller, (state, _) => {
+    state.check_open(tray, pass)
     var row = state.pass(tray, pass)
-    row.check_open()
     row.log = log.envelopes
     state.passes.put((tray, pass), row)
     http.empty(204)

@@ -122,9 +122,9 @@ pub State is store.Tables
 // Fails with 404 if there's no such pass.
 pub fn State.pass(self, tray: Str, number: Int) -> Pass { error.found(@passes.get((tray, number))) }
 
-// Fails with 409 if the pass is aligned, since it then takes no more uploads.
-pub fn Pass.check_open(self) {
-  if @report is not none {
+// Fails with 404 if there's no such pass, and 409 if it's aligned and so takes no more uploads.
+pub fn State.check_open(self, tray: Str, number: Int) {
+  if error.found(@passes.read((tray, number), pass => pass.report is not none)) {
     fail error.conflict("This pass is already aligned. Open another.", code: "pass_aligned")
   }
 }
@@ -234,7 +234,9 @@ pub State is saved_state.Stored {
       earlier is not none or after.is_open(id.tray, id.pass)
     })
 
-    tx.guard_rule("only an open pass takes a new image", only_open_passes_grow)
+    kept_only_open_passes_grow =
+      tx.keeps_rule("only an open pass takes a new image", only_open_passes_grow)
+    proved require kept_only_open_passes_grow
 
     links_are_founded = images.all_changes(before.images, (id, earlier, changed) => {
       image = changed else return true
@@ -270,18 +272,17 @@ pub State is saved_state.Stored {
         (_, earlier, conflict) => settles_nothing(earlier, conflict),
       )
       and decisions.all_changes(before.decisions, (_, _, _) => false)
-    tx.guard_rule(
-      "only a supervisor changes a link or settles a conflict",
-      tx.role >= Role.supervisor.rank or only_adds,
-    )
+    is_permitted = tx.role >= Role.supervisor.rank or only_adds
+    tx.guard_rule("only a supervisor changes a link or settles a conflict", is_permitted)
 
-    tx.guard_rule(
-      "a decision stays on record",
-      decisions.all_old_rows(before.decisions, _ => false),
-    )
+    decisions_stay = decisions.all_old_rows(before.decisions, _ => false)
+    kept_decisions_stay = tx.keeps_rule("a decision stays on record", decisions_stay)
+    proved require kept_decisions_stay
 
     if not tx.skips_proof {
       proved require if before.has_one_envelope_per_file() { after.has_one_envelope_per_file() }
+      proved require if before.links_only_aligned_passes() { after.links_only_aligned_passes() }
+      proved require if before.links_only_aligned_passes() { is_permitted }
     }
   }
 }
