@@ -9,8 +9,10 @@ import ./alignment { max_pass_size }
 import ./linking
 import ./names { EnvelopeNumber, TrayName }
 import ./reports { PassView }
-import ./review { Review }
-import ./state { database, Image, ImageId, Report, Sighting, State, Tray }
+import ./review { Reviewed }
+import ./state {
+  barcodes_allow, pass_allows, database, Image, ImageId, Report, Sighting, State, Tray,
+}
 
 pub fn add_routes(edit router: http.Router<Text>) {
   router.write("POST /trays/:tray/passes/:pass/align", align)
@@ -32,16 +34,15 @@ fn align(
   (log, images) =
     database.read(request, state => (state.pass(tray, pass).log, state.images_in(tray, pass)))
   check_complete(log, images, expected.image_count)
-  found = request.compute(() => review_uploads(log, images))
+  reviewed = request.compute(() => review_uploads(log, images))
 
   database.change(rules.caller(operator.caller), (state, tx) => {
-    // An image is never replaced, so the same count means the same images.
     current = state.pass(tray, pass)
-    if current.log != log or state.images_in(tray, pass).size != images.size {
+    if current.log != reviewed.log or not state.has_barcodes(tray, pass, reviewed.images) {
       fail error.conflict("The pass changed while it was being aligned.", code: "pass_changed")
     }
 
-    if current.report is none { save_review(edit state, tray, pass, found, tx.now) }
+    if current.report is none { save_review(edit state, tray, pass, reviewed, tx.now) }
   })
 
   database.read(request, state => reports.pass_view(state, tray, pass))
@@ -61,23 +62,53 @@ fn check_complete(log: [EnvelopeNumber], images: [(ImageId, Image)], image_count
   }
 }
 
-fn review_uploads(log: [EnvelopeNumber], images: [(ImageId, Image)]) -> Review {
+fn review_uploads(log: [EnvelopeNumber], images: [(ImageId, Image)]) -> Reviewed {
   var copies = Map<Text, Int>(), repeats = Set<Int>()
   for (_, image) in images { copies.increment(image.upload.file.sha256) }
   for i, (_, image) in images {
     if copies[image.upload.file.sha256] > 1 { repeats.add(i) }
   }
 
-  review.review(log, images.map(((_, image)) => image.upload.barcodes), repeats)
+  Reviewed(log, images.map(((_, image)) => image.upload.barcodes), repeats)
 }
 
-fn save_review(edit state: State, tray: Str, number: Int, found: Review, now: Moment) {
+fn save_review(edit state: State, tray: Str, number: Int, reviewed: Reviewed, now: Moment) {
+  proved require state.passes.row((tray, number))?.log == reviewed.log
+  proved require state.is_whole_pass(tray, number, reviewed.images)
+  claim if succeeds { state.adds_only_certain_links(old state) }
+  claim if succeeds {
+    every id: ImageId {
+      if state.images.row(id) is some(image)
+          and image.link is some(link)
+          and (old state).images.row(id)?.link != link {
+        id.tray == tray
+          and id.pass == number
+          and state.passes.row((tray, number)) is some(pass)
+          and pass_allows(pass, id, link)
+          and barcodes_allow(image.upload.barcodes, link)
+      }
+    }
+  }
+
   var pass = state.pass(tray, number)
   round = count_envelopes(edit state, tray, pass.log)
-  pass.report = Report { round, aligned_at: now, stretches: found.stretches }
+  pass.report = Report { round, aligned_at: now, stretches: reviewed.found.stretches }
   state.passes.put((tray, number), pass)
 
-  linking.add_links(edit state, tray, number, found.links, now)
+  linking.add_links(edit state, tray, number, reviewed.found.links, now)
+  prove state.is_whole_pass(tray, number, reviewed.images)
+  prove state.passes.row((tray, number))?.log == reviewed.log
+  prove every id: ImageId {
+    if state.images.row(id) is some(image)
+        and image.link is some(link)
+        and (old state).images.row(id)?.link != link {
+      id.tray == tray
+        and id.pass == number
+        and 1 <= id.position <= reviewed.images.size
+        and reviewed.found.links[id.position - 1] == link.envelope
+        and image.upload.barcodes == reviewed.images[id.position - 1]
+    }
+  }
 }
 
 // Records that one more of the tray's passes has logged these envelopes, and returns its round.

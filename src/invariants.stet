@@ -29,7 +29,31 @@ pub spec fn State.links_only_aligned_passes(self) -> Bool {
   }
 }
 
+// Each automatic link that wasn't there `before` is one that every best alignment of its pass's
+// saved log and saved images agrees on. Other rules keep that log and those images from changing.
+pub spec fn State.adds_only_certain_links(self, before: State) -> Bool {
+  every id: ImageId {
+    if @images.row(id)?.link is some(link)
+        and link.basis is not :supervisor
+        and before.images.row(id)?.link != link {
+      @passes.row((id.tray, id.pass)) is some(pass) and any images: List<Barcodes> {
+        @is_whole_pass(id.tray, id.pass, images) and any j in 0..pass.log.size {
+          pass.log[j] == link.envelope
+            and alignment.is_certain(pass.log, images, id.position - 1, j)
+        }
+      }
+    }
+  }
+}
+
 // ## Terms for claims
+
+// `images` has the barcodes of each of the pass's images, in order, with none left out.
+pub spec fn State.is_whole_pass(self, tray: Text, pass: Int, images: [Barcodes]) -> Bool {
+  images.size <= max_pass_size and every i in 0..max_pass_size {
+    @images.row(ImageId { tray, pass, position: i + 1 })?.upload.barcodes == images.get(i)
+  }
+}
 
 pub spec fn Image.is_linked_to(self, envelope: Str) -> Bool {
   @link is some(link) and link.envelope == envelope

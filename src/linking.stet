@@ -1,12 +1,14 @@
 // Adds a pass's links to those of the earlier passes, and opens a conflict where they disagree.
 import ./names { EnvelopeNumber }
-import ./state { Conflict, Image, ImageId, Link, State }
+import ./state { Basis, Conflict, Image, ImageId, Link, State }
 
 // `links[i]` is the envelope that the pass found for the image at position i + 1.
 pub fn add_links(edit state: State, tray: Str, pass: Int, links: [EnvelopeNumber?], now: Moment) {
   claim state.keeps_conflicts(old state)
+  claim adds_only(old state, state, tray, pass, links)
 
   for i, link in links {
+    invariant adds_only(old state, state, tray, pass, links)
     invariant state.keeps_conflicts(old state)
 
     if link is some(envelope) {
@@ -18,6 +20,29 @@ pub fn add_links(edit state: State, tray: Str, pass: Int, links: [EnvelopeNumber
     invariant state.keeps_conflicts(old state)
 
     if passes_disagree(state.images_of(envelope)) { open_conflict(edit state, envelope, none, now) }
+  }
+}
+
+// No image has changed, but for getting the link that was found for it.
+spec fn adds_only(
+  before: State,
+  after: State,
+  tray: Str,
+  pass: Int,
+  links: [EnvelopeNumber?],
+) -> Bool {
+  every id: ImageId {
+    identical(after.images.row(id), before.images.row(id))
+      or (id.tray == tray
+        and id.pass == pass
+        and 1 <= id.position <= links.size
+        and before.images.row(id) is some(was)
+        and after.images.row(id) is some(image)
+        and image.link is some(link)
+        and identical(image, Image { ..was, link })
+        and links[id.position - 1] == link.envelope
+        and link.basis == (if was.upload.barcodes.is_empty() { Basis.order } else { Basis.barcode })
+        and not before.rejects_file(link.envelope, was.upload.file.sha256))
   }
 }
 

@@ -31,6 +31,33 @@ pub data Stretch { entries: Span, images: Span, problems: List<Problem> = [] }
 // `links[i]` is the envelope that image i belongs to.
 pub data Review { links: List<EnvelopeNumber?>, stretches: List<Stretch> }
 
+// A review, with what it was made from. A pass is reviewed outside the change that saves it, so
+// this carries the claims of `review` into that change.
+pub type Reviewed {
+  pub readonly log: List<EnvelopeNumber>,
+  pub readonly images: List<Barcodes>,
+  pub readonly found: Review,
+}
+  claim @found.links.size == @images.size and @images.size <= alignment.max_pass_size
+  claim every i in 0..@images.size {
+    if @found.links[i] is some(envelope) {
+      (any j in 0..@log.size {
+        @log[j] == envelope and alignment.is_certain(@log, @images, i, j)
+      })
+        and (every barcode in @images[i] { barcode == envelope })
+        and (every held in @found.stretches { not (held.images.start <= i < held.images.end) })
+    }
+  }
+
+pub fn Reviewed.new(
+  take log: List<EnvelopeNumber>,
+  take images: List<Barcodes>,
+  repeats: Set<Int>,
+) -> Reviewed {
+  found = review(log, images, repeats)
+  Reviewed { log, images, found }
+}
+
 // `repeats` has the index of each image whose file comes more than once in the pass.
 pub fn review(log: [EnvelopeNumber], images: [Barcodes], repeats: Set<Int>) -> Review {
   require log.size <= alignment.max_pass_size and images.size <= alignment.max_pass_size
@@ -49,6 +76,13 @@ pub fn review(log: [EnvelopeNumber], images: [Barcodes], repeats: Set<Int>) -> R
   claim every i in 0..images.size {
     if result.links[i] is some(envelope) {
       every barcode in images[i] { barcode == envelope }
+    }
+  }
+
+  // An image in a reported stretch is never linked.
+  claim every i in 0..images.size {
+    if result.links[i] is not none {
+      every held in result.stretches { not (held.images.start <= i < held.images.end) }
     }
   }
 

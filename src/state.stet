@@ -141,6 +141,19 @@ pub fn State.images_in(self, tray: Str, pass: Int) -> List<(ImageId, Image)> {
   @images.all().from(first).through(last).to_list()
 }
 
+// Whether the pass's images are at positions 1 to `expected.size`, and have these barcodes.
+pub fn State.has_barcodes(self, tray: Str, pass: Int, expected: [Barcodes]) -> Bool {
+  require expected.size <= max_pass_size
+  claim result == @is_whole_pass(tray, pass, expected)
+
+  for i in 0..max_pass_size {
+    saved = @images.read(ImageId { tray, pass, position: i + 1 }, image => image.upload.barcodes)
+    if saved != expected.get(i) { return false }
+  }
+
+  true
+}
+
 // The images that are linked to this envelope.
 pub fn State.images_of(self, envelope: Str) -> List<(ImageId, Image)> {
   claim every (id, image) in result {
@@ -283,19 +296,21 @@ pub State is saved_state.Stored {
       proved require if before.has_one_envelope_per_file() { after.has_one_envelope_per_file() }
       proved require if before.links_only_aligned_passes() { after.links_only_aligned_passes() }
       proved require if before.links_only_aligned_passes() { is_permitted }
+      proved require links_are_founded
+      proved require after.adds_only_certain_links(before)
     }
   }
 }
 
 // Whether the pass is aligned, has logged the envelope, and reports no problem around this image.
-fn pass_allows(pass: Pass, id: ImageId, link: Link) -> Bool {
+pub fn pass_allows(pass: Pass, id: ImageId, link: Link) -> Bool {
   report = pass.report else return false
   pass.log.has(link.envelope)
     and report.stretches.all(held => not (held.images.start < id.position <= held.images.end))
 }
 
 // Whether the image shows no other envelope's barcode, and the link says truly what it rests on.
-fn barcodes_allow(barcodes: Barcodes, link: Link) -> Bool {
+pub fn barcodes_allow(barcodes: Barcodes, link: Link) -> Bool {
   barcodes.all(barcode => barcode == link.envelope)
     and (link.basis is :order) == barcodes.is_empty()
 }
