@@ -73,8 +73,22 @@ fn review_uploads(log: [EnvelopeNumber], images: [(ImageId, Image)]) -> Reviewed
 }
 
 fn save_review(edit state: State, tray: Str, number: Int, reviewed: Reviewed, now: Moment) {
-  proved require state.passes.row((tray, number))?.log == reviewed.log
+  proved require state.passes.row((tray, number)) is some(pass)
+    and pass.report is none
+    and pass.log == reviewed.log
   proved require state.is_whole_pass(tray, number, reviewed.images)
+
+  // What's saved is what the review found, and no more.
+  claim if succeeds {
+    state.passes.row((tray, number))?.report?.stretches == reviewed.found.stretches
+      and linking.adds_only(old state, state, tray, number, reviewed.found.links)
+  }
+
+  claim if succeeds and (old state).links_only_aligned_passes() {
+    linking.saves_all(state, tray, number, reviewed.found.links)
+  }
+
+  // The proof of `State.rules` needs these.
   claim if succeeds { state.adds_only_certain_links(old state) }
   claim if succeeds {
     every id: ImageId {

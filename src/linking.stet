@@ -6,10 +6,18 @@ import ./state { Basis, Conflict, Image, ImageId, Link, State }
 pub fn add_links(edit state: State, tray: Str, pass: Int, links: [EnvelopeNumber?], now: Moment) {
   claim state.keeps_conflicts(old state)
   claim adds_only(old state, state, tray, pass, links)
+  claim if has_no_links(old state, tray, pass) { saves_all(state, tray, pass, links) }
 
   for i, link in links {
-    invariant adds_only(old state, state, tray, pass, links)
     invariant state.keeps_conflicts(old state)
+    invariant adds_only(old state, state, tray, pass, links)
+    invariant if has_no_links(old state, tray, pass) {
+      every k in 0..i {
+        if links[k] is some(envelope) {
+          is_saved(state, ImageId { tray, pass, position: k + 1 }, envelope)
+        }
+      }
+    }
 
     if link is some(envelope) {
       add_link(edit state, ImageId { tray, pass, position: i + 1 }, envelope, now)
@@ -18,35 +26,15 @@ pub fn add_links(edit state: State, tray: Str, pass: Int, links: [EnvelopeNumber
 
   for envelope in Set.of(links.filter_map(link => link)) {
     invariant state.keeps_conflicts(old state)
+    invariant if has_no_links(old state, tray, pass) { saves_all(state, tray, pass, links) }
 
     if passes_disagree(state.images_of(envelope)) { open_conflict(edit state, envelope, none, now) }
   }
 }
 
-// No image has changed, but for getting the link that was found for it.
-spec fn adds_only(
-  before: State,
-  after: State,
-  tray: Str,
-  pass: Int,
-  links: [EnvelopeNumber?],
-) -> Bool {
-  every id: ImageId {
-    identical(after.images.row(id), before.images.row(id))
-      or (id.tray == tray
-        and id.pass == pass
-        and 1 <= id.position <= links.size
-        and before.images.row(id) is some(was)
-        and after.images.row(id) is some(image)
-        and image.link is some(link)
-        and identical(image, Image { ..was, link })
-        and links[id.position - 1] == link.envelope
-        and link.basis == (if was.upload.barcodes.is_empty() { Basis.order } else { Basis.barcode })
-        and not before.rejects_file(link.envelope, was.upload.file.sha256))
-  }
-}
-
 fn add_link(edit state: State, id: ImageId, envelope: EnvelopeNumber, now: Moment) {
+  claim is_saved(state, id, envelope)
+
   var image = state.images.get(id) else panic("the pass was complete")
   if state.holder_of(image) is some(holder) and holder != envelope {
     // Either pass may be the wrong one.
@@ -80,4 +68,59 @@ fn open_conflict(edit state: State, envelope: EnvelopeNumber, disputed: ImageId?
   if disputed is some(id) { conflict.disputed.push(id) }
   state.conflicts.put(envelope, conflict)
   state.revise(envelope)
+}
+
+// ## Terms for claims
+
+// No image has changed, but for getting the link that was found for it.
+pub spec fn adds_only(
+  before: State,
+  after: State,
+  tray: Str,
+  pass: Int,
+  links: [EnvelopeNumber?],
+) -> Bool {
+  every id: ImageId {
+    identical(after.images.row(id), before.images.row(id))
+      or (id.tray == tray
+        and id.pass == pass
+        and 1 <= id.position <= links.size
+        and before.images.row(id) is some(was)
+        and after.images.row(id) is some(image)
+        and image.link is some(link)
+        and identical(image, Image { ..was, link })
+        and links[id.position - 1] == link.envelope
+        and link.basis == (if was.upload.barcodes.is_empty() { Basis.order } else { Basis.barcode })
+        and not before.rejects_file(link.envelope, was.upload.file.sha256))
+  }
+}
+
+// No link that was found is dropped.
+pub spec fn saves_all(state: State, tray: Text, pass: Int, links: [EnvelopeNumber?]) -> Bool {
+  every i in 0..links.size {
+    if links[i] is some(envelope) {
+      is_saved(state, ImageId { tray, pass, position: i + 1 }, envelope)
+    }
+  }
+}
+
+// The image is linked to the envelope. Or else its file is another's or was rejected for this one,
+// and the envelope's conflict lists it.
+spec fn is_saved(state: State, id: ImageId, envelope: EnvelopeNumber) -> Bool {
+  image = state.images.row(id) else return false
+  file = image.upload.file.sha256
+  image.is_linked_to(envelope)
+    or (state.conflicts.row(envelope) is some(conflict)
+      and conflict.disputed.has(id)
+      and (state.rejects_file(envelope, file) or any other: ImageId {
+        state.has_file(other, file)
+          and state.images.row(other)?.link is some(link)
+          and link.envelope != envelope
+      }))
+}
+
+spec fn has_no_links(state: State, tray: Str, pass: Int) -> Bool {
+  every id: ImageId {
+    if id.tray == tray and id.pass == pass { state.images.row(id)?.link is none }
+  }
 }
