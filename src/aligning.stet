@@ -11,7 +11,7 @@ import ./names { EnvelopeNumber, TrayName }
 import ./reports { PassView }
 import ./review { Reviewed }
 import ./state {
-  barcodes_allow, pass_allows, database, Image, ImageId, Report, Sighting, State, Tray,
+  barcodes_allow, pass_allows, database, distinct, Image, ImageId, Report, Sighting, State, Tray,
 }
 
 pub fn add_routes(edit router: http.Router<Text>) {
@@ -89,6 +89,7 @@ fn save_review(edit state: State, tray: Str, number: Int, reviewed: Reviewed, no
   }
 
   // The proof of `State.rules` needs these.
+  claim if succeeds and (old state).trays_match_logs() { state.trays_match_logs() }
   claim if succeeds { state.adds_only_certain_links(old state) }
   claim if succeeds {
     every id: ImageId {
@@ -127,19 +128,57 @@ fn save_review(edit state: State, tray: Str, number: Int, reviewed: Reviewed, no
 
 // Records that one more of the tray's passes has logged these envelopes, and returns its round.
 fn count_envelopes(edit state: State, tray: Str, log: [EnvelopeNumber]) -> Int {
-  var counts = state.trays.get(tray) else Tray { logged: Set.of(log).size, rounds: 0 }
+  claim result == ((old state).trays.row(tray)?.rounds else 0) + 1
+  claim state.trays.differs_only_at((old state).trays, tray)
+  claim state.trays.row(tray) is some(counts)
+    and counts.rounds == result
+    and counts.logged == ((old state).trays.row(tray)?.logged else distinct(log))
+  claim adds_sightings(old state, state, tray, log, result)
+
+  var counts = state.trays.get(tray) else Tray { logged: count_distinct(log), rounds: 0 }
   counts.rounds += 1
   round = counts.rounds
   state.trays.put(tray, counts)
 
-  for envelope in log {
-    invariant every key: (Text, EnvelopeNumber) {
-      if (old state).sightings.row(key) is not none { state.sightings.row(key) is not none }
-    }
+  for done, envelope in log {
+    invariant adds_sightings(old state, state, tray, log[..done], round)
 
     first_round = state.sightings.get((tray, envelope))?.first_round else round
     state.sightings.put((tray, envelope), Sighting { first_round, last_round: round })
   }
 
   round
+}
+
+fn count_distinct(log: [EnvelopeNumber]) -> Int {
+  claim result == distinct(log)
+
+  var seen = Set<EnvelopeNumber>()
+  for done, envelope in log {
+    invariant seen.size == distinct(log[..done])
+    invariant every other: EnvelopeNumber { seen.has(other) == log[..done].has(other) }
+
+    seen.add(envelope)
+  }
+
+  seen.size
+}
+
+// Each of these envelopes is now sighted in this round, and no other sighting has changed.
+spec fn adds_sightings(
+  before: State,
+  after: State,
+  tray: Str,
+  log: [EnvelopeNumber],
+  round: Int,
+) -> Bool {
+  every key: (Text, EnvelopeNumber) {
+    if key.0 == tray and log.has(key.1) {
+      after.sightings.row(key) is some(seen)
+        and seen.last_round == round
+        and seen.first_round == (before.sightings.row(key)?.first_round else round)
+    } else {
+      after.sightings.row(key) == before.sightings.row(key)
+    }
+  }
 }

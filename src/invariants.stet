@@ -5,6 +5,7 @@ part of state
 pub proof fn new_state_is_valid() {
   claim State {}.has_one_envelope_per_file()
   claim State {}.links_only_aligned_passes()
+  claim State {}.trays_match_logs()
 }
 
 // A file belongs to at most one envelope, however often it's uploaded.
@@ -46,7 +47,77 @@ pub spec fn State.adds_only_certain_links(self, before: State) -> Bool {
   }
 }
 
+// The tables `trays` and `sightings` say just what the aligned passes' logs do.
+pub spec fn State.trays_match_logs(self) -> Bool {
+  @has_ordered_rounds()
+    and @counts_first_logs()
+    and @sights_each_logged_envelope()
+    and @sights_only_logged_envelopes()
+}
+
+// A tray's aligned passes have different rounds, and the first to be aligned has round 1.
+pub spec fn State.has_ordered_rounds(self) -> Bool {
+  (every key: (Text, Int) {
+    if @passes.row(key)?.report?.round is some(round) {
+      @trays.row(key.0) is some(counts)
+        and 1 <= round <= counts.rounds
+        and every other: (Text, Int) {
+          if other.0 == key.0 and @passes.row(other)?.report?.round == round { other == key }
+        }
+    }
+  })
+    and every tray: Text {
+      if @trays.row(tray) is not none {
+        any key: (Text, Int) { key.0 == tray and @passes.row(key)?.report?.round == 1 }
+      }
+    }
+}
+
+// A tray's count is the number of distinct envelopes in its first aligned log.
+pub spec fn State.counts_first_logs(self) -> Bool {
+  every key: (Text, Int) {
+    if @passes.row(key) is some(pass) and pass.report?.round == 1 {
+      @trays.row(key.0)?.logged == distinct(pass.log)
+    }
+  }
+}
+
+pub spec fn State.sights_each_logged_envelope(self) -> Bool {
+  every key: (Text, Int) {
+    if @passes.row(key) is some(pass) and pass.report is some(report) {
+      every envelope in pass.log {
+        @sightings.row((key.0, envelope)) is some(seen)
+          and seen.first_round <= report.round <= seen.last_round
+      }
+    }
+  }
+}
+
+pub spec fn State.sights_only_logged_envelopes(self) -> Bool {
+  every key: (Text, EnvelopeNumber) {
+    if @sightings.row(key) is some(seen) {
+      @is_logged_in(key.0, seen.first_round, key.1) and @is_logged_in(key.0, seen.last_round, key.1)
+    }
+  }
+}
+
 // ## Terms for claims
+
+// The number of different envelopes in a log.
+pub spec fn distinct(log: [EnvelopeNumber]) -> Int {
+  last = log.last() else return 0
+  earlier = log[..log.size - 1]
+  distinct(earlier) + if earlier.has(last) { 0 } else { 1 }
+}
+
+pub spec fn State.is_logged_in(self, tray: Text, round: Int, envelope: EnvelopeNumber) -> Bool {
+  any key: (Text, Int) {
+    key.0 == tray
+      and @passes.row(key) is some(pass)
+      and pass.report?.round == round
+      and pass.log.has(envelope)
+  }
+}
 
 // `images` has the barcodes of each of the pass's images, in order, with none left out.
 pub spec fn State.is_whole_pass(self, tray: Text, pass: Int, images: [Barcodes]) -> Bool {

@@ -298,6 +298,7 @@ pub State is saved_state.Stored {
       proved require if before.links_only_aligned_passes() { is_permitted }
       proved require links_are_founded
       proved require after.adds_only_certain_links(before)
+      proved require if before.trays_match_logs() { after.trays_match_logs() }
     }
   }
 }
