@@ -134,6 +134,10 @@ pub spec fn State.is_linked(self, id: ImageId, envelope: Str) -> Bool {
   @images.row(id) is some(image) and image.is_linked_to(envelope)
 }
 
+pub spec fn State.has_linked_image(self, envelope: Str) -> Bool {
+  any id: ImageId { @is_linked(id, envelope) }
+}
+
 pub spec fn State.has_file(self, id: ImageId, file: Str) -> Bool {
   @images.row(id) is some(image) and image.upload.file.sha256 == file
 }

@@ -170,7 +170,7 @@ pub fn State.images_of(self, envelope: Str) -> List<(ImageId, Image)> {
 }
 
 pub fn State.has_image(self, envelope: Str) -> Bool {
-  claim result == any id: ImageId { @is_linked(id, envelope) }
+  claim result == @has_linked_image(envelope)
 
   @images.count_by(it => it.envelope, envelope) > 0
 }

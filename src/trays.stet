@@ -8,7 +8,7 @@ import ./names { EnvelopeNumber, TrayName }
 import ./paging { Paging }
 import ./reports { StretchView }
 import ./review
-import ./state { database, State }
+import ./state { database, distinct, State }
 
 pub fn add_routes(edit router: http.Router<Text>) {
   router.read("GET /trays", list)
@@ -50,10 +50,50 @@ fn show(_: Clerk, request: Request, tray: TrayName) -> TrayView {
 }
 
 fn view(state: State, tray: Str) -> TrayView {
+  // No gap is hidden: each logged envelope has an image, or is listed as having none.
+  claim if succeeds and state.trays_match_logs() {
+    every envelope: EnvelopeNumber {
+      result.envelopes_without_image.has(envelope)
+        == (is_logged(state, tray, envelope) and not state.has_linked_image(envelope))
+    }
+  }
+
+  claim if succeeds {
+    result.needs_another_pass == (result.envelopes_without_image.size + result.stretches.size > 0)
+  }
+
+  // The count is that of the first aligned log. What only rescans have logged is listed apart.
+  claim if succeeds and state.trays_match_logs() {
+    every key: (Text, Int) {
+      if key.0 == tray and state.passes.row(key) is some(first) and first.report?.round == 1 {
+        result.envelopes_logged == distinct(first.log) and every envelope: EnvelopeNumber {
+          result.found_on_rescan.has(envelope)
+            == (is_logged(state, tray, envelope) and not first.log.has(envelope))
+        }
+      }
+    }
+  }
+
+  claim fails == every key: (Text, Int) { key.0 != tray or state.passes.row(key) is none }
+
   if state.passes.count_under(tray) == 0 { fail error.not_found() }
 
   var shown = TrayView { tray, envelopes_logged: state.trays.get(tray)?.logged }
   for row in state.sightings.all().under(tray) {
+    invariant every number: EnvelopeNumber {
+      shown.envelopes_without_image.has(number)
+        == (state.sightings.row((tray, number)) is not none
+          and not _rest.rows_left().has((tray, number))
+          and not state.has_linked_image(number))
+    }
+
+    invariant every number: EnvelopeNumber {
+      shown.found_on_rescan.has(number)
+        == (state.sightings.row((tray, number)) is some(seen)
+          and not _rest.rows_left().has((tray, number))
+          and seen.first_round > 1)
+    }
+
     envelope = row.key().1
     if row.value().first_round > 1 { shown.found_on_rescan.push(envelope) }
     if not state.has_image(envelope) { shown.envelopes_without_image.push(envelope) }
@@ -94,4 +134,16 @@ fn is_open(state: State, tray: Str, round: Int, stretch: StretchView) -> Bool {
 fn last_round(state: State, tray: Str, envelope: EnvelopeNumber) -> Int {
   state.sightings.get((tray, envelope))?.last_round
     else panic("an aligned log's envelopes are sighted")
+}
+
+// ## Terms for claims
+
+// One of the tray's aligned passes has logged the envelope.
+spec fn is_logged(state: State, tray: Str, envelope: EnvelopeNumber) -> Bool {
+  any key: (Text, Int) {
+    key.0 == tray
+      and state.passes.row(key) is some(pass)
+      and pass.report is not none
+      and pass.log.has(envelope)
+  }
 }
