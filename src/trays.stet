@@ -7,8 +7,8 @@ import ./access { Clerk }
 import ./names { EnvelopeNumber, TrayName }
 import ./paging { Paging }
 import ./reports { StretchView }
-import ./review
-import ./state { database, distinct, State }
+import ./review { Stretch }
+import ./state { database, distinct, Pass, State }
 
 pub fn add_routes(edit router: http.Router<Text>) {
   router.read("GET /trays", list)
@@ -54,7 +54,16 @@ fn view(state: State, tray: Str) -> TrayView {
   claim if succeeds and state.trays_match_logs() {
     every envelope: EnvelopeNumber {
       result.envelopes_without_image.has(envelope)
-        == (is_logged(state, tray, envelope) and not state.has_linked_image(envelope))
+        == (is_logged_after(state, tray, 0, envelope) and not state.has_linked_image(envelope))
+    }
+  }
+
+  // Nor is a stretch hidden before it's resolved.
+  claim if succeeds and state.trays_match_logs() {
+    every key: (Text, Int) {
+      if key.0 == tray and state.passes.row(key) is some(pass) {
+        shows_unresolved(state, tray, key.1, pass, result.stretches)
+      }
     }
   }
 
@@ -68,7 +77,7 @@ fn view(state: State, tray: Str) -> TrayView {
       if key.0 == tray and state.passes.row(key) is some(first) and first.report?.round == 1 {
         result.envelopes_logged == distinct(first.log) and every envelope: EnvelopeNumber {
           result.found_on_rescan.has(envelope)
-            == (is_logged(state, tray, envelope) and not first.log.has(envelope))
+            == (is_logged_after(state, tray, 0, envelope) and not first.log.has(envelope))
         }
       }
     }
@@ -100,6 +109,16 @@ fn view(state: State, tray: Str) -> TrayView {
   }
 
   for row in state.passes.all().under(tray) {
+    invariant if state.trays_match_logs() {
+      every key: (Text, Int) {
+        if key.0 == tray
+            and not _rest.rows_left().has(key)
+            and state.passes.row(key) is some(done) {
+          shows_unresolved(state, tray, key.1, done, shown.stretches)
+        }
+      }
+    }
+
     (number, pass) = (row.key().1, row.value())
     shown.passes.push(PassSummary {
       pass: number,
@@ -107,14 +126,34 @@ fn view(state: State, tray: Str) -> TrayView {
       aligned_at: pass.report?.aligned_at,
     })
 
-    report = pass.report else continue
-    stretches = report.stretches.map(stretch => reports.stretch_view(number, pass.log, stretch))
-    shown.stretches.append(stretches.filter(stretch => is_open(state, tray, report.round, stretch)))
+    prove if state.trays_match_logs() { knows_rescans(state, tray, pass) }
+    shown.stretches.append(open_stretches(state, tray, number, pass))
   }
 
   shown.needs_another_pass =
     not shown.envelopes_without_image.is_empty() or not shown.stretches.is_empty()
   shown
+}
+
+fn open_stretches(state: State, tray: Str, number: Int, pass: Pass) -> List<StretchView> {
+  claim if knows_rescans(state, tray, pass) { shows_unresolved(state, tray, number, pass, result) }
+
+  report = pass.report else return []
+  var open = List<StretchView>()
+  for done, stretch in report.stretches {
+    invariant every earlier in report.stretches[..done] {
+      if knows_rescans(state, tray, pass)
+          and is_unresolved(state, tray, pass.log, report.round, earlier) {
+        any it in open { describes(it, number, pass.log, earlier) }
+      }
+    }
+
+    shown = reports.stretch_view(number, pass.log, stretch)
+    prove describes(shown, number, pass.log, stretch)
+    if is_open(state, tray, report.round, shown) { open.push(shown) }
+  }
+
+  open
 }
 
 // Whether a stretch from this round still needs another pass. A rescan that goes wrong too reports
@@ -138,12 +177,73 @@ fn last_round(state: State, tray: Str, envelope: EnvelopeNumber) -> Int {
 
 // ## Terms for claims
 
-// One of the tray's aligned passes has logged the envelope.
-spec fn is_logged(state: State, tray: Str, envelope: EnvelopeNumber) -> Bool {
+// A pass of the tray that was aligned after this round has logged the envelope. Round 0 is before
+// any.
+spec fn is_logged_after(state: State, tray: Str, round: Int, envelope: EnvelopeNumber) -> Bool {
   any key: (Text, Int) {
     key.0 == tray
       and state.passes.row(key) is some(pass)
-      and pass.report is not none
+      and pass.report is some(report)
+      and report.round > round
       and pass.log.has(envelope)
+  }
+}
+
+// `shown` has each of this pass's stretches that's unresolved.
+spec fn shows_unresolved(
+  state: State,
+  tray: Str,
+  number: Int,
+  pass: Pass,
+  shown: [StretchView],
+) -> Bool {
+  report = pass.report else return true
+  every stretch in report.stretches {
+    if is_unresolved(state, tray, pass.log, report.round, stretch) {
+      any it in shown { describes(it, number, pass.log, stretch) }
+    }
+  }
+}
+
+// No later pass has logged one of the stretch's envelopes, which has no image. Or the stretch may
+// hide an envelope, and no later pass has logged one of its envelopes or of the two beside it.
+spec fn is_unresolved(
+  state: State,
+  tray: Str,
+  log: [EnvelopeNumber],
+  round: Int,
+  stretch: Stretch,
+) -> Bool {
+  may_hide = any problem in stretch.problems {
+    problem is :double_feed | :unlogged_barcode | :repeated_entry
+  }
+
+  any j in 0..log.size {
+    not is_logged_after(state, tray, round, log[j])
+      and if may_hide {
+        stretch.entries.start - 1 <= j <= stretch.entries.end
+      } else {
+        stretch.entries.start <= j < stretch.entries.end and not state.has_linked_image(log[j])
+      }
+  }
+}
+
+spec fn describes(shown: StretchView, pass: Int, log: [EnvelopeNumber], stretch: Stretch) -> Bool {
+  shown.pass == pass
+    and shown.problems == stretch.problems
+    and 0 <= stretch.entries.start <= stretch.entries.end <= log.size
+    and shown.envelopes == log[stretch.entries.start..stretch.entries.end]
+    and shown.after == log.get(stretch.entries.start - 1)
+    and shown.before == log.get(stretch.entries.end)
+}
+
+// An envelope of this pass was last sighted in its round, unless a later pass has logged it.
+spec fn knows_rescans(state: State, tray: Str, pass: Pass) -> Bool {
+  report = pass.report else return true
+  every key: (Text, EnvelopeNumber) {
+    if key.0 == tray and pass.log.has(key.1) {
+      state.sightings.row(key)?.last_round == report.round
+        or is_logged_after(state, tray, report.round, key.1)
+    }
   }
 }
