@@ -6,7 +6,7 @@ import server/verbs { Verbs }
 import ./access { Clerk }
 import ./images { ImageView }
 import ./names { EnvelopeNumber }
-import ./state { Basis, Conflict, database, Decision, Image, State }
+import ./state { Basis, Conflict, database, Decision, Image, ImageId, State }
 
 pub fn add_routes(edit router: http.Router<Text>) {
   router.read("GET /envelopes/:number", show)
@@ -63,6 +63,39 @@ fn basis_of(image: Image) -> Basis {
 
 // Of the images whose links are equally strong, this takes the one from the last pass.
 fn surest_image(state: State, number: EnvelopeNumber) -> Image {
+  // A clerk never gets an image that isn't linked to this envelope.
+  claim if succeeds {
+    result.is_linked_to(number)
+      and any id: ImageId { identical(state.images.row(id), some(result)) }
+  }
+
+  // A supervisor's choice comes first, and a guess last.
+  claim if succeeds {
+    every id: ImageId {
+      if state.is_linked(id, number) {
+        match state.images.row(id)?.link?.basis {
+          some(:supervisor) => result.link?.basis == :supervisor
+          some(:barcode) => result.link?.basis != :order
+          else => true
+        }
+      }
+    }
+  }
+
+  // During a conflict they get no guess, and nothing at all while a file is disputed.
+  claim if succeeds and state.conflicts.row(number) is some(conflict) {
+    result.link?.basis != :order and conflict.disputed.size == 0
+  }
+
+  // Otherwise a logged envelope's image is never withheld.
+  claim if state.conflicts.row(number) is none
+      and state.has_linked_image(number)
+      and any key: (Text, EnvelopeNumber) {
+        key.1 == number and state.sightings.row(key) is not none
+      } {
+    succeeds
+  }
+
   check_logged(state, number)
   linked = state.images_of(number)
   surest = linked.max_by(((id, image)) => (Int(basis_of(image)), id.pass))?.1
