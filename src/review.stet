@@ -86,6 +86,12 @@ pub fn review(log: [EnvelopeNumber], images: [Barcodes], repeats: Set<Int>) -> R
     }
   }
 
+  // Outside the reported stretches there are as many pictures as envelopes.
+  claim result.stretches.sum(held => shortfall(held)) == log.size - images.size
+
+  // An image with two barcodes is reported as a double feed.
+  claim reports_doubles(images, result.stretches)
+
   places = alignment.certain_places(log, images)
   stretches = troubled_stretches(log, images, repeats, places)
   var links = List<EnvelopeNumber?>()
@@ -103,8 +109,18 @@ fn troubled_stretches(
   repeats: Set<Int>,
   places: [Int?],
 ) -> List<Stretch> {
+  claim result.sum(held => shortfall(held)) == log.size - images.size
+  claim reports_doubles(images, result)
+
   var stretches = List<Stretch>(), strays = Set<Text>(), first_entry = 0, first_image = 0
   for i, barcodes in images {
+    invariant stretches.sum(it => shortfall(it)) == first_entry - first_image
+    invariant every k in 0..first_image {
+      if images[k].size > 1 {
+        any it in stretches { it.images.start <= k < it.images.end }
+      }
+    }
+
     if barcodes.size == 1 and not repeats.has(i) and places[i] is some(j) {
       stretches.push(between(first_entry, j, first_image, i))
       first_entry = j + 1
@@ -120,11 +136,23 @@ fn troubled_stretches(
   for envelope in log { times_logged.increment(envelope) }
 
   evidence = Evidence { times_logged, strays, repeats }
-  for edit stretch in stretches {
-    stretch.problems = Problem.all.filter(problem => shows(problem, stretch, log, images, evidence))
+  var troubled = List<Stretch>()
+  for done, stretch in stretches {
+    invariant troubled.sum(it => shortfall(it)) == stretches[..done].sum(it => shortfall(it))
+    invariant every k in 0..images.size {
+      if images[k].size > 1
+          and any it in stretches[..done] { it.images.start <= k < it.images.end } {
+        any held in troubled {
+          held.images.start <= k < held.images.end and held.problems.has(:double_feed)
+        }
+      }
+    }
+
+    problems = problems_in(stretch, log, images, evidence)
+    if not problems.is_empty() { troubled.push(Stretch { ..stretch, problems }) }
   }
 
-  stretches.filter(stretch => not stretch.problems.is_empty())
+  troubled
 }
 
 fn between(first_entry: Int, end_entry: Int, first_image: Int, end_image: Int) -> Stretch {
@@ -137,6 +165,34 @@ fn between(first_entry: Int, end_entry: Int, first_image: Int, end_image: Int) -
 // What's known of the whole pass. `strays` are the barcodes on images that aren't anchors.
 data Evidence { times_logged: Map<EnvelopeNumber, Int>, strays: Set<Text>, repeats: Set<Int> }
 
+fn problems_in(
+  stretch: Stretch,
+  log: [EnvelopeNumber],
+  images: [Barcodes],
+  evidence: Evidence,
+) -> List<Problem> {
+  claim if has_double(images, stretch) { result.has(:double_feed) }
+  claim if result.is_empty() { shortfall(stretch) == 0 }
+
+  var problems = List<Problem>()
+  for done, problem in Problem.all {
+    invariant if Problem.all[..done].has(:double_feed)
+        and (has_double(images, stretch) or shortfall(stretch) < 0) {
+      problems.has(:double_feed)
+    }
+
+    invariant if Problem.all[..done].has(:skipped_picture)
+        and not has_double(images, stretch)
+        and shortfall(stretch) > 0 {
+      problems.size > 0
+    }
+
+    if shows(problem, stretch, log, images, evidence) { problems.push(problem) }
+  }
+
+  problems
+}
+
 fn shows(
   problem: Problem,
   stretch: Stretch,
@@ -144,6 +200,14 @@ fn shows(
   all_images: [Barcodes],
   evidence: Evidence,
 ) -> Bool {
+  claim if problem is :double_feed {
+    result == (shortfall(stretch) < 0 or has_double(all_images, stretch))
+  }
+
+  claim if problem is :skipped_picture and not has_double(all_images, stretch) {
+    result == (shortfall(stretch) > 0)
+  }
+
   entries = log[stretch.entries.start..stretch.entries.end]
   images = all_images[stretch.images.start..stretch.images.end]
   match problem {
@@ -165,5 +229,28 @@ fn shows(
 
       entries.any(envelope => evidence.strays.has(envelope) and not seen_here.has(envelope))
     }
+  }
+}
+
+// ## Terms for claims
+
+// How many more envelopes than pictures a stretch has.
+pub spec fn shortfall(stretch: Stretch) -> Int {
+  (stretch.entries.end - stretch.entries.start) - (stretch.images.end - stretch.images.start)
+}
+
+pub spec fn reports_doubles(images: [Barcodes], stretches: [Stretch]) -> Bool {
+  every i in 0..images.size {
+    if images[i].size > 1 {
+      any held in stretches {
+        held.images.start <= i < held.images.end and held.problems.has(:double_feed)
+      }
+    }
+  }
+}
+
+spec fn has_double(images: [Barcodes], stretch: Stretch) -> Bool {
+  any i in 0..images.size {
+    stretch.images.start <= i < stretch.images.end and images[i].size > 1
   }
 }
