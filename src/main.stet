@@ -21,6 +21,13 @@ import ./state { database }
 import ./trays
 
 fn add_routes(edit router: http.Router<Text>) {
+  // Only the team sees anything: every other route needs a caller who's signed in.
+  claim before http.Router.adds(_, route, _) {
+    route.entry is :credential | :staff
+      or route.text == "POST /login"
+      or route.text == "GET /healthz"
+  }
+
   accounts.add_routes(edit router)
   passes.add_routes(edit router)
   images.add_routes(edit router)

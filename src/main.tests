@@ -4,6 +4,7 @@ import tasks
 import server/access_test { Customer }
 import server/request_search
 import server/scenarios { TestClient, anonymous, as_user, kill, start }
+import server/two_worlds
 import ./history
 import ./state { ImageId }
 import ./team {
@@ -484,6 +485,21 @@ fn set_up_team(name: Str) -> Customer {
 test "each route turns away those who may not use it" with scenarios {
   set_time_limit(5m)
   access_test.run(with_server, set_up_team, [:shared("/*")])
+}
+
+test "a stranger or a removed member can't tell that a tray was scanned" with scenarios {
+  set_time_limit(5m)
+  two_worlds.run(with_server, worlds => {
+    (ada, olga, rex) = (log_in("ada"), hire("olga", "operator"), hire("rex", "supervisor"))
+    expect ada.delete("/members/{ada.get("/members").text_at("members.2.id")}").status() == 204
+    _ = worlds.secretly(
+      owner: olga,
+      outsiders: [rex, anonymous()],
+      () => scan(olga, "T1", "A B", "A ?"),
+    )
+    for outsider in [rex, anonymous()] { _ = decide_at(outsider, "A", 1, [(1, 1)]) }
+    worlds.also_get(["/trays/T1/passes/1/images/1", "/envelopes/A/image"])
+  })
 }
 
 // This fails if a generated request breaks a rule in state.stet, causes a panic or gets a 500.
