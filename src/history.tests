@@ -11,14 +11,18 @@ import ./team
 const trays: List<Text> = ["T1", "T10"]
 const envelopes: List<Text> = ["A", "B", "C", "D", "E", "X"]
 
+// What a supervisor rules on.
+data Candidates { linked: List<Picture>, disputed: List<ImageId>? }
+
 type History {
   operator: TestClient,
   supervisor: TestClient,
   clerk: TestClient,
   rng: random.Rng,
   model: Model = Model {},
-  waiting: List<(Scan, List<Picture>)> = [],  // uploaded, but not yet aligned
-  files: Map<Text, List<u8>> = Map(),         // by hash
+  waiting: List<(Scan, List<Picture>)> = [],   // uploaded, but not yet aligned
+  seen: Map<Text, (Int, Candidates)> = Map(),  // each envelope at the last step, with its revision
+  files: Map<Text, List<u8>> = Map(),          // by hash
 }
 
 pub fn play(seed: Int, steps: Int) {
@@ -133,7 +137,7 @@ fn History.decide(edit self) {
   }
 }
 
-fn History.compare(self) {
+fn History.compare(edit self) {
   for tray in trays {
     reply = @clerk.get("/trays/{tray}")
     if @model.scans.any(it => it.tray == tray) or @waiting.any(it => it.0.tray == tray) {
@@ -153,7 +157,17 @@ fn History.compare(self) {
     reply = @clerk.get("/envelopes/{envelope}")
     match @model.envelope(envelope) {
       none => expect reply.status() == 404
-      some(expected) => expect json.decode<EnvelopeReply>(reply.body) == expected
+      some(expected) => {
+        expect json.decode<EnvelopeReply>(reply.body) == expected
+
+        // The revision goes up with any change, or a supervisor could rule on what they hadn't
+        // seen.
+        revision = reply.int_at("revision")
+        now = Candidates { linked: expected.images, disputed: @model.conflicts.get(envelope) }
+        if @seen.put(envelope, (revision, now)) is some((last_revision, earlier)) {
+          expect revision > last_revision or (revision == last_revision and now == earlier)
+        }
+      }
     }
 
     image = @clerk.get("/envelopes/{envelope}/image")
