@@ -12,6 +12,9 @@
 - **Can two faults cancel out?** Yes. A skipped picture and an extra one between the same two
   readable barcodes leave a single best alignment, which is wrong, and nothing in one pass shows it.
   Every link says whether it rests on a barcode, on order alone or on a supervisor.
+- **Does a barcode belong to a file, or to one upload of it?** Here it's the upload's, so that an
+  operator can correct a wrong one in another pass. So a file that was sent with a barcode, and wasn't
+  linked, may be linked to another envelope if it's sent again without it.
 
 ## Rules that must always hold
 1. An image with no barcode is linked automatically only when every best alignment puts it with the

@@ -356,6 +356,17 @@ test "a file that's sent again is no conflict, unless it's put with another enve
   })
 }
 
+test "a file that's sent again is linked by the barcodes that came with it that time"
+    with scenarios {
+  with_server(() => {
+    olga = hire("olga", "operator")
+    misread = upload(olga, "T1", "A", "")
+    _ = put_image(olga, misread, 1, "X", png("one"))
+    expect align(olga, misread, 1).json_at("images.0.envelope") == "null"
+    expect scan_file(olga, "A", png("one")).text_at("images.0.envelope") == "A"
+  })
+}
+
 test "two passes that are aligned at once count each envelope once, and conflict" with scenarios {
   with_server(() => {
     olga = hire("olga", "operator")
