@@ -261,10 +261,11 @@ pub State is saved_state.Stored {
         and not before.is_rejected(image, link.envelope)
     })
 
-    tx.guard_rule(
+    kept_links_are_founded = tx.keeps_rule(
       "an automatic link agrees with its pass, barcodes and rejections",
       links_are_founded,
     )
+    proved require kept_links_are_founded
 
     one_envelope_each = images.all_changes(before.images, (_, _, changed) => {
       image = changed else return true
@@ -292,11 +293,11 @@ pub State is saved_state.Stored {
     kept_decisions_stay = tx.keeps_rule("a decision stays on record", decisions_stay)
     proved require kept_decisions_stay
 
+    // These never run. They're proved for every route, and invariants.stet says what they mean.
     if not tx.skips_proof {
       proved require if before.has_one_envelope_per_file() { after.has_one_envelope_per_file() }
       proved require if before.links_only_aligned_passes() { after.links_only_aligned_passes() }
       proved require if before.links_only_aligned_passes() { is_permitted }
-      proved require links_are_founded
       proved require after.adds_only_certain_links(before)
       proved require if before.trays_match_logs() { after.trays_match_logs() }
     }
