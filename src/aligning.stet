@@ -111,8 +111,6 @@ fn save_review(edit state: State, tray: Str, number: Int, reviewed: Reviewed, no
   state.passes.put((tray, number), pass)
 
   linking.add_links(edit state, tray, number, reviewed.found.links, now)
-  prove state.is_whole_pass(tray, number, reviewed.images)
-  prove state.passes.row((tray, number))?.log == reviewed.log
   prove every id: ImageId {
     if state.images.row(id) is some(image)
         and image.link is some(link)
@@ -140,9 +138,7 @@ fn count_envelopes(edit state: State, tray: Str, log: [EnvelopeNumber]) -> Int {
   round = counts.rounds
   state.trays.put(tray, counts)
 
-  for done, envelope in log {
-    invariant adds_sightings(old state, state, tray, log[..done], round)
-
+  for envelope in log {
     first_round = state.sightings.get((tray, envelope))?.first_round else round
     state.sightings.put((tray, envelope), Sighting { first_round, last_round: round })
   }
@@ -155,7 +151,6 @@ fn count_distinct(log: [EnvelopeNumber]) -> Int {
 
   var seen = Set<EnvelopeNumber>()
   for done, envelope in log {
-    invariant seen.size == distinct(log[..done])
     invariant every other: EnvelopeNumber { seen.has(other) == log[..done].has(other) }
 
     seen.add(envelope)

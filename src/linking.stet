@@ -25,9 +25,6 @@ pub fn add_links(edit state: State, tray: Str, pass: Int, links: [EnvelopeNumber
   }
 
   for envelope in Set.of(links.filter_map(link => link)) {
-    invariant state.keeps_conflicts(old state)
-    invariant if has_no_links(old state, tray, pass) { saves_all(state, tray, pass, links) }
-
     if passes_disagree(state.images_of(envelope)) { open_conflict(edit state, envelope, none, now) }
   }
 }

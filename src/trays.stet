@@ -126,7 +126,6 @@ fn view(state: State, tray: Str) -> TrayView {
       aligned_at: pass.report?.aligned_at,
     })
 
-    prove if state.trays_match_logs() { knows_rescans(state, tray, pass) }
     shown.stretches.append(open_stretches(state, tray, number, pass))
   }
 

@@ -162,6 +162,8 @@ proof fn example_reaches_best(log: [EnvelopeNumber], images: [Barcodes], i: Int,
     example_reaches_best(log, images, i + 1, j)
   } else {
     example_reaches_best(log, images, i + 1, j + 1)
+
+    // Pairing image i leaves the later images' score as it was.
     score_ignores_earlier(
       images,
       example(log, images, i, j),
