@@ -61,7 +61,7 @@ of these problems, it's reported, and none of its images is linked.
 
 | Problem | The stretch has |
 |-|-|
-| `skipped_picture` | Fewer pictures than envelopes |
+| `skipped_picture` | Fewer pictures than envelopes, counting a picture once for each barcode if it has several |
 | `double_feed` | More pictures than envelopes, or a picture with two barcodes |
 | `unlogged_barcode` | A barcode that isn't in the log |
 | `out_of_order` | A logged barcode with no certain place, or an envelope that was seen elsewhere |
@@ -71,21 +71,48 @@ of these problems, it's reported, and none of its images is linked.
 A rescan is another pass of the same tray, and may cover any part of it in any order.
 
 ## What's proved, and what isn't
-**Proved of the function that picks a pass's links,** for every log and list of images:
-- It links an image only if every best alignment puts it with that envelope.
-- It never links an image that shows another envelope's barcode.
+The numbers are those of the rules in NOTES.md. The proofs take the store and server libraries on
+trust, including who the caller is and what a file's hash is.
 
-That it's given the right uploads, and that its links are saved as picked, is only tested. So is that
-it links all that it should, which is compared with trying every alignment of small passes.
+**Proved of every route,** for a store that started empty:
+- (1) An image is linked automatically only if every best alignment of its pass's saved log and saved
+  images puts it with that envelope.
+- (2) It then shows no other barcode, isn't in a reported stretch, and its file hasn't been rejected
+  for that envelope. Its link says truly whether it rests on a barcode or on order.
+- (3) One file is never linked to two envelopes, however often it's uploaded.
+- (4) A tray's count is the number of distinct envelopes in its first aligned log, and never changes.
+- (5) No image's record is removed, or given another file or other barcodes. No pass is removed, and an
+  aligned pass never changes its log or stretches, or takes another image.
+- (7) Nobody below a supervisor changes or removes a link, marks one as a supervisor's, adds or erases
+  a rejection, ends a conflict, drops one of its disputed images, or adds a decision. Nobody edits or
+  removes a decision.
+- (7) Every route needs a signed-in caller, but for `POST /login` and `GET /healthz`.
 
-**Proved of every route,** taking the store library on trust:
-- No image's record is removed, or given another file or other barcodes.
-- Once a tray's count is saved, it never changes. That it's right to begin with is only tested.
-- No pass or logged envelope is removed, and an aligned pass's log and stretches never change.
+Those about saved data are also checked on every change, but for two that would be too slow: that a
+link is in every best alignment, and that a count matches its log. Nothing rechecks older rows.
 
-**Checked on every change:** one file isn't linked to two envelopes, even if it's uploaded twice (one
-upload has room for only one link); nobody below a supervisor changes a link or ends a conflict; and
-no decision is edited or removed.
+**Proved of one function,** for the calls that return. That its route calls it and sends its answer is
+only tested.
+- Reviewing a pass: its stretches account for the whole difference between the number of pictures and
+  of log entries, and each picture with two barcodes is in a `double_feed`.
+- Saving a review: its stretches are saved as found, and no link is added but those that it picked.
+  Each of those is saved, unless its file is another envelope's or was rejected for this one, and then
+  the image is listed in the envelope's conflict.
+- (6) A tray's page: `envelopes_without_image` is exactly the logged envelopes with no linked image.
+  Each saved stretch is shown for as long as NOTES.md says that it stays open, and `needs_another_pass`
+  is true just when either list has something.
+- (4) The same page gives the first log's count, and `found_on_rescan` is exactly the envelopes that
+  only later logs have.
+- A clerk's image: it's linked to that envelope, and a supervisor's choice comes before a barcode, and
+  that before a guess. During a conflict it's never a guess, and there's none while a file is disputed.
+  With no conflict, a logged envelope's image is never withheld.
 
-**Only tested:** finding stretches and conflicts, that each logged envelope has an image or is
-reported, which image a clerk gets, the roles, races, crashes and disk faults, and the largest pass.
+**Only tested:**
+- Against a plain version that tries every alignment of small passes: that each image that can be
+  linked is, and each stretch's ends and problems. On generated passes: that each log entry is either
+  linked or in a stretch.
+- Against a plain model of the service, over random histories: when differing pictures open a conflict,
+  what a decision does, that a resolved stretch is dropped, which of several equally sure images a clerk
+  gets, and that a revision goes up with each change.
+- Which roles may use which route, that an outsider's replies don't depend on what was scanned, that an
+  image's bytes come back as they were sent, races, crashes and disk faults, and the largest pass.
