@@ -371,9 +371,9 @@ test "two passes that are aligned at once count each envelope once, and conflict
   with_server(() => {
     olga = hire("olga", "operator")
     uploaded = [upload(olga, "T1", "A B", "A ?"), upload(olga, "T1", "B A", "? A")]
-    statuses =
-      simulate(only: [], () => tasks.map_index(3, i => align(olga, uploaded[i % 2], 2).status()))
-    expect statuses == [200, 200, 200]
+    sent: List<Int> = each([0, 1, 0], [1, 0, 1], [0, 0, 1], [1, 1, 0], [0, 1], [1, 0])
+    statuses = simulate(only: [], () => tasks.map(sent, i => align(olga, uploaded[i], 2).status()))
+    expect statuses == sent.map(_ => 200)
     expect olga.get("/trays/T1").int_at("envelopes_logged") == 2
     expect olga.get("/conflicts").int_at("conflicts.size") == 1
     expect olga.get("/envelopes/B").int_at("images.size") == 2
