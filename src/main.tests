@@ -435,6 +435,22 @@ test "a disputed file moves to the envelope that it shows, and doesn't come back
   })
 }
 
+test "a file that a supervisor keeps isn't rejected, though one upload of it was" with scenarios {
+  with_server(() => {
+    sue = hire("sue", "supervisor")
+    for envelope in ["A", "B"] { _ = scan_file(sue, envelope, png("one")) }
+    changes_mind = each(false, true)
+    if changes_mind { expect decide(sue, "A", []).status() == 201 }
+    expect decide(sue, "A", [(1, 1)]).status() == 201
+    expect decide(sue, "B", []).status() == 201
+
+    resent = scan_file(sue, "A", png("one"))
+    expect sue.get("/envelopes/A/image").bytes() == png("one")
+    expect resent.text_at("images.0.envelope") == "A"
+    expect sue.get("/conflicts").json_at("conflicts") == "[]"
+  })
+}
+
 test "a decision can't reject an image that the supervisor hasn't seen" with scenarios {
   with_server(() => {
     sue = hire("sue", "supervisor")
