@@ -111,6 +111,12 @@ pub fn Model.decide(edit self, envelope: Text, keep: [ImageId]) -> Text? {
     }
   }
 
+  // A ruling is about a file, so to keep one upload of it is to accept the file.
+  for id in keep {
+    file = @picture(id).sha256
+    @rejections.retain(rejection => rejection != (file, envelope))
+  }
+
   none
 }
 

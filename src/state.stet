@@ -277,6 +277,16 @@ pub State is saved_state.Stored {
 
     tx.guard_rule("a file belongs to at most one envelope", one_envelope_each)
 
+    rulings_agree = images.all_changes(before.images, (_, earlier, changed) => {
+      image = changed else return true
+      if image.link is some(link) and after.is_rejected(image, link.envelope) { return false }
+      image.rejected_for.all(envelope => {
+        (earlier?.rejected_for else []).has(envelope) or after.holder_of(image) != envelope
+      })
+    })
+
+    tx.guard_rule("no file is both linked to an envelope and rejected for it", rulings_agree)
+
     only_adds = images.all_changes(
       before.images,
       (_, earlier, image) => overrules_nothing(earlier, image),

@@ -147,6 +147,16 @@ test "a file belongs to at most one envelope" {
   expect broken_rule(:admin, state => state.images.put(rescan_id(9), linked("other", "B"))) is none
 }
 
+test "no file is both linked to an envelope and rejected for it" {
+  rule = "no file is both linked to an envelope and rejected for it"
+  id = each(image_id(3), rescan_id(3))
+  expect broken_rule(:admin, state => set_link(edit state, id, "A", :supervisor)) == rule
+  expect broken_rule(:admin, state => set_link(edit state, id, "B", :supervisor)) is none
+
+  resent = Image { ..image("first"), rejected_for: ["A"] }
+  expect broken_rule(:admin, state => state.images.put(rescan_id(9), resent)) == rule
+}
+
 test "only a supervisor changes a link or settles a conflict" {
   rule = "only a supervisor changes a link or settles a conflict"
   role = each(Role.all)
@@ -160,7 +170,7 @@ test "nobody below a supervisor forges or erases a ruling" {
   rule = "only a supervisor changes a link or settles a conflict"
   role = each(Role.all)
   expected: Text? = if role is :clerk | :operator { rule } else { none }
-  by_hand = Link { envelope: "A", basis: :supervisor }
+  by_hand = Link { envelope: "B", basis: :supervisor }
   edited = each(
     Image { ..image("third"), link: by_hand, rejected_for: ["A"] },
     image("third"),
