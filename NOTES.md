@@ -41,7 +41,8 @@
   order. Among equals it's the one with the highest pass number. During a conflict they get 409 if
   there are only guesses, or if a file is disputed.
 - A file isn't linked automatically if another envelope has it, or if a supervisor has rejected it for
-  this one. It's listed as `disputed` in a conflict instead.
+  this one. It's listed as `disputed` in a conflict instead. Keeping any upload of the file for this
+  envelope ends that rejection.
 - A decision is refused if the envelope has changed since its `revision` was read. It may keep any image
   of an aligned pass, whatever its barcode, unless another envelope has that file. A later guess that
   differs from what was kept opens a new conflict.

@@ -101,4 +101,12 @@ fn keep(edit state: State, id: ImageId, envelope: EnvelopeNumber) {
 
   image.link = Link { envelope, basis: :supervisor }
   state.images.put(id, image)
+  withdraw_rejections(edit state, image.upload.file.sha256, envelope)
+}
+
+// A rejection is of a file, so keeping one upload overrules it on all of them.
+fn withdraw_rejections(edit state: State, file: Text, envelope: EnvelopeNumber) {
+  for id in state.images.all_with_key(it => it.file_and_rejection, (file, envelope)).keys() {
+    _ = state.images.update(id, image => image.rejected_for.retain(other => other != envelope))
+  }
 }

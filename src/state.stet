@@ -277,9 +277,13 @@ pub State is saved_state.Stored {
 
     tx.guard_rule("a file belongs to at most one envelope", one_envelope_each)
 
+    // This looks only at what's added, so that an older row that breaks it can still be ruled on.
     rulings_agree = images.all_changes(before.images, (_, earlier, changed) => {
       image = changed else return true
-      if image.link is some(link) and after.is_rejected(image, link.envelope) { return false }
+      if image.link is some(link) and earlier?.link != link {
+        if after.is_rejected(image, link.envelope) { return false }
+      }
+
       image.rejected_for.all(envelope => {
         (earlier?.rejected_for else []).has(envelope) or after.holder_of(image) != envelope
       })
