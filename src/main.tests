@@ -451,6 +451,21 @@ test "a file that a supervisor keeps isn't rejected, though one upload of it was
   })
 }
 
+test "a file that a supervisor has kept is no guess when it's sent again" with scenarios {
+  with_server(() => {
+    sue = hire("sue", "supervisor")
+    for label in ["one", "two"] { _ = scan_file(sue, "A", png(label)) }
+    expect decide(sue, "A", [(1, 1), (2, 1)]).status() == 201
+    _ = scan_file(sue, "A", png("one"))
+    expect sue.get("/conflicts").json_at("conflicts") == "[]"
+    _ = scan(sue, "T1", "A", "A")
+    expect sue.get("/conflicts").json_at("conflicts") == "[]"
+
+    _ = scan_file(sue, "A", png("three"))
+    expect sue.get("/conflicts").int_at("conflicts.size") == 1
+  })
+}
+
 test "a decision can't reject an image that the supervisor hasn't seen" with scenarios {
   with_server(() => {
     sue = hire("sue", "supervisor")
