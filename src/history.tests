@@ -43,7 +43,7 @@ pub fn play(seed: Int, steps: Int) {
       2..=5 => history.decide()
       else => {
         history.upload()
-        history.align()
+        history.align_any()
       }
     }
 
@@ -86,8 +86,13 @@ fn History.run_sorter(edit self) -> (Text, List<Text>) {
 }
 
 fn History.upload(edit self) {
-  tray = trays[@rng.below(4) / 3]
   (log, images) = @run_sorter()
+  @waiting.push(@send(log, images, none))
+}
+
+// Uploads a pass. Its images are all `given`, if there is one, and otherwise mostly new files.
+fn History.send(edit self, log: Str, images: [Text], given: List<u8>?) -> (Scan, List<Picture>) {
+  tray = trays[@rng.below(4) / 3]
   pass = @operator.post("/trays/{tray}/passes", "").int_at("pass")
   scan = Scan { tray, pass, log: shorthand.log_of(log) }
   expect team.put_log(@operator, scan.path(), log).status() == 204
@@ -95,18 +100,22 @@ fn History.upload(edit self) {
   var pictures = List<Picture>()
   for i, image in images {
     is_resent = @rng.below(3) == 0
-    file = team.png(if is_resent { "{@rng.below(3)}" } else { "{scan.path()} {i}" })
+    file = given else team.png(if is_resent { "{@rng.below(3)}" } else { "{scan.path()} {i}" })
     sha256 = team.put_image(@operator, scan.path(), i + 1, image, file).text_at("sha256")
     expect @files.get_or_insert(sha256, file) == file
     id = ImageId { tray, pass, position: i + 1 }
     pictures.push(Picture { id, sha256, barcodes: shorthand.barcodes_of(image) })
   }
 
-  @waiting.push((scan, pictures))
+  (scan, pictures)
 }
 
-fn History.align(edit self) {
+fn History.align_any(edit self) {
   (scan, pictures) = @waiting.remove(@rng.below(@waiting.size))
+  @align(scan, pictures)
+}
+
+fn History.align(edit self, scan: Scan, pictures: [Picture]) {
   expect team.align(@operator, scan.path(), pictures.size).status() == 200
   @model.align(scan, pictures)
 }
@@ -132,8 +141,21 @@ fn History.decide(edit self) {
   ruling = json.object().put("revision", revision).put("keep", keep)
   reply = @supervisor.post("/envelopes/{envelope}/decisions", ruling.finish())
   match @model.decide(envelope, keep) {
-    none => expect reply.status() == 201
+    none => {
+      expect reply.status() == 201
+      if @rng.below(2) == 0 { @resend_kept(envelope) }
+    }
     some(error) => expect reply.text_at("error") == error
+  }
+}
+
+// Whatever the model says, a pass that only agrees with a supervisor never unsettles an envelope.
+fn History.resend_kept(edit self, envelope: Text) {
+  for kept in @model.pictures.filter(picture => picture.envelope == envelope) {
+    read = if @rng.below(3) == 0 { envelope } else { "?" }
+    (scan, pictures) = @send(envelope, [read], @files[kept.sha256])
+    @align(scan, pictures)
+    expect @clerk.get("/envelopes/{envelope}").json_at("conflict") == "null"
   }
 }
 

@@ -77,14 +77,21 @@ fn Model.add(edit self, take picture: Picture, found: Text?) {
   }
 
   basis: Basis = if picture.barcodes.is_empty() { :order } else { :barcode }
+  added = Picture { ..picture, envelope, linked_by: basis }
   disagrees = @linked(envelope).any(other => {
     (other.id.tray, other.id.pass) != (picture.id.tray, picture.id.pass)
       and other.sha256 != picture.sha256
-      and (basis is :order or other.linked_by == :order)
+      and (@is_guess(added) or @is_guess(other))
   })
 
   if disagrees and not @conflicts.has(envelope) { @conflicts[envelope] = [] }
-  @pictures.push(Picture { ..picture, envelope, linked_by: basis })
+  @pictures.push(added)
+}
+
+// It's linked by its order alone, and no supervisor has kept its file.
+fn Model.is_guess(self, picture: Picture) -> Bool {
+  picture.linked_by == :order
+    and not @pictures.any(it => it.sha256 == picture.sha256 and it.linked_by == :supervisor)
 }
 
 // Another envelope that has this picture's file.
