@@ -44,7 +44,7 @@
   this one. It's listed as `disputed` in a conflict instead. Keeping any upload of the file for this
   envelope ends that rejection.
 - A decision is refused if the envelope has changed since its `revision` was read. It may keep any image
-  of an aligned pass, whatever its barcode, unless another envelope has that file. A later guess that
-  differs from what was kept opens a new conflict.
+  of an aligned pass, whatever its barcode, unless another envelope has that file. A later guess opens a
+  new conflict, unless it's one of the files that were kept.
 - A password that the admin chose works until the member changes it. An admin can't remove an admin.
   To change someone's role or reset their password, remove them and add them again.

@@ -52,10 +52,15 @@ fn add_link(edit state: State, id: ImageId, envelope: EnvelopeNumber, now: Momen
 }
 
 // Two pictures that both show the envelope's barcode agree. If one is a guess, only a person can
-// tell whether they show the same envelope.
+// tell whether they show the same envelope. A file that a supervisor has kept is no longer a guess.
 fn passes_disagree(linked: [(ImageId, Image)]) -> Bool {
   (first_id, first) = linked.first() else return false
-  linked.any(((_, image)) => image.link?.basis == :order)
+  var kept = Set<Text>()
+  for (_, image) in linked {
+    if image.link?.basis == :supervisor { kept.add(image.upload.file.sha256) }
+  }
+
+  linked.any(((_, image)) => image.link?.basis == :order and not kept.has(image.upload.file.sha256))
     and linked.any(((id, _)) => id.tray != first_id.tray or id.pass != first_id.pass)
     and linked.any(((_, image)) => image.upload.file.sha256 != first.upload.file.sha256)
 }
