@@ -282,6 +282,24 @@ test "a double feed stays open until its neighbors are rescanned" with scenarios
   })
 }
 
+test "a double feed stays open after a rescan that missed its pictures" with scenarios {
+  with_server(() => {
+    olga = hire("olga", "operator")
+    _ = scan(olga, "T1", "A B C", "A ? B C")
+    _ = scan(olga, "T1", "A B", each("", "A", "?"))
+    tray = olga.get("/trays/T1")
+    expect tray.json_at("needs_another_pass") == "true"
+    expect tray.json_at("stretches.0.problems") == `["double_feed"]`
+
+    // A rescan that double feeds too takes its place, and a clean one ends it.
+    _ = scan(olga, "T1", "A B", "A+B")
+    again = olga.get("/trays/T1")
+    expect again.int_at("stretches.size") == 1 and again.int_at("stretches.0.pass") == 3
+    _ = scan(olga, "T1", "A B", "A B")
+    expect olga.get("/trays/T1").json_at("needs_another_pass") == "false"
+  })
+}
+
 test "a stretch whose log is in doubt stays open, though each logged envelope has an image"
     with scenarios {
   with_server(() => {
