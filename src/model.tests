@@ -137,6 +137,14 @@ fn Model.linked(self, envelope: Str) -> List<Picture> {
 
 fn Scan.lists(self, envelope: Str) -> Bool { @log.any(entry => entry == envelope) }
 
+fn Scan.checks(self, envelope: Text) -> Bool {
+  @lists(envelope) and not @gaps.any(gap => gap.envelopes.has(envelope) and not gap.may_hide())
+}
+
+fn Gap.may_hide(self) -> Bool {
+  @problems.any(it => it is :double_feed | :unlogged_barcode | :repeated_entry)
+}
+
 pub fn Model.pass(self, scan: Scan) -> PassReply {
   images = @pictures.filter(it => it.id.tray == scan.tray and it.id.pass == scan.pass)
   PassReply { images, stretches: scan.gaps }
@@ -152,13 +160,14 @@ pub fn Model.tray(self, tray: Str) -> TrayReply {
   var open = List<Gap>()
   for at, scan in scans {
     waiting = logged.filter(envelope => scans[at + 1..].all(later => not later.lists(envelope)))
-    open.append(scan.gaps.filter(gap => waiting.any(envelope => {
-      if gap.problems.any(it => it is :double_feed | :unlogged_barcode | :repeated_entry) {
-        gap.envelopes.has(envelope) or gap.after == envelope or gap.before == envelope
+    unchecked = logged.filter(envelope => scans[at + 1..].all(later => not later.checks(envelope)))
+    open.append(scan.gaps.filter(gap => {
+      if gap.may_hide() {
+        unchecked.any(it => gap.envelopes.has(it) or gap.after == it or gap.before == it)
       } else {
-        gap.envelopes.has(envelope) and without_image.has(envelope)
+        waiting.any(it => gap.envelopes.has(it) and without_image.has(it))
       }
-    })))
+    }))
   }
 
   TrayReply {

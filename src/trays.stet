@@ -205,7 +205,7 @@ spec fn shows_unresolved(
 }
 
 // No later pass has logged one of the stretch's envelopes, which has no image. Or the stretch may
-// hide an envelope, and no later pass has logged one of its envelopes or of the two beside it.
+// hide an envelope, and no later pass has checked one of its envelopes or of the two beside it.
 spec fn is_unresolved(
   state: State,
   tray: Str,
@@ -213,17 +213,41 @@ spec fn is_unresolved(
   round: Int,
   stretch: Stretch,
 ) -> Bool {
-  may_hide = any problem in stretch.problems {
+  any j in 0..log.size {
+    if may_hide(stretch) {
+      stretch.entries.start - 1 <= j <= stretch.entries.end
+        and not is_checked_after(state, tray, round, log[j])
+    } else {
+      stretch.entries.start <= j < stretch.entries.end
+        and not is_logged_after(state, tray, round, log[j])
+        and not state.has_linked_image(log[j])
+    }
+  }
+}
+
+spec fn may_hide(stretch: Stretch) -> Bool {
+  any problem in stretch.problems {
     problem is :double_feed | :unlogged_barcode | :repeated_entry
   }
+}
 
+spec fn is_checked_after(state: State, tray: Str, round: Int, envelope: EnvelopeNumber) -> Bool {
+  any key: (Text, Int) {
+    key.0 == tray
+      and state.passes.row(key) is some(pass)
+      and pass.report is some(report)
+      and report.round > round
+      and checks(pass.log, report.stretches, envelope)
+  }
+}
+
+// The pass logged the envelope, and either found nothing wrong there, or itself reports that an
+// envelope may be hidden there.
+spec fn checks(log: [EnvelopeNumber], stretches: [Stretch], envelope: EnvelopeNumber) -> Bool {
   any j in 0..log.size {
-    not is_logged_after(state, tray, round, log[j])
-      and if may_hide {
-        stretch.entries.start - 1 <= j <= stretch.entries.end
-      } else {
-        stretch.entries.start <= j < stretch.entries.end and not state.has_linked_image(log[j])
-      }
+    log[j] == envelope and every stretch in stretches {
+      if stretch.entries.start <= j < stretch.entries.end { may_hide(stretch) }
+    }
   }
 }
 
