@@ -35,7 +35,8 @@
   again changes nothing.
 - A tray's stretch stays open while one of its envelopes has no image and hasn't been rescanned. If it
   may hide an envelope (`double_feed`, `unlogged_barcode` or `repeated_entry`), it stays open until all
-  of its envelopes and the two beside it are rescanned, whatever a supervisor links.
+  of its envelopes and the two beside it are rescanned, whatever a supervisor links. For that, a rescan
+  doesn't count where it has a stretch of its own that can't hide one, as when it skips the pictures.
 - A number that's logged in two trays is one envelope, and counts in both.
 - A clerk gets the image that a supervisor chose, else one linked by barcode, else one linked by
   order. Among equals it's the one with the highest pass number. During a conflict they get 409 if

@@ -108,6 +108,7 @@ fn view(state: State, tray: Str) -> TrayView {
     if not state.has_image(envelope) { shown.envelopes_without_image.push(envelope) }
   }
 
+  checked = last_checks(state, tray)
   for row in state.passes.all().under(tray) {
     invariant if state.trays_match_logs() {
       every key: (Text, Int) {
@@ -126,7 +127,7 @@ fn view(state: State, tray: Str) -> TrayView {
       aligned_at: pass.report?.aligned_at,
     })
 
-    shown.stretches.append(open_stretches(state, tray, number, pass))
+    shown.stretches.append(open_stretches(state, tray, number, pass, checked))
   }
 
   shown.needs_another_pass =
@@ -134,7 +135,14 @@ fn view(state: State, tray: Str) -> TrayView {
   shown
 }
 
-fn open_stretches(state: State, tray: Str, number: Int, pass: Pass) -> List<StretchView> {
+fn open_stretches(
+  state: State,
+  tray: Str,
+  number: Int,
+  pass: Pass,
+  checked: Rounds,
+) -> List<StretchView> {
+  proved require has_only_checks(state, tray, checked)
   claim if knows_rescans(state, tray, pass) { shows_unresolved(state, tray, number, pass, result) }
 
   report = pass.report else return []
@@ -149,24 +157,70 @@ fn open_stretches(state: State, tray: Str, number: Int, pass: Pass) -> List<Stre
 
     shown = reports.stretch_view(number, pass.log, stretch)
     prove describes(shown, number, pass.log, stretch)
-    if is_open(state, tray, report.round, shown) { open.push(shown) }
+    if is_open(state, tray, report.round, shown, checked) { open.push(shown) }
   }
 
   open
 }
 
-// Whether a stretch from this round still needs another pass. A rescan that goes wrong too reports
-// a stretch of its own, so an envelope stops holding this one open once it has been logged again.
-fn is_open(state: State, tray: Str, round: Int, stretch: StretchView) -> Bool {
+// Whether a stretch from this round still needs another pass.
+fn is_open(state: State, tray: Str, round: Int, stretch: StretchView, checked: Rounds) -> Bool {
   if stretch.problems.any(review.may_hide_envelope) {
     // The hidden envelope may be stuck to a neighbor.
     neighbors = [stretch.after, stretch.before].filter_map(envelope => envelope)
-    (stretch.envelopes + neighbors).any(envelope => last_round(state, tray, envelope) == round)
+    (stretch.envelopes + neighbors).any(envelope => (checked.get(envelope) else round) <= round)
   } else {
+    // A rescan that misses the envelope too reports a stretch of its own, in place of this one.
     stretch.envelopes.any(envelope => {
       last_round(state, tray, envelope) == round and not state.has_image(envelope)
     })
   }
+}
+
+type Rounds = Map<EnvelopeNumber, Int>
+
+// The last round in which each of the tray's envelopes was checked for one that's hidden beside it.
+fn last_checks(state: State, tray: Str) -> Rounds {
+  claim has_only_checks(state, tray, result)
+
+  var checked = Rounds()
+  for row in state.passes.all().under(tray) {
+    invariant has_only_checks(state, tray, checked)
+
+    pass = row.value()
+    report = pass.report else continue
+    for envelope in checked_envelopes(pass.log, report.stretches) {
+      invariant has_only_checks(state, tray, checked)
+
+      if (checked.get(envelope) else 0) < report.round { checked[envelope] = report.round }
+    }
+  }
+
+  checked
+}
+
+// Only pictures show a hidden envelope, so a pass rules none out where they're missing, repeated or
+// misplaced. A stretch that may hide one does count, since it stays open in the earlier one's
+// place.
+fn checked_envelopes(log: [EnvelopeNumber], stretches: [Stretch]) -> List<EnvelopeNumber> {
+  claim every envelope in result { checks(log, stretches, envelope) }
+
+  var missed = Set<Int>()
+  for done, stretch in stretches {
+    invariant every earlier in stretches[..done] {
+      every j in earlier.entries.start..earlier.entries.end { may_hide(earlier) or missed.has(j) }
+    }
+
+    if stretch.problems.any(review.may_hide_envelope) { continue }
+    for j in stretch.entries.start..stretch.entries.end { missed.add(j) }
+  }
+
+  var found = List<EnvelopeNumber>()
+  for j, envelope in log {
+    if not missed.has(j) { found.push(envelope) }
+  }
+
+  found
 }
 
 fn last_round(state: State, tray: Str, envelope: EnvelopeNumber) -> Int {
@@ -238,6 +292,12 @@ spec fn is_checked_after(state: State, tray: Str, round: Int, envelope: Envelope
       and pass.report is some(report)
       and report.round > round
       and checks(pass.log, report.stretches, envelope)
+  }
+}
+
+spec fn has_only_checks(state: State, tray: Str, checked: Rounds) -> Bool {
+  every envelope: EnvelopeNumber {
+    if checked.get(envelope) is some(round) { is_checked_after(state, tray, round - 1, envelope) }
   }
 }
 
