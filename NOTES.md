@@ -14,7 +14,18 @@
   Every link says whether it rests on a barcode, on order alone or on a supervisor.
 - **Does a barcode belong to a file, or to one upload of it?** Here it's the upload's, so that an
   operator can correct a wrong one in another pass. So a file that was sent with a barcode, and wasn't
-  linked, may be linked to another envelope if it's sent again without it.
+  linked, may be linked to another envelope if it's sent again without it. And a file that was linked
+  by order stays linked, with no conflict, if it's sent again with another envelope's barcode and
+  lands in a stretch. The alternative is to have a supervisor settle both.
+- **Who can remove an admin?** Here nobody can, even after a restart with a new `ADMIN_NAME`, so one
+  who leaves the team keeps their access. The alternative is to rank that account above the others.
+- **Is a number that's read several times in a row one envelope?** If the log and the barcodes both
+  repeat it, each picture is linked to it and nothing is reported, though the reader may be stuck. The
+  alternative is a `repeated_entry`. An envelope that gathers tens of thousands of images this way
+  can't be ruled on: the decision gets 422.
+- **What's enough to rule out a hidden envelope?** Here it's any clean pass of the envelopes around it
+  that's aligned later, even one that was uploaded earlier. They may be in separate passes, and a
+  barcode that was seen but not logged needn't turn up. The alternative is a supervisor's sign-off.
 
 ## Rules that must always hold
 1. An image with no barcode is linked automatically only when every best alignment puts it with the
@@ -28,6 +39,7 @@
 
 ## Other rules
 - Envelope numbers and tray names are compared exactly, so `007` isn't `7` and `a` isn't `A`.
+- A query parameter that isn't known is ignored, so `?barcodes=A` uploads an image with no barcode.
 - A pass with no readable barcode is linked by order, if it has as many images as log entries.
 - An open pass links and counts nothing. Its log may be replaced, but an image can't: the same file
   and barcodes get 200, and anything else 409. After a wrong upload, open another pass.

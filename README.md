@@ -77,8 +77,9 @@ trust, including who the caller is and what a file's hash is.
 **Proved of every route,** for a store that started empty:
 - (1) An image is linked automatically only if every best alignment of its pass's saved log and saved
   images puts it with that envelope.
-- (2) It then shows no other barcode, isn't in a reported stretch, and its file hasn't been rejected
-  for that envelope. Its link says truly whether it rests on a barcode or on order.
+- (2) It then came with no other barcode, isn't in a reported stretch, and its file isn't rejected for
+  that envelope. Its link says truly whether it rests on a barcode or on order. Barcodes that came
+  with another upload of the same file aren't looked at.
 - (3) One file is never linked to two envelopes, however often it's uploaded.
 - (4) A tray's count is the number of distinct envelopes in its first aligned log, and never changes.
 - (5) No image's record is removed, or given another file or other barcodes. No pass is removed, and an
@@ -90,6 +91,8 @@ trust, including who the caller is and what a file's hash is.
 
 Those about saved data are also checked on every change, but for two that would be too slow: that a
 link is in every best alignment, and that a count matches its log. Nothing rechecks older rows.
+
+**Checked on every change, but not proved:** no file is both linked to an envelope and rejected for it.
 
 **Proved of one function,** for the calls that return. That its route calls it and sends its answer is
 only tested.
@@ -113,6 +116,7 @@ only tested.
   linked or in a stretch.
 - Against a plain model of the service, over random histories: when differing pictures open a conflict,
   what a decision does, that a resolved stretch is dropped, which of several equally sure images a clerk
-  gets, and that a revision goes up with each change.
+  gets, that a revision goes up with each change, and that a kept file opens no conflict when it's sent
+  again for its envelope.
 - Which roles may use which route, that an outsider's replies don't depend on what was scanned, that an
   image's bytes come back as they were sent, races, crashes and disk faults, and the largest pass.
