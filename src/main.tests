@@ -8,8 +8,8 @@ import server/two_worlds
 import ./history
 import ./state { ImageId }
 import ./team {
-  align, decide, decide_at, hire, log_in, open_pass, png, put_image, put_log, scan, scan_file,
-  upload,
+  align, decide, decide_at, disputed, hire, log_in, open_pass, png, put_image, put_log, scan,
+  scan_file, scan_named, upload,
 }
 
 fn with_server(scenario: fn()) { scenarios.run(main, settings: team.admin_settings, scenario) }
@@ -382,6 +382,53 @@ test "a file that's sent again is linked by the barcodes that came with it that 
     _ = put_image(olga, misread, 1, "X", png("one"))
     expect align(olga, misread, 1).json_at("images.0.envelope") == "null"
     expect scan_file(olga, "A", png("one")).text_at("images.0.envelope") == "A"
+  })
+}
+
+test "a file that was read with another barcode isn't linked by order" with scenarios {
+  with_server(() => {
+    sue = hire("sue", "supervisor")
+    _ = scan_named(sue, "A B", "fb[B] fa[A]")
+    report = scan_named(sue, "A B", "fb[] fa[]")
+    for i, envelope in ["A", "B"] {
+      expect sue.get("/envelopes/{envelope}/image").status() == 409
+      expect sue.get("/envelopes/{envelope}/image").text_at("error") == "in_conflict"
+      expect report.json_at("images.{i}.envelope") == "null"
+      expect disputed(sue, envelope) == [(2, i + 1)]
+    }
+
+    expect sue.get("/trays/T1").json_at("envelopes_without_image") == `["A","B"]`
+    expect decide(sue, "A", [(2, 2)]).status() == 201
+    expect sue.get("/envelopes/A/image").bytes() == png("fa")
+  })
+}
+
+test "a guess is disputed when its file is read with another barcode" with scenarios {
+  with_server(() => {
+    (olga, sue) = (hire("olga", "operator"), hire("sue", "supervisor"))
+    _ = scan_named(olga, "C D E", "fc[C] x[] fe[E]")
+    expect scan_named(olga, "D", "x[Z]").json_at("stretches.0.problems") == `["unlogged_barcode"]`
+    expect sue.get("/envelopes/D/image").status() == 409
+    expect disputed(sue, "D") == [(2, 1)] and sue.get("/conflicts").int_at("conflicts.size") == 1
+    first = sue.get("/trays/T1/passes/1")
+    expect first.text_at("images.1.envelope") == "D"
+    expect first.text_at("images.1.linked_by") == "order"
+
+    expect decide(sue, "D", [(1, 2)]).status() == 201
+    expect sue.get("/envelopes/D/image").bytes() == png("x")
+    expect sue.get("/conflicts").json_at("conflicts") == "[]"
+  })
+}
+
+test "a wrong barcode casts no doubt on a file that has had the right one" with scenarios {
+  with_server(() => {
+    olga = hire("olga", "operator")
+    _ = scan_named(olga, "A", "f[X]")
+    for (image, basis) in [("f[A]", `"barcode"`), ("f[]", `"order"`), ("f[X]", "null")] {
+      expect scan_named(olga, "A", image).json_at("images.0.linked_by") == basis
+      expect olga.get("/conflicts").json_at("conflicts") == "[]"
+      expect olga.get("/envelopes/A/image").bytes() == png("f")
+    }
   })
 }
 

@@ -61,12 +61,35 @@ pub fn scan(operator: TestClient, tray: Str, log: Str, images: Str) -> Reply {
   report
 }
 
+// Aligns a pass of T1 whose files have names. In `images`, "f[A] g[]" is the `png` of f with the
+// barcode A, and then that of g with none.
+pub fn scan_named(operator: TestClient, log: Str, images: Str) -> Reply {
+  pass = upload(operator, "T1", log, "")
+  for i, image in images.words().list() {
+    (name, read) = image.trim_suffix("[]").trim_suffix("]").cut('[')
+    expect put_image(operator, pass, i + 1, read else "?", png(name)).status() == 201
+  }
+
+  report = align(operator, pass, images.words().count())
+  expect report.status() == 200
+  report
+}
+
 // Aligns a pass of one envelope and one unlabeled picture, whose file may have been sent before.
 pub fn scan_file(operator: TestClient, envelope: Str, file: [u8]) -> Reply {
   pass = open_pass(operator, "T1")
   _ = put_log(operator, pass, envelope)
   _ = put_image(operator, pass, 1, "?", file)
   align(operator, pass, 1)
+}
+
+// The pass and the position of each image that the envelope's conflict lists.
+pub fn disputed(clerk: TestClient, envelope: Str) -> List<(Int, Int)> {
+  shown = clerk.get("/envelopes/{envelope}")
+  List.filled_by(shown.int_at("conflict.disputed.size"), i => {
+    id = "conflict.disputed.{i}.id"
+    (shown.int_at("{id}.pass"), shown.int_at("{id}.position"))
+  })
 }
 
 // `keep` has the pass and the position of each image, in tray T1.
