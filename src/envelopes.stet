@@ -87,6 +87,11 @@ fn surest_image(state: State, number: EnvelopeNumber) -> Image {
     result.link?.basis != :order and conflict.disputed.size == 0
   }
 
+  // Nor do they ever get a guess whose file was read with another barcode.
+  claim if succeeds and result.link?.basis == :order {
+    not state.is_read_as_other(number, result.upload.file.sha256)
+  }
+
   // Otherwise a logged envelope's image is never withheld.
   claim if state.conflicts.row(number) is none
       and state.has_linked_image(number)

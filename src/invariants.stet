@@ -147,6 +147,16 @@ pub spec fn State.holds_file(self, envelope: Str, file: Str) -> Bool {
   any id: ImageId { @has_file(id, file) and @is_linked(id, envelope) }
 }
 
+// Some upload of the file, in an aligned pass, came with a barcode that isn't the envelope's.
+pub spec fn State.is_read_as_other(self, envelope: Str, file: Str) -> Bool {
+  any id: ImageId {
+    @has_file(id, file)
+      and @passes.row((id.tray, id.pass))?.report is not none
+      and @images.row(id) is some(image)
+      and image.upload.barcodes.any(it => it != envelope)
+  }
+}
+
 // A supervisor has rejected some upload of the file for the envelope.
 pub spec fn State.rejects_file(self, envelope: Str, file: Str) -> Bool {
   any id: ImageId {

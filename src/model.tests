@@ -68,9 +68,22 @@ pub fn Model.align(edit self, take scan: Scan, pictures: [Picture]) {
 }
 
 fn Model.add(edit self, take picture: Picture, found: Text?) {
-  envelope = found else return @pictures.push(picture)
+  copies = @pictures.filter(other => other.sha256 == picture.sha256)
+  is_sure = copies.any(it => it.linked_by == :barcode or it.linked_by == :supervisor)
+  envelope = found else {
+    for guessed in Set.of(copies.filter_map(it => it.envelope)) {
+      if not is_sure and picture.shows_other_than(guessed) {
+        @conflicts.get_or_insert(guessed, []).push(picture.id)
+      }
+    }
+
+    return @pictures.push(picture)
+  }
+
   rival = @rival(picture, envelope)
-  if rival is not none or @rejections.has((picture.sha256, envelope)) {
+  is_doubted =
+    picture.barcodes.is_empty() and not is_sure and copies.any(it => it.shows_other_than(envelope))
+  if rival is not none or is_doubted or @rejections.has((picture.sha256, envelope)) {
     if rival is some(holder) { @conflicts.get_or_insert(holder, []).push(picture.id) }
     @conflicts.get_or_insert(envelope, []).push(picture.id)
     return @pictures.push(picture)
@@ -87,6 +100,8 @@ fn Model.add(edit self, take picture: Picture, found: Text?) {
   if disagrees and not @conflicts.has(envelope) { @conflicts[envelope] = [] }
   @pictures.push(added)
 }
+
+fn Picture.shows_other_than(self, envelope: Str) -> Bool { @barcodes.any(it => it != envelope) }
 
 // It's linked by its order alone, and no supervisor has kept its file.
 fn Model.is_guess(self, picture: Picture) -> Bool {
