@@ -12,11 +12,6 @@
 - **Can two faults cancel out?** Yes. A skipped picture and an extra one between the same two
   readable barcodes leave a single best alignment, which is wrong, and nothing in one pass shows it.
   Every link says whether it rests on a barcode, on order alone or on a supervisor.
-- **Does a barcode belong to a file, or to one upload of it?** Here it's the upload's, so that an
-  operator can correct a wrong one in another pass. So a file that was sent with a barcode, and wasn't
-  linked, may be linked to another envelope if it's sent again without it. And a file that was linked
-  by order stays linked, with no conflict, if it's sent again with another envelope's barcode and
-  lands in a stretch. The alternative is to have a supervisor settle both.
 - **Who can remove an admin?** Here nobody can, even after a restart with a new `ADMIN_NAME`, so one
   who leaves the team keeps their access. The alternative is to rank that account above the others.
 - **Is a number that's read several times in a row one envelope?** If the log and the barcodes both
@@ -31,6 +26,8 @@
 1. An image with no barcode is linked automatically only when every best alignment puts it with the
    same envelope.
 2. An image is never linked automatically to an envelope other than the one whose barcode it shows.
+   A picture that was read with another envelope's barcode never reaches a clerk on a guess alone,
+   whichever upload came first.
 3. Each image belongs to at most one envelope.
 4. Rescanning a tray never increases its count of envelopes already logged.
 5. No image is ever discarded or replaced.
@@ -56,6 +53,12 @@
 - A file isn't linked automatically if another envelope has it, or if a supervisor has rejected it for
   this one. It's listed as `disputed` in a conflict instead. Keeping any upload of the file for this
   envelope ends that rejection.
+- An upload is also `disputed`, in place of a link by order, if an aligned pass has its file with any
+  barcode but the envelope's. If that barcode comes after the link, its own upload is `disputed`, even
+  from a stretch, and the link stays until a supervisor decides. Neither applies if the envelope has
+  the file by barcode or by a supervisor, so sending it with the right barcode corrects a wrong one.
+- Older data may have such a guess with no conflict. Clerks get 409 in place of it until a supervisor
+  decides, though `GET /conflicts` doesn't list the envelope.
 - A decision is refused if the envelope has changed since its `revision` was read. It may keep any image
   of an aligned pass, whatever its barcode, unless another envelope has that file. A later guess opens a
   new conflict, unless it's one of the files that were kept.

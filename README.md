@@ -78,8 +78,9 @@ trust, including who the caller is and what a file's hash is.
 - (1) An image is linked automatically only if every best alignment of its pass's saved log and saved
   images puts it with that envelope.
 - (2) It then came with no other barcode, isn't in a reported stretch, and its file isn't rejected for
-  that envelope. Its link says truly whether it rests on a barcode or on order. Barcodes that came
-  with another upload of the same file aren't looked at.
+  that envelope. Its link says truly whether it rests on a barcode or on order.
+- (2) No link is made by order if an aligned pass has the file with another barcode, unless the envelope
+  has that file by barcode or by a supervisor.
 - (3) One file is never linked to two envelopes, however often it's uploaded.
 - (4) A tray's count is the number of distinct envelopes in its first aligned log, and never changes.
 - (5) No image's record is removed, or given another file or other barcodes. No pass is removed, and an
@@ -99,8 +100,8 @@ only tested.
 - Reviewing a pass: its stretches account for the whole difference between the number of pictures and
   of log entries, and each picture with two barcodes is in a `double_feed`.
 - Saving a review: its stretches are saved as found, and no link is added but those that it picked.
-  Each of those is saved, unless its file is another envelope's or was rejected for this one, and then
-  the image is listed in the envelope's conflict.
+  Each of those is saved, unless its file is another envelope's or was rejected for this one, or it's a
+  guess at a file that was read with another barcode. Then the image is listed in the envelope's conflict.
 - (6) A tray's page: `envelopes_without_image` is exactly the logged envelopes with no linked image.
   Each saved stretch is shown for as long as NOTES.md says that it stays open, and `needs_another_pass`
   is true just when either list has something.
@@ -108,13 +109,15 @@ only tested.
   only later logs have.
 - A clerk's image: it's linked to that envelope, and a supervisor's choice comes before a barcode, and
   that before a guess. During a conflict it's never a guess, and there's none while a file is disputed.
-  With no conflict, a logged envelope's image is never withheld.
+  (2) It's never a guess whose file an aligned pass has with another barcode, even in older data. With
+  no conflict and no such guess, a logged envelope's image is never withheld.
 
 **Only tested:**
 - Against a plain version that tries every alignment of small passes: that each image that can be
   linked is, and each stretch's ends and problems. On generated passes: that each log entry is either
   linked or in a stretch.
 - Against a plain model of the service, over random histories: when differing pictures open a conflict,
+  that a later barcode disputes a guess, that a file's link by barcode or by a supervisor prevents that,
   what a decision does, that a resolved stretch is dropped, which of several equally sure images a clerk
   gets, that a revision goes up with each change, and that a kept file opens no conflict when it's sent
   again for its envelope.

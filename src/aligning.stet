@@ -91,6 +91,10 @@ fn save_review(edit state: State, tray: Str, number: Int, reviewed: Reviewed, no
   // The proof of `State.rules` needs these.
   claim if succeeds and (old state).trays_match_logs() { state.trays_match_logs() }
   claim if succeeds { state.adds_only_certain_links(old state) }
+  claim if succeeds and (old state).links_only_aligned_passes() {
+    state.adds_no_contradicted_guess(old state)
+  }
+
   claim if succeeds {
     every id: ImageId {
       if state.images.row(id) is some(image)

@@ -54,8 +54,7 @@ fn decide(
 
     kept = Set.of(ruling.keep)
     rejected = candidates(state, number).filter(id => not kept.has(id))
-    for id in rejected { reject(edit state, id, number) }
-    for id in kept { keep(edit state, id, number) }
+    relink(edit state, number, kept, rejected)
     state.conflicts.remove(number)
     state.revise(number)
 
@@ -76,6 +75,18 @@ fn decide(
 // The images that a pass or a supervisor has put with this envelope.
 fn candidates(state: State, envelope: EnvelopeNumber) -> List<ImageId> {
   state.images_of(envelope).map(((id, _)) => id) + (state.conflicts.get(envelope)?.disputed else [])
+}
+
+fn relink(edit state: State, envelope: EnvelopeNumber, kept: Set<ImageId>, rejected: [ImageId]) {
+  // A decision adds no automatic link. The proof of `State.rules` needs this.
+  claim every id: ImageId {
+    if state.images.row(id)?.link is some(link) and link.basis is not :supervisor {
+      (old state).images.row(id)?.link == link
+    }
+  }
+
+  for id in rejected { reject(edit state, id, envelope) }
+  for id in kept { keep(edit state, id, envelope) }
 }
 
 // A disputed image may have gone to another envelope by now, and then it stays there.

@@ -95,6 +95,7 @@ fn surest_image(state: State, number: EnvelopeNumber) -> Image {
   // Otherwise a logged envelope's image is never withheld.
   claim if state.conflicts.row(number) is none
       and state.has_linked_image(number)
+      and not has_contradicted_guess(state, number)
       and any key: (Text, EnvelopeNumber) {
         key.1 == number and state.sightings.row(key) is not none
       } {
@@ -106,13 +107,30 @@ fn surest_image(state: State, number: EnvelopeNumber) -> Image {
   surest = linked.max_by(((id, image)) => (Int(basis_of(image)), id.pass))?.1
 
   // A guess from one pass casts no doubt on a barcode from another.
-  if state.conflicts.get(number) is some(conflict) {
-    is_sure =
-      conflict.disputed.is_empty() and surest is some(image) and basis_of(image) is not :order
-    if not is_sure {
-      fail error.conflict("A supervisor has to settle this envelope.", code: "in_conflict")
-    }
+  is_settled = if state.conflicts.get(number) is some(conflict) {
+    conflict.disputed.is_empty() and surest is some(image) and basis_of(image) is not :order
+  } else {
+    // Older data may have a guess that a barcode contradicts, and no conflict over it.
+    not (surest is some(image)
+      and basis_of(image) is :order
+      and state.has_other_barcode(image, number))
+  }
+
+  if not is_settled {
+    fail error.conflict("A supervisor has to settle this envelope.", code: "in_conflict")
   }
 
   surest else fail error.new(404, "This envelope has no image yet.", code: "no_image")
+}
+
+// ## Terms for claims
+
+spec fn has_contradicted_guess(state: State, envelope: Str) -> Bool {
+  any id: ImageId {
+    state.images.row(id) is some(image)
+      and image.is_linked_to(envelope)
+      and image.link?.basis == :order
+      and state.is_read_as_other(envelope, image.upload.file.sha256)
+      and not state.confirms_file(envelope, image.upload.file.sha256)
+  }
 }

@@ -47,6 +47,20 @@ pub spec fn State.adds_only_certain_links(self, before: State) -> Bool {
   }
 }
 
+// Each link by order that wasn't there `before` is of a file that was read with no other barcode,
+// or that the envelope has by more than a guess.
+pub spec fn State.adds_no_contradicted_guess(self, before: State) -> Bool {
+  every id: ImageId {
+    if @images.row(id) is some(image)
+        and image.link is some(link)
+        and link.basis is :order
+        and before.images.row(id)?.link != link {
+      @confirms_file(link.envelope, image.upload.file.sha256)
+        or not @is_read_as_other(link.envelope, image.upload.file.sha256)
+    }
+  }
+}
+
 // The tables `trays` and `sightings` say just what the aligned passes' logs do.
 pub spec fn State.trays_match_logs(self) -> Bool {
   @has_ordered_rounds()
@@ -145,6 +159,13 @@ pub spec fn State.has_file(self, id: ImageId, file: Str) -> Bool {
 // Some upload of the file is linked to the envelope.
 pub spec fn State.holds_file(self, envelope: Str, file: Str) -> Bool {
   any id: ImageId { @has_file(id, file) and @is_linked(id, envelope) }
+}
+
+// Some upload of the file is linked to the envelope by its barcode or by a supervisor.
+pub spec fn State.confirms_file(self, envelope: Str, file: Str) -> Bool {
+  any id: ImageId {
+    @has_file(id, file) and @is_linked(id, envelope) and @images.row(id)?.link?.basis != :order
+  }
 }
 
 // Some upload of the file, in an aligned pass, came with a barcode that isn't the envelope's.

@@ -5,11 +5,21 @@ import ./state { Basis, Conflict, Image, ImageId, Link, State }
 // `links[i]` is the envelope that the pass found for the image at position i + 1.
 pub fn add_links(edit state: State, tray: Str, pass: Int, links: [EnvelopeNumber?], now: Moment) {
   claim state.keeps_conflicts(old state)
+  claim if has_no_links(old state, tray, pass) { state.adds_no_contradicted_guess(old state) }
   claim adds_only(old state, state, tray, pass, links)
   claim if has_no_links(old state, tray, pass) { saves_all(state, tray, pass, links) }
 
   for i, link in links {
     invariant state.keeps_conflicts(old state)
+    invariant if has_no_links(old state, tray, pass) { state.adds_no_contradicted_guess(old state) }
+    invariant if has_no_links(old state, tray, pass) {
+      every later: ImageId {
+        if later.tray == tray and later.pass == pass and later.position > i {
+          state.images.row(later)?.link is none
+        }
+      }
+    }
+
     invariant adds_only(old state, state, tray, pass, links)
     invariant if has_no_links(old state, tray, pass) {
       every k in 0..i {
@@ -19,8 +29,10 @@ pub fn add_links(edit state: State, tray: Str, pass: Int, links: [EnvelopeNumber
       }
     }
 
-    if link is some(envelope) {
-      add_link(edit state, ImageId { tray, pass, position: i + 1 }, envelope, now)
+    id = ImageId { tray, pass, position: i + 1 }
+    match link {
+      some(envelope) => add_link(edit state, id, envelope, now)
+      none => dispute_guess(edit state, id, now)
     }
   }
 
@@ -40,15 +52,26 @@ fn add_link(edit state: State, id: ImageId, envelope: EnvelopeNumber, now: Momen
     return
   }
 
-  if state.is_rejected(image, envelope) { return open_conflict(edit state, envelope, id, now) }
-
-  image.link = Link {
-    envelope,
-    basis: if image.upload.barcodes.is_empty() { :order } else { :barcode },
+  basis: Basis = if image.upload.barcodes.is_empty() { :order } else { :barcode }
+  is_contradicted = basis is :order
+    and not state.is_confirmed(image, envelope)
+    and state.has_other_barcode(image, envelope)
+  if is_contradicted or state.is_rejected(image, envelope) {
+    return open_conflict(edit state, envelope, id, now)
   }
 
+  image.link = Link { envelope, basis }
   state.images.put(id, image)
   state.revise(envelope)
+}
+
+// An image in a stretch isn't linked, but its barcodes may show that a guess at its file was wrong.
+fn dispute_guess(edit state: State, id: ImageId, now: Moment) {
+  image = state.images.get(id) else panic("the pass was complete")
+  holder = state.holder_of(image) else return
+  if image.shows_other_than(holder) and not state.is_confirmed(image, holder) {
+    open_conflict(edit state, holder, id, now)
+  }
 }
 
 // Two pictures that both show the envelope's barcode agree. If one is a guess, only a person can
@@ -106,15 +129,16 @@ pub spec fn saves_all(state: State, tray: Text, pass: Int, links: [EnvelopeNumbe
   }
 }
 
-// The image is linked to the envelope. Or else its file is another's or was rejected for this one,
-// and the envelope's conflict lists it.
+// The image is linked to the envelope. Or else the envelope's conflict lists it, since its file is
+// another's or was rejected for this one, or since it's a guess that a barcode contradicts.
 spec fn is_saved(state: State, id: ImageId, envelope: EnvelopeNumber) -> Bool {
   image = state.images.row(id) else return false
   file = image.upload.file.sha256
+  is_contradicted = image.upload.barcodes.size == 0 and state.is_read_as_other(envelope, file)
   image.is_linked_to(envelope)
     or (state.conflicts.row(envelope) is some(conflict)
       and conflict.disputed.has(id)
-      and (state.rejects_file(envelope, file) or any other: ImageId {
+      and (is_contradicted or state.rejects_file(envelope, file) or any other: ImageId {
         state.has_file(other, file)
           and state.images.row(other)?.link is some(link)
           and link.envelope != envelope

@@ -374,14 +374,45 @@ test "a file that's sent again is no conflict, unless it's put with another enve
   })
 }
 
-test "a file that's sent again is linked by the barcodes that came with it that time"
+test "only the right barcode corrects a wrong one, and it settles no conflict" with scenarios {
+  with_server(() => {
+    olga = hire("olga", "operator")
+    for image in ["f[X]", "f[]"] {
+      expect scan_named(olga, "A", image).json_at("images.0.envelope") == "null"
+    }
+
+    expect scan_named(olga, "A", "f[A]").text_at("images.0.envelope") == "A"
+    expect disputed(olga, "A") == [(2, 1)]
+  })
+}
+
+test "a barcode in an open pass disputes a guess once that pass is aligned" with scenarios {
+  with_server(() => {
+    olga = hire("olga", "operator")
+    pass = upload(olga, each("T1", "T2"), "B", "")
+    _ = put_image(olga, pass, 1, each("B", "X", "A+B"), png("f"))
+    _ = scan_named(olga, "A", "f[]")
+    expect olga.get("/envelopes/A/image").bytes() == png("f")
+
+    expect align(olga, pass, 1).status() == 200
+    expect disputed(olga, "A") == [(1, 1)] and olga.get("/envelopes/A/image").status() == 409
+  })
+}
+
+test "a guess and a barcode that are aligned at once are disputed, whichever is first"
     with scenarios {
   with_server(() => {
     olga = hire("olga", "operator")
-    misread = upload(olga, "T1", "A", "")
-    _ = put_image(olga, misread, 1, "X", png("one"))
-    expect align(olga, misread, 1).json_at("images.0.envelope") == "null"
-    expect scan_file(olga, "A", png("one")).text_at("images.0.envelope") == "A"
+    var uploaded = List<Text>()
+    for image in each(["?", "X"], ["X", "?"]) {
+      pass = upload(olga, "T1", "A", "")
+      _ = put_image(olga, pass, 1, image, png("f"))
+      uploaded.push(pass)
+    }
+
+    statuses = simulate(only: [], () => tasks.map(uploaded, pass => align(olga, pass, 1).status()))
+    expect statuses == [200, 200]
+    expect disputed(olga, "A").size == 1 and olga.get("/envelopes/A/image").status() == 409
   })
 }
 

@@ -54,12 +54,19 @@ pub data Link { envelope: EnvelopeNumber, basis: Basis }
 // the envelopes that a supervisor has said it doesn't show.
 pub data Image { upload: Upload, link: Link? = none, rejected_for: List<EnvelopeNumber> = [] }
 
-// A file is known by its hash. The first three have only the linked images.
+pub fn Image.shows_other_than(self, envelope: Str) -> Bool {
+  @upload.barcodes.any(barcode => barcode != envelope)
+}
+
+// A file is known by its hash. The first three have only the linked images, and the fourth only
+// those that are linked by more than their order.
 pub data ImageIndexes {
   envelope: store.Index<Text>,
   file: store.Index<Text>,
   file_and_envelope: store.Index<(Text, Text)>,
+  file_and_sure_envelope: store.Index<(Text, Text)>,
   file_and_rejection: store.Index<(Text, Text)>,
+  labeled_file: store.Index<Text>,
 }
 
 pub ImageIndexes is store.Indexes<ImageId, Image> {
@@ -80,12 +87,28 @@ pub ImageIndexes is store.Indexes<ImageId, Image> {
           or image.upload.file.sha256 == key.0 and image.rejected_for.any(it => it == key.1))
     }
 
+    claim every key: (Text, Text) {
+      @file_and_sure_envelope.has(key)
+        == ((old @file_and_sure_envelope).has(key)
+          or image.upload.file.sha256 == key.0
+            and image.is_linked_to(key.1)
+            and image.link?.basis != :order)
+    }
+
+    claim every key: Text {
+      @labeled_file.has(key)
+        == ((old @labeled_file).has(key)
+          or image.upload.barcodes.size > 0 and image.upload.file.sha256 == key)
+    }
+
     file = image.upload.file.sha256
     for envelope in image.rejected_for { @file_and_rejection.add((file, envelope)) }
+    if not image.upload.barcodes.is_empty() { @labeled_file.add(file) }
     link = image.link else return
     @envelope.add(link.envelope)
     @file.add(file)
     @file_and_envelope.add((file, link.envelope))
+    if link.basis is not :order { @file_and_sure_envelope.add((file, link.envelope)) }
   }
 }
 
@@ -196,6 +219,23 @@ pub fn State.is_rejected(self, image: Image, envelope: Str) -> Bool {
   @images.count_by(it => it.file_and_rejection, (image.upload.file.sha256, envelope)) > 0
 }
 
+// Whether the envelope has this image's file by a barcode or by a supervisor.
+pub fn State.is_confirmed(self, image: Image, envelope: Str) -> Bool {
+  claim result == @confirms_file(envelope, image.upload.file.sha256)
+
+  @images.count_by(it => it.file_and_sure_envelope, (image.upload.file.sha256, envelope)) > 0
+}
+
+// Whether an aligned pass has this image's file with a barcode that isn't the envelope's.
+pub fn State.has_other_barcode(self, image: Image, envelope: Str) -> Bool {
+  claim result == @is_read_as_other(envelope, image.upload.file.sha256)
+
+  @images.all_with_key(it => it.labeled_file, image.upload.file.sha256).keys().any(id => {
+    @images.read(id, labeled => labeled.shows_other_than(envelope)) == true
+      and @passes.read((id.tray, id.pass), pass => pass.report is not none) == true
+  })
+}
+
 // This goes up whenever the envelope's images or its conflict change, so that a supervisor can't
 // rule on a view that's out of date.
 pub fn State.revision(self, envelope: EnvelopeNumber) -> Int { @revisions.get(envelope) else 0 }
@@ -267,6 +307,15 @@ pub State is saved_state.Stored {
     )
     proved require kept_links_are_founded
 
+    guesses_yield = images.all_changes(before.images, (_, earlier, changed) => {
+      image = changed else return true
+      link = image.link else return true
+      if link.basis is not :order or earlier?.link == link { return true }
+      after.is_confirmed(image, link.envelope) or not after.has_other_barcode(image, link.envelope)
+    })
+
+    tx.guard_rule("no guess beats a barcode on the same file", guesses_yield)
+
     one_envelope_each = images.all_changes(before.images, (_, _, changed) => {
       image = changed else return true
       link = image.link else return true
@@ -312,6 +361,10 @@ pub State is saved_state.Stored {
       proved require if before.has_one_envelope_per_file() { after.has_one_envelope_per_file() }
       proved require if before.links_only_aligned_passes() { after.links_only_aligned_passes() }
       proved require if before.links_only_aligned_passes() { is_permitted }
+      proved require if before.links_only_aligned_passes() {
+        after.adds_no_contradicted_guess(before)
+      }
+
       proved require after.adds_only_certain_links(before)
       proved require if before.trays_match_logs() { after.trays_match_logs() }
     }

@@ -61,7 +61,10 @@ fn sample_state() -> State {
 
 // Returns the name of the rule that someone in this role breaks by this edit of the sample, if any.
 fn broken_rule(role: Role, make_edit: fn(edit State)) -> Text? {
-  before = sample_state()
+  broken_rule_in(sample_state(), role, make_edit)
+}
+
+fn broken_rule_in(before: State, role: Role, make_edit: fn(edit State)) -> Text? {
   var after = copy before, tx = saved_state.fake_tx("someone", Moment.epoch(), role.rank)
   make_edit(edit after)
   saved_state.run_rules(before, after, edit tx)
@@ -120,6 +123,34 @@ test rule_broken_by_link {
   3, "A", :order   => link_rule  // Another upload of its file was rejected for A.
   4, "A", :barcode => link_rule  // It shows B too.
   5, "B", :order   => link_rule  // It's in a stretch.
+}
+
+// Returns the rule that's broken by aligning pass 2 and guessing that its first image is A, if this
+// is another upload of that file.
+fn rule_broken_by_guess(pass: Int, barcodes: Barcodes, basis: Basis?) -> Text? {
+  var before = sample_state()
+  other = Image {
+    ..image("unlabeled", barcodes),
+    link: basis.map(it => Link { envelope: "A", basis: it }),
+  }
+
+  before.passes.put(("T1", 3), Pass { opened_by: "olga", opened_at: Moment.epoch() })
+  before.images.put(ImageId { tray: "T1", pass, position: 9 }, other)
+  report = Report { round: 2, aligned_at: Moment.epoch(), stretches: [] }
+  broken_rule_in(before, :operator, state => {
+    _ = state.passes.update(("T1", 2), it => { it.report = report })
+    set_link(edit state, rescan_id(1), "A", :order)
+  })
+}
+
+const guess_rule = "no guess beats a barcode on the same file"
+
+test rule_broken_by_guess {
+  1, ["A"], none        => none
+  3, ["B"], none        => none  // Its pass is still open.
+  1, ["B"], :supervisor => none
+  1, ["B"], none        => guess_rule
+  1, ["A", "B"], none   => guess_rule
 }
 
 test "a link is only made automatically as its pass is aligned" {
