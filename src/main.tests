@@ -312,6 +312,26 @@ test "a stretch whose log is in doubt stays open, though each logged envelope ha
   })
 }
 
+test "a stuck reader is reported, and its number gets no picture until a rescan" with scenarios {
+  with_server(() => {
+    olga = hire("olga", "operator")
+    report = scan_named(olga, "F G G G H", "f[F] g1[G] g2[G] g3[G] h[H]")
+    expect report.json_at("stretches")
+      == `[{"pass":1,"problems":["repeated_entry"],"after":"F","before":"H",`
+        + `"envelopes":["G","G","G"],"image_positions":[2,3,4]}]`
+    expect report.text_at("images.0.envelope") == "F" and report.text_at("images.4.envelope") == "H"
+    missing = olga.get("/envelopes/G/image")
+    expect missing.status() == 404 and missing.text_at("error") == "no_image"
+    tray = olga.get("/trays/T1")
+    expect tray.int_at("envelopes_logged") == 3 and tray.json_at("needs_another_pass") == "true"
+
+    _ = scan_named(olga, "F G H", "f2[F] g4[G] h2[H]")
+    expect olga.get("/envelopes/G/image").bytes() == png("g4")
+    done = olga.get("/trays/T1")
+    expect done.int_at("envelopes_logged") == 3 and done.json_at("needs_another_pass") == "false"
+  })
+}
+
 test "an open pass counts for nothing, and passes may be aligned in any order" with scenarios {
   with_server(() => {
     olga = hire("olga", "operator")

@@ -56,6 +56,10 @@ test "a log that's stuck on one number doesn't give it other envelopes' images" 
   expect outcome("A B B B E", "A B ? ? E") == "A B - - E; 2..4 2..4 repeated_entry"
 }
 
+test "a repeat is reported wherever its entries are" {
+  expect outcome("G F G", "G F G") == "- F -; 0..1 0..1 repeated_entry; 2..3 2..3 repeated_entry"
+}
+
 test "agrees with the plain version, on all small passes" {
   kinds = ["?", "A", "B", "C", "X", "A+C"]
   log = log_of(each("A", "A B", "A B C", "A B A", "C C", "D A D B", "A D C B"))
