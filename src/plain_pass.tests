@@ -44,7 +44,10 @@ pub fn plain_review(log: [EnvelopeNumber], images: [Barcodes], repeats: [Int]) -
   // Each cut is an image and its entry. The first and the last are just outside the pass.
   var cuts: List<(Int, Int)> = [(-1, -1)]
   for i, place in places_by_trying_all(log, images) {
-    if place is some(j) and images[i].size == 1 and not repeats.has(i) { cuts.push((i, j)) }
+    j = place else continue
+    if images[i].size == 1 and not repeats.has(i) and not is_repeated(log, log[j]) {
+      cuts.push((i, j))
+    }
   }
 
   cuts.push((images.size, log.size))
@@ -53,7 +56,7 @@ pub fn plain_review(log: [EnvelopeNumber], images: [Barcodes], repeats: [Int]) -
   for at in 1..cuts.size {
     shown = Span { start: cuts[at - 1].0 + 1, end: cuts[at].0 }
     entries = Span { start: cuts[at - 1].1 + 1, end: cuts[at].1 }
-    problems = problems_of(log, images, repeats, cuts.map(cut => cut.0), entries, shown)
+    problems = problems_of(log, images, repeats, cuts, entries, shown)
     if problems.is_empty() {
       for j in entries.start..entries.end { found.links.push(log[j]) }
     } else {
@@ -67,22 +70,34 @@ pub fn plain_review(log: [EnvelopeNumber], images: [Barcodes], repeats: [Int]) -
   found
 }
 
+fn is_repeated(log: [EnvelopeNumber], envelope: EnvelopeNumber) -> Bool {
+  log.count(other => other == envelope) > 1
+}
+
+// The entries of the stretch that image i is in.
+fn entries_around(log: [EnvelopeNumber], cuts: [(Int, Int)], i: Int) -> List<EnvelopeNumber> {
+  next = cuts.count(cut => cut.0 < i)
+  log[cuts[next - 1].1 + 1..cuts[next].1]
+}
+
 fn problems_of(
   log: [EnvelopeNumber],
   images: [Barcodes],
   repeats: [Int],
-  anchors: [Int],
+  cuts: [(Int, Int)],
   entries: Span,
   shown: Span,
 ) -> List<Problem> {
   logged = log[entries.start..entries.end]
-  var seen = Set<Problem>(), pictured = 0
+  var seen = Set<Problem>(), pictured = 0, stuck = List<Barcodes>()
   for i in shown.start..shown.end {
     pictured += if images[i].is_empty() { 1 } else { images[i].size }
     if images[i].size > 1 { seen.add(:double_feed) }
     if images[i].any(barcode => not log.has(barcode)) { seen.add(:unlogged_barcode) }
     if repeats.has(i) {
       seen.add(:repeated_file)
+    } else if images[i].size == 1 and is_repeated(log, images[i][0]) {
+      stuck.push(images[i])
     } else if images[i].size == 1 and log.has(images[i][0]) {
       seen.add(:out_of_order)
     }
@@ -91,12 +106,17 @@ fn problems_of(
   if pictured < logged.size { seen.add(:skipped_picture) }
   if shown.end - shown.start > logged.size { seen.add(:double_feed) }
 
+  // Repeated numbers are in order if each run of one can have an entry here.
+  stuck.dedup()
+  if all_alignments(logged, stuck, 0).all(places => places.has(none)) { seen.add(:out_of_order) }
+
   for envelope in logged {
-    if log.count(other => other == envelope) > 1 { seen.add(:repeated_entry) }
+    if is_repeated(log, envelope) { seen.add(:repeated_entry) }
     sighted = List
       .filled_by(images.size, i => i)
-      .filter(i => images[i].has(envelope) and not anchors.has(i))
-    if not sighted.is_empty() and sighted.all(i => i < shown.start or i >= shown.end) {
+      .filter(i => images[i].has(envelope) and cuts.all(cut => cut.0 != i))
+    if sighted.any(i => not entries_around(log, cuts, i).has(envelope))
+        and sighted.all(i => i < shown.start or i >= shown.end) {
       seen.add(:out_of_order)
     }
   }

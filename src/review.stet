@@ -92,6 +92,13 @@ pub fn review(log: [EnvelopeNumber], images: [Barcodes], repeats: Set<Int>) -> R
   // An image with two barcodes is reported as a double feed.
   claim reports_doubles(images, result.stretches)
 
+  // A number that the log repeats gets no image, and each of its entries is reported.
+  claim every i in 0..images.size {
+    if result.links[i] is some(envelope) { times_in(log, envelope) == 1 }
+  }
+
+  claim reports_repeats(log, result.stretches)
+
   places = alignment.certain_places(log, images)
   stretches = troubled_stretches(log, images, repeats, places)
   var links = List<EnvelopeNumber?>()
@@ -244,6 +251,20 @@ pub spec fn reports_doubles(images: [Barcodes], stretches: [Stretch]) -> Bool {
     if images[i].size > 1 {
       any held in stretches {
         held.images.start <= i < held.images.end and held.problems.has(:double_feed)
+      }
+    }
+  }
+}
+
+pub spec fn times_in(log: [EnvelopeNumber], envelope: EnvelopeNumber) -> Int {
+  log.count(entry => entry == envelope)
+}
+
+pub spec fn reports_repeats(log: [EnvelopeNumber], stretches: [Stretch]) -> Bool {
+  every j in 0..log.size {
+    if times_in(log, log[j]) > 1 {
+      any held in stretches {
+        held.entries.start <= j < held.entries.end and held.problems.has(:repeated_entry)
       }
     }
   }

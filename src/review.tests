@@ -134,3 +134,24 @@ test "with only one kind of fault, no image gets the wrong envelope" (
 
   expect found.stretches.is_empty() == not fates.has(:faulty)
 }
+
+// This doesn't look at alignments either. The envelopes go through in the log's order.
+test "however a log repeats itself, that's reported, and isn't taken for disorder" (
+  fed: List<(Letter, Fate)>,
+) {
+  log = numbers(fed.map(it => it.0))
+  images = fed.filter(it => it.1 is not :faulty).map(((letter, fate)) => {
+    if fate is :read { numbers([letter]) } else { numbers([]) }
+  })
+
+  found = review(log, images, Set())
+  for j, envelope in log {
+    if log.count(other => other == envelope) == 1 { continue }
+    expect not found.links.has(envelope)
+    expect found.stretches.any(
+      it => it.entries.start <= j < it.entries.end and it.problems.has(:repeated_entry)
+    )
+  }
+
+  expect not found.stretches.any(it => it.problems.has(:out_of_order))
+}
