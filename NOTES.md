@@ -14,10 +14,6 @@
   Every link says whether it rests on a barcode, on order alone or on a supervisor.
 - **Who can remove an admin?** Here nobody can, even after a restart with a new `ADMIN_NAME`, so one
   who leaves the team keeps their access. The alternative is to rank that account above the others.
-- **Is a number that's read several times in a row one envelope?** If the log and the barcodes both
-  repeat it, each picture is linked to it and nothing is reported, though the reader may be stuck. The
-  alternative is a `repeated_entry`. An envelope that gathers tens of thousands of images this way
-  can't be ruled on: the decision gets 422.
 - **What's enough to rule out a hidden envelope?** Here it's any clean pass of the envelopes around it
   that's aligned later, even one that was uploaded earlier. They may be in separate passes, and a
   barcode that was seen but not logged needn't turn up. The alternative is a supervisor's sign-off.
@@ -33,11 +29,14 @@
 5. No image is ever discarded or replaced.
 6. No gap is hidden: each logged envelope gets an image or is reported as needing another pass.
 7. Only a supervisor undoes a link or settles a conflict, and only the team sees any image.
+8. A pass never links a picture to a number that its log repeats, and always reports the repeat.
 
 ## Other rules
 - Envelope numbers and tray names are compared exactly, so `007` isn't `7` and `a` isn't `A`.
 - A query parameter that isn't known is ignored, so `?barcodes=A` uploads an image with no barcode.
 - A pass with no readable barcode is linked by order, if it has as many images as log entries.
+- A repeated number's barcodes are `out_of_order` only in a stretch that doesn't log that number, or
+  doesn't log it in that order. Several readings of it in a row count as one.
 - An open pass links and counts nothing. Its log may be replaced, but an image can't: the same file
   and barcodes get 200, and anything else 409. After a wrong upload, open another pass.
 - Aligning is refused unless positions 1 to `image_count` are all uploaded, and no others. Aligning

@@ -56,16 +56,17 @@ passes and 64 GiB, a pass 2,000 entries and 2,000 images, and an image 10 MiB an
 ## How a pass is aligned
 An alignment pairs images with log entries, one to one and in order. An image with a barcode can only
 be paired with that envelope. The best alignments match the most barcodes, and then pair the most
-images. The barcodes on whose places they all agree cut the pass into stretches. If a stretch has one
-of these problems, it's reported, and none of its images is linked.
+images. The barcodes on whose places they all agree cut the pass into stretches, but for any number
+that the log repeats. If a stretch has one of these problems, it's reported, and none of its images is
+linked.
 
 | Problem | The stretch has |
 |-|-|
 | `skipped_picture` | Fewer pictures than envelopes, counting a picture once for each barcode if it has several |
 | `double_feed` | More pictures than envelopes, or a picture with two barcodes |
 | `unlogged_barcode` | A barcode that isn't in the log |
-| `out_of_order` | A logged barcode with no certain place, or an envelope that was seen elsewhere |
-| `repeated_entry` | An envelope that the log lists more than once |
+| `out_of_order` | A logged barcode with no certain place, or an envelope that was seen elsewhere. A repeat alone isn't this |
+| `repeated_entry` | An envelope that the log lists more than once, wherever, and whatever was read |
 | `repeated_file` | A file that the pass has more than once |
 
 A rescan is another pass of the same tray, and may cover any part of it in any order.
@@ -89,6 +90,7 @@ trust, including who the caller is and what a file's hash is.
   a rejection, ends a conflict, drops one of its disputed images, or adds a decision. Nobody edits or
   removes a decision.
 - (7) Every route needs a signed-in caller, but for `POST /login` and `GET /healthz`.
+- (8) No image is linked automatically to a number that its pass's log repeats.
 
 Those about saved data are also checked on every change, but for two that would be too slow: that a
 link is in every best alignment, and that a count matches its log. Nothing rechecks older rows.
@@ -98,7 +100,8 @@ link is in every best alignment, and that a count matches its log. Nothing reche
 **Proved of one function,** for the calls that return. That its route calls it and sends its answer is
 only tested.
 - Reviewing a pass: its stretches account for the whole difference between the number of pictures and
-  of log entries, and each picture with two barcodes is in a `double_feed`.
+  of log entries, and each picture with two barcodes is in a `double_feed`. (8) Each entry of a repeated
+  number is in a `repeated_entry`.
 - Saving a review: its stretches are saved as found, and no link is added but those that it picked.
   Each of those is saved, unless its file is another envelope's or was rejected for this one, or it's a
   guess at a file that was read with another barcode. Then the image is listed in the envelope's conflict.

@@ -247,7 +247,7 @@ test "a rescan adds to an envelope's images, and a barcode outranks a guess" wit
 test "rescanning a stretch clears it, counts nobody twice and keeps the old images" with scenarios {
   with_server(() => {
     olga = hire("olga", "operator")
-    _ = scan(olga, "T1", "A B C D A", "A ? D A")
+    _ = scan(olga, "T1", "A B C D", "A ? D")
     tray = olga.get("/trays/T1")
     expect tray.int_at("envelopes_logged") == 4 and tray.json_at("needs_another_pass") == "true"
     expect tray.json_at("envelopes_without_image") == `["B","C"]`
@@ -304,6 +304,7 @@ test "a stretch whose log is in doubt stays open, though each logged envelope ha
     with scenarios {
   with_server(() => {
     olga = hire("olga", "operator")
+    _ = scan(olga, "T1", "A B", "A B")
     (log, images) = each(("A B B", "A B ?"), ("A B", "A B X"))
     _ = scan(olga, "T1", log, images)
     tray = olga.get("/trays/T1")

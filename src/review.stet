@@ -1,7 +1,8 @@
 // Decides which of a pass's images to link, and which stretches need another pass.
 //
-// An anchor is an image with one barcode, whose place is certain. The anchors cut the pass into
-// stretches, and in a stretch that has a problem nothing is linked, even if its place is certain.
+// An anchor is an image with one barcode, whose place is certain and whose number is logged only
+// once. The anchors cut the pass into stretches, and in a stretch that has a problem nothing is
+// linked, even if its place is certain.
 import json { Json }
 import ./alignment { Barcodes }
 import ./names { EnvelopeNumber }
@@ -45,6 +46,7 @@ pub type Reviewed {
         @log[j] == envelope and alignment.is_certain(@log, @images, i, j)
       })
         and (every barcode in @images[i] { barcode == envelope })
+        and times_in(@log, envelope) == 1
         and (every held in @found.stretches { not (held.images.start <= i < held.images.end) })
     }
   }
@@ -99,8 +101,12 @@ pub fn review(log: [EnvelopeNumber], images: [Barcodes], repeats: Set<Int>) -> R
 
   claim reports_repeats(log, result.stretches)
 
-  places = alignment.certain_places(log, images)
-  stretches = troubled_stretches(log, images, repeats, places)
+  times_logged = count_entries(log)
+  places = alignment.certain_places(log, images).map(place => {
+    if place is some(j) and times_logged[log[j]] == 1 { place } else { none }
+  })
+
+  stretches = troubled_stretches(log, images, repeats, places, times_logged)
   var links = List<EnvelopeNumber?>()
   for i, barcodes in images {
     is_held = barcodes.size > 1 or stretches.any(held => held.images.start <= i < held.images.end)
@@ -110,16 +116,40 @@ pub fn review(log: [EnvelopeNumber], images: [Barcodes], repeats: Set<Int>) -> R
   Review { links, stretches }
 }
 
+type Counts = Map<EnvelopeNumber, Int>
+
+fn count_entries(log: [EnvelopeNumber]) -> Counts {
+  claim every envelope in log { result.get(envelope) == times_in(log, envelope) }
+
+  var counts = Counts()
+  for done, envelope in log {
+    invariant every other: EnvelopeNumber {
+      (counts.get(other) else 0) == times_in(log[..done], other)
+    }
+
+    counts.increment(envelope)
+  }
+
+  counts
+}
+
 fn troubled_stretches(
   log: [EnvelopeNumber],
   images: [Barcodes],
   repeats: Set<Int>,
   places: [Int?],
+  times_logged: Counts,
 ) -> List<Stretch> {
+  proved require every envelope in log { times_logged.get(envelope) == times_in(log, envelope) }
+  proved require every place in places {
+    if place is some(j) { 0 <= j < log.size and times_in(log, log[j]) == 1 }
+  }
+
   claim result.sum(held => shortfall(held)) == log.size - images.size
   claim reports_doubles(images, result)
+  claim reports_repeats(log, result)
 
-  var stretches = List<Stretch>(), strays = Set<Text>(), first_entry = 0, first_image = 0
+  var stretches = List<Stretch>(), first_entry = 0, first_image = 0
   for i, barcodes in images {
     invariant stretches.sum(it => shortfall(it)) == first_entry - first_image
     invariant every k in 0..first_image {
@@ -128,21 +158,22 @@ fn troubled_stretches(
       }
     }
 
+    invariant every k in 0..first_entry {
+      if k < log.size and times_in(log, log[k]) > 1 {
+        any it in stretches { it.entries.start <= k < it.entries.end }
+      }
+    }
+
     if barcodes.size == 1 and not repeats.has(i) and places[i] is some(j) {
       stretches.push(between(first_entry, j, first_image, i))
       first_entry = j + 1
       first_image = i + 1
-    } else {
-      for barcode in barcodes { strays.add(barcode) }
     }
   }
 
   stretches.push(between(first_entry, log.size, first_image, images.size))
 
-  var times_logged = Map<EnvelopeNumber, Int>()
-  for envelope in log { times_logged.increment(envelope) }
-
-  evidence = Evidence { times_logged, strays, repeats }
+  evidence = Evidence { times_logged, strays: find_strays(log, images, stretches), repeats }
   var troubled = List<Stretch>()
   for done, stretch in stretches {
     invariant troubled.sum(it => shortfall(it)) == stretches[..done].sum(it => shortfall(it))
@@ -151,6 +182,15 @@ fn troubled_stretches(
           and any it in stretches[..done] { it.images.start <= k < it.images.end } {
         any held in troubled {
           held.images.start <= k < held.images.end and held.problems.has(:double_feed)
+        }
+      }
+    }
+
+    invariant every k in 0..log.size {
+      if times_in(log, log[k]) > 1
+          and any it in stretches[..done] { it.entries.start <= k < it.entries.end } {
+        any held in troubled {
+          held.entries.start <= k < held.entries.end and held.problems.has(:repeated_entry)
         }
       }
     }
@@ -169,8 +209,23 @@ fn between(first_entry: Int, end_entry: Int, first_image: Int, end_image: Int) -
   }
 }
 
-// What's known of the whole pass. `strays` are the barcodes on images that aren't anchors.
-data Evidence { times_logged: Map<EnvelopeNumber, Int>, strays: Set<Text>, repeats: Set<Int> }
+// The barcodes that were read in a stretch that has no entry for them.
+fn find_strays(log: [EnvelopeNumber], images: [Barcodes], stretches: [Stretch]) -> Set<Text> {
+  var strays = Set<Text>()
+  for stretch in stretches {
+    logged = Set.of(log[stretch.entries.start..stretch.entries.end])
+    for barcodes in images[stretch.images.start..stretch.images.end] {
+      for barcode in barcodes {
+        if not logged.has(barcode) { strays.add(barcode) }
+      }
+    }
+  }
+
+  strays
+}
+
+// What's known of the whole pass.
+data Evidence { times_logged: Counts, strays: Set<Text>, repeats: Set<Int> }
 
 fn problems_in(
   stretch: Stretch,
@@ -179,6 +234,7 @@ fn problems_in(
   evidence: Evidence,
 ) -> List<Problem> {
   claim if has_double(images, stretch) { result.has(:double_feed) }
+  claim if has_repeat(log, evidence.times_logged, stretch) { result.has(:repeated_entry) }
   claim if result.is_empty() { shortfall(stretch) == 0 }
 
   var problems = List<Problem>()
@@ -192,6 +248,11 @@ fn problems_in(
         and not has_double(images, stretch)
         and shortfall(stretch) > 0 {
       problems.size > 0
+    }
+
+    invariant if Problem.all[..done].has(:repeated_entry)
+        and has_repeat(log, evidence.times_logged, stretch) {
+      problems.has(:repeated_entry)
     }
 
     if shows(problem, stretch, log, images, evidence) { problems.push(problem) }
@@ -215,6 +276,8 @@ fn shows(
     result == (shortfall(stretch) > 0)
   }
 
+  claim if problem is :repeated_entry and has_repeat(log, evidence.times_logged, stretch) { result }
+
   entries = log[stretch.entries.start..stretch.entries.end]
   images = all_images[stretch.images.start..stretch.images.end]
   match problem {
@@ -229,9 +292,15 @@ fn shows(
     // A logged barcode here couldn't be placed, or an envelope logged here was seen somewhere else.
     :out_of_order => {
       seen_here = Set.of(images.flat_map(barcodes => barcodes))
+      var next = 0
       for at, barcodes in images {
-        is_repeat = evidence.repeats.has(stretch.images.start + at)
-        if barcodes is [only] and evidence.times_logged.has(only) and not is_repeat { return true }
+        [only] = barcodes else continue
+        times = evidence.times_logged.get(only) else continue
+        if evidence.repeats.has(stretch.images.start + at) { continue }
+        if times == 1 { return true }
+
+        // A repeated number is never placed, so it only has to come in the entries' order.
+        next += entries[next..].find(only) else return true
       }
 
       entries.any(envelope => evidence.strays.has(envelope) and not seen_here.has(envelope))
@@ -273,5 +342,11 @@ pub spec fn reports_repeats(log: [EnvelopeNumber], stretches: [Stretch]) -> Bool
 spec fn has_double(images: [Barcodes], stretch: Stretch) -> Bool {
   any i in 0..images.size {
     stretch.images.start <= i < stretch.images.end and images[i].size > 1
+  }
+}
+
+spec fn has_repeat(log: [EnvelopeNumber], times_logged: Counts, stretch: Stretch) -> Bool {
+  any j in 0..log.size {
+    stretch.entries.start <= j < stretch.entries.end and (times_logged.get(log[j]) else 0) > 1
   }
 }

@@ -20,7 +20,6 @@ test "unlabeled images are linked where the counts agree" {
   expect outcome("A B C D", "A ? ? D") == "A B C D"
   expect outcome("A B C", "? B ?") == "A B C"
   expect outcome("A B", "? ?") == "A B"
-  expect outcome("A B C A", "A ? C A") == "A B C A"
 }
 
 test "a skipped picture holds up only its own stretch" {
@@ -53,16 +52,29 @@ test "a frame that the camera repeated isn't taken for the next envelope" {
 }
 
 test "a log that's stuck on one number doesn't give it other envelopes' images" {
-  expect outcome("A B B B E", "A B ? ? E") == "A B - - E; 2..4 2..4 repeated_entry"
+  expect outcome("A B B B E", "A B ? ? E") == "A - - - E; 1..4 1..4 repeated_entry"
 }
 
 test "a repeat is reported wherever its entries are" {
   expect outcome("G F G", "G F G") == "- F -; 0..1 0..1 repeated_entry; 2..3 2..3 repeated_entry"
+  expect outcome("G F G", "G F ?") == "- F -; 0..1 0..1 repeated_entry; 2..3 2..3 repeated_entry"
+  expect outcome("A B C A", "A ? C A")
+    == "- - C -; 0..2 0..2 repeated_entry; 3..4 3..4 repeated_entry"
+}
+
+test "a repeated number is out of order only where the log doesn't have it" {
+  expect outcome("F G G H", "F G H") == "F - H; 1..3 1..2 skipped_picture repeated_entry"
+  expect outcome("G G H", "G G G H") == "- - - H; 0..2 0..3 double_feed repeated_entry"
+  expect outcome("G G F H", "G G F G")
+    == "- - F -; 0..2 0..2 repeated_entry; 3..4 3..4 out_of_order"
+  expect outcome("F F G G", "G G F F") == "- - - -; 0..4 0..4 out_of_order repeated_entry"
 }
 
 test "agrees with the plain version, on all small passes" {
   kinds = ["?", "A", "B", "C", "X", "A+C"]
-  log = log_of(each("A", "A B", "A B C", "A B A", "C C", "D A D B", "A D C B"))
+  log = log_of(
+    each("A", "A B", "A B C", "A B A", "C C", "D A D B", "A D C B", "A A C C", "A C B C A")
+  )
   repeats: List<Int> = each([], [0, 1], [1, 3])
   for size in (repeats.last() else -1) + 1..=4 {
     for choice in 0..kinds.size.pow(size) {

@@ -371,10 +371,10 @@ pub State is saved_state.Stored {
   }
 }
 
-// Whether the pass is aligned, has logged the envelope, and reports no problem around this image.
+// Whether the pass is aligned, logs the envelope once, and reports no problem around this image.
 pub fn pass_allows(pass: Pass, id: ImageId, link: Link) -> Bool {
   report = pass.report else return false
-  pass.log.has(link.envelope)
+  pass.log.count(entry => entry == link.envelope) == 1
     and report.stretches.all(held => not (held.images.start < id.position <= held.images.end))
 }
 

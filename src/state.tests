@@ -45,7 +45,7 @@ fn sample_state() -> State {
   state.passes.put(("T1", 2), Pass {
     opened_by: "olga",
     opened_at: Moment.epoch(),
-    log: ["A", "B"],
+    log: ["A", "B", "D", "D"],
   })
 
   state.images.put(rescan_id(1), image("unlabeled"))
@@ -117,6 +117,7 @@ test rule_broken_by_link {
   3, "B", :order   => none
   6, "B", :order   => none
   1, "C", :order   => link_rule  // C isn't in the log.
+  1, "D", :order   => link_rule  // D is in it twice.
   1, "A", :barcode => link_rule  // A guess can't pass for a barcode,
   2, "B", :order   => link_rule  // nor a barcode for a guess.
   2, "A", :barcode => link_rule  // It shows B.
