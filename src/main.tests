@@ -300,6 +300,37 @@ test "a double feed stays open after a rescan that missed its pictures" with sce
   })
 }
 
+test "only a newer pass that's aligned later clears a double feed" with scenarios {
+  with_server(() => {
+    olga = hire("olga", "operator")
+    (clean, doubled) = each((1, 2), (2, 1))
+    for pass in 1..=2 {
+      _ = upload(olga, "T1", "L M", if pass == clean { "L M" } else { "L ? M" })
+    }
+
+    expect align(olga, "/trays/T1/passes/{doubled}", 3).status() == 200
+    expect align(olga, "/trays/T1/passes/{clean}", 2).status() == 200
+    tray = olga.get("/trays/T1")
+    expect tray.json_at("needs_another_pass") == "true"
+    expect tray.int_at("stretches.0.pass") == doubled
+    expect tray.json_at("stretches.0.problems") == `["double_feed"]`
+
+    _ = scan(olga, "T1", "L M", "L M")
+    done = olga.get("/trays/T1")
+    expect done.json_at("stretches") == "[]" and done.json_at("needs_another_pass") == "false"
+  })
+}
+
+test "a newer pass and another that's aligned later don't add up to a rescan" with scenarios {
+  with_server(() => {
+    olga = hire("olga", "operator")
+    (older, doubled) = (upload(olga, "T1", "L M", "L M"), upload(olga, "T1", "L M", "L ? M"))
+    _ = scan(olga, "T1", "L M", "L M")
+    expect align(olga, doubled, 3).status() == 200 and align(olga, older, 2).status() == 200
+    expect olga.get("/trays/T1").int_at("stretches.size") == 1
+  })
+}
+
 test "a stretch whose log is in doubt stays open, though each logged envelope has an image"
     with scenarios {
   with_server(() => {
