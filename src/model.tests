@@ -175,7 +175,8 @@ pub fn Model.tray(self, tray: Str) -> TrayReply {
   var open = List<Gap>()
   for at, scan in scans {
     waiting = logged.filter(envelope => scans[at + 1..].all(later => not later.lists(envelope)))
-    unchecked = logged.filter(envelope => scans[at + 1..].all(later => not later.checks(envelope)))
+    rescans = scans[at + 1..].filter(later => later.pass > scan.pass)
+    unchecked = logged.filter(envelope => rescans.all(later => not later.checks(envelope)))
     open.append(scan.gaps.filter(gap => {
       if gap.may_hide() {
         unchecked.any(it => gap.envelopes.has(it) or gap.after == it or gap.before == it)

@@ -150,7 +150,7 @@ fn open_stretches(
   for done, stretch in report.stretches {
     invariant every earlier in report.stretches[..done] {
       if knows_rescans(state, tray, pass)
-          and is_unresolved(state, tray, pass.log, report.round, earlier) {
+          and is_unresolved(state, tray, pass.log, Turn { number, round: report.round }, earlier) {
         any it in open { describes(it, number, pass.log, earlier) }
       }
     }
@@ -176,6 +176,9 @@ fn is_open(state: State, tray: Str, round: Int, stretch: StretchView, checked: R
     })
   }
 }
+
+// Where a pass comes among its tray's, in the order that they were opened and were aligned.
+data Turn { number: Int, round: Int }
 
 type Rounds = Map<EnvelopeNumber, Int>
 
@@ -252,7 +255,7 @@ spec fn shows_unresolved(
 ) -> Bool {
   report = pass.report else return true
   every stretch in report.stretches {
-    if is_unresolved(state, tray, pass.log, report.round, stretch) {
+    if is_unresolved(state, tray, pass.log, Turn { number, round: report.round }, stretch) {
       any it in shown { describes(it, number, pass.log, stretch) }
     }
   }
@@ -264,16 +267,16 @@ spec fn is_unresolved(
   state: State,
   tray: Str,
   log: [EnvelopeNumber],
-  round: Int,
+  turn: Turn,
   stretch: Stretch,
 ) -> Bool {
   any j in 0..log.size {
     if may_hide(stretch) {
       stretch.entries.start - 1 <= j <= stretch.entries.end
-        and not is_checked_after(state, tray, round, log[j])
+        and not is_checked_after(state, tray, turn, log[j])
     } else {
       stretch.entries.start <= j < stretch.entries.end
-        and not is_logged_after(state, tray, round, log[j])
+        and not is_logged_after(state, tray, turn.round, log[j])
         and not state.has_linked_image(log[j])
     }
   }
@@ -285,19 +288,29 @@ spec fn may_hide(stretch: Stretch) -> Bool {
   }
 }
 
-spec fn is_checked_after(state: State, tray: Str, round: Int, envelope: EnvelopeNumber) -> Bool {
+// A pass that has a higher number, and was aligned later, has checked the envelope.
+spec fn is_checked_after(state: State, tray: Str, turn: Turn, envelope: EnvelopeNumber) -> Bool {
   any key: (Text, Int) {
     key.0 == tray
       and state.passes.row(key) is some(pass)
       and pass.report is some(report)
-      and report.round > round
+      and key.1 > turn.number
+      and report.round > turn.round
       and checks(pass.log, report.stretches, envelope)
   }
 }
 
 spec fn has_only_checks(state: State, tray: Str, checked: Rounds) -> Bool {
   every envelope: EnvelopeNumber {
-    if checked.get(envelope) is some(round) { is_checked_after(state, tray, round - 1, envelope) }
+    if checked.get(envelope) is some(round) {
+      any key: (Text, Int) {
+        key.0 == tray
+          and state.passes.row(key) is some(pass)
+          and pass.report is some(report)
+          and report.round == round
+          and checks(pass.log, report.stretches, envelope)
+      }
+    }
   }
 }
 
