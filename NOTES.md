@@ -14,9 +14,6 @@
   Every link says whether it rests on a barcode, on order alone or on a supervisor.
 - **Who can remove an admin?** Here nobody can, even after a restart with a new `ADMIN_NAME`, so one
   who leaves the team keeps their access. The alternative is to rank that account above the others.
-- **What's enough to rule out a hidden envelope?** Here it's any clean pass of the envelopes around it
-  that's aligned later, even one that was uploaded earlier. They may be in separate passes, and a
-  barcode that was seen but not logged needn't turn up. The alternative is a supervisor's sign-off.
 
 ## Rules that must always hold
 1. An image with no barcode is linked automatically only when every best alignment puts it with the
@@ -44,7 +41,9 @@
 - A tray's stretch stays open while one of its envelopes has no image and hasn't been rescanned. If it
   may hide an envelope (`double_feed`, `unlogged_barcode` or `repeated_entry`), it stays open until all
   of its envelopes and the two beside it are rescanned, whatever a supervisor links. For that, a rescan
-  doesn't count where it has a stretch of its own that can't hide one, as when it skips the pictures.
+  is a pass that has a higher number and was aligned later. It doesn't count where it has a stretch of
+  its own that can't hide one, as when it skips the pictures. The envelopes may be rescanned in separate
+  passes, and a barcode that was seen but not logged needn't turn up.
 - A number that's logged in two trays is one envelope, and counts in both.
 - A clerk gets the image that a supervisor chose, else one linked by barcode, else one linked by
   order. Among equals it's the one with the highest pass number. During a conflict they get 409 if

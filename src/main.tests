@@ -308,8 +308,11 @@ test "only a newer pass that's aligned later clears a double feed" with scenario
       _ = upload(olga, "T1", "L M", if pass == clean { "L M" } else { "L ? M" })
     }
 
-    expect align(olga, "/trays/T1/passes/{doubled}", 3).status() == 200
-    expect align(olga, "/trays/T1/passes/{clean}", 2).status() == 200
+    for pass in [2, 1] {
+      expect align(olga, "/trays/T1/passes/{pass}", if pass == clean { 2 } else { 3 }).status()
+        == 200
+    }
+
     tray = olga.get("/trays/T1")
     expect tray.json_at("needs_another_pass") == "true"
     expect tray.int_at("stretches.0.pass") == doubled

@@ -108,7 +108,7 @@ fn view(state: State, tray: Str) -> TrayView {
     if not state.has_image(envelope) { shown.envelopes_without_image.push(envelope) }
   }
 
-  checked = last_checks(state, tray)
+  checked = find_checks(state, tray)
   for row in state.passes.all().under(tray) {
     invariant if state.trays_match_logs() {
       every key: (Text, Int) {
@@ -140,39 +140,42 @@ fn open_stretches(
   tray: Str,
   number: Int,
   pass: Pass,
-  checked: Rounds,
+  checked: Checks,
 ) -> List<StretchView> {
   proved require has_only_checks(state, tray, checked)
   claim if knows_rescans(state, tray, pass) { shows_unresolved(state, tray, number, pass, result) }
 
   report = pass.report else return []
+  turn = Turn { number, round: report.round }
   var open = List<StretchView>()
   for done, stretch in report.stretches {
     invariant every earlier in report.stretches[..done] {
-      if knows_rescans(state, tray, pass)
-          and is_unresolved(state, tray, pass.log, Turn { number, round: report.round }, earlier) {
+      if knows_rescans(state, tray, pass) and is_unresolved(state, tray, pass.log, turn, earlier) {
         any it in open { describes(it, number, pass.log, earlier) }
       }
     }
 
     shown = reports.stretch_view(number, pass.log, stretch)
     prove describes(shown, number, pass.log, stretch)
-    if is_open(state, tray, report.round, shown, checked) { open.push(shown) }
+    if is_open(state, tray, turn, shown, checked) { open.push(shown) }
   }
 
   open
 }
 
-// Whether a stretch from this round still needs another pass.
-fn is_open(state: State, tray: Str, round: Int, stretch: StretchView, checked: Rounds) -> Bool {
+// Whether a stretch from this turn still needs another pass.
+fn is_open(state: State, tray: Str, turn: Turn, stretch: StretchView, checked: Checks) -> Bool {
   if stretch.problems.any(review.may_hide_envelope) {
     // The hidden envelope may be stuck to a neighbor.
     neighbors = [stretch.after, stretch.before].filter_map(envelope => envelope)
-    (stretch.envelopes + neighbors).any(envelope => (checked.get(envelope) else round) <= round)
+    (stretch.envelopes + neighbors).any(envelope => {
+      turns = checked.get(envelope) else return true
+      not turns.any(later => later.number > turn.number and later.round > turn.round)
+    })
   } else {
     // A rescan that misses the envelope too reports a stretch of its own, in place of this one.
     stretch.envelopes.any(envelope => {
-      last_round(state, tray, envelope) == round and not state.has_image(envelope)
+      last_round(state, tray, envelope) == turn.round and not state.has_image(envelope)
     })
   }
 }
@@ -180,22 +183,23 @@ fn is_open(state: State, tray: Str, round: Int, stretch: StretchView, checked: R
 // Where a pass comes among its tray's, in the order that they were opened and were aligned.
 data Turn { number: Int, round: Int }
 
-type Rounds = Map<EnvelopeNumber, Int>
+type Checks = Map<EnvelopeNumber, List<Turn>>
 
-// The last round in which each of the tray's envelopes was checked for one that's hidden beside it.
-fn last_checks(state: State, tray: Str) -> Rounds {
+// The turns in which each of the tray's envelopes was checked for one that's hidden beside it.
+fn find_checks(state: State, tray: Str) -> Checks {
   claim has_only_checks(state, tray, result)
 
-  var checked = Rounds()
+  var checked = Checks()
   for row in state.passes.all().under(tray) {
     invariant has_only_checks(state, tray, checked)
 
     pass = row.value()
     report = pass.report else continue
+    turn = Turn { number: row.key().1, round: report.round }
     for envelope in checked_envelopes(pass.log, report.stretches) {
       invariant has_only_checks(state, tray, checked)
 
-      if (checked.get(envelope) else 0) < report.round { checked[envelope] = report.round }
+      checked.get_or_insert(envelope, []).push(turn)
     }
   }
 
@@ -300,14 +304,13 @@ spec fn is_checked_after(state: State, tray: Str, turn: Turn, envelope: Envelope
   }
 }
 
-spec fn has_only_checks(state: State, tray: Str, checked: Rounds) -> Bool {
+spec fn has_only_checks(state: State, tray: Text, checked: Checks) -> Bool {
   every envelope: EnvelopeNumber {
-    if checked.get(envelope) is some(round) {
-      any key: (Text, Int) {
-        key.0 == tray
-          and state.passes.row(key) is some(pass)
+    if checked.get(envelope) is some(turns) {
+      every turn in turns {
+        state.passes.row((tray, turn.number)) is some(pass)
           and pass.report is some(report)
-          and report.round == round
+          and report.round == turn.round
           and checks(pass.log, report.stretches, envelope)
       }
     }
