@@ -30,6 +30,30 @@ test "the admin adds and removes members, and nobody else does" with scenarios {
   })
 }
 
+test "an admin from ADMIN_NAME removes those who were added, or named earlier" with scenarios {
+  with_server(() => {
+    (ada, bob, _) = (log_in("ada"), hire("bob", "admin"), hire("cy", "admin"))
+    for (caller, name) in [(bob, "cy"), (bob, "ada"), (ada, "ada")] {
+      expect caller.delete(team.member_path(name)).status() == 403
+    }
+
+    expect ada.delete(team.member_path("bob")).status() == 204
+    expect bob.get("/trays").status() == 401
+
+    team.restart_with_admin("dee")
+    dee = log_in("dee")
+    listed = dee.get("/members")
+    for i, name in ["ada", "cy", "dee"] {
+      expect listed.text_at("members.{i}.name") == name
+      expect listed.text_at("members.{i}.role") == "admin"
+    }
+
+    expect ada.delete(team.member_path("dee")).status() == 403
+    expect dee.delete(team.member_path("ada")).status() == 204
+    expect ada.get("/trays").status() == 401
+  })
+}
+
 test "a member replaces the password that the admin chose" with scenarios {
   with_server(() => {
     cleo = hire("cleo", "clerk")

@@ -1,6 +1,6 @@
 // Helpers for the tests that run the real server, on a simulated network, disk and clock.
 import json
-import server/scenarios { Reply, TestClient, anonymous, as_user }
+import server/scenarios { Reply, TestClient, anonymous, as_user, start }
 import ./shorthand
 import ./state { ImageId }
 
@@ -16,6 +16,15 @@ pub fn hire(name: Str, role: Str) -> TestClient {
   body = json.object().put("name", name).put("password", "{name} password").put("role", role)
   expect log_in("ada").post("/members", body.finish()).status() == 201
   log_in(name)
+}
+
+// The path by which a member is removed.
+pub fn member_path(name: Str) -> Text {
+  "/members/{anonymous().post("/login", "name={name}&password={name}+password", :form).text_at("id")}"
+}
+
+pub fn restart_with_admin(name: Str) {
+  start(["ADMIN_NAME={name}", "ADMIN_PASSWORD={name} password"])
 }
 
 // A file that passes for a PNG, and is different for each `label`.
