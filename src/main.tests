@@ -54,6 +54,62 @@ test "an admin from ADMIN_NAME removes those who were added, or named earlier" w
   })
 }
 
+// A new admin is added by the one before or named at a restart. Or a restart names an old one.
+type Arrival = added | named | named_again(u8)
+type FewArrivals = List<Arrival> where it.size <= 5
+
+data SomeAdmin {
+  name: Text,
+  client: TestClient,
+  path: Text,
+  is_named: Bool,
+  is_removed: Bool = false,
+}
+
+fn some_admin(name: Str, is_named: Bool) -> SomeAdmin {
+  SomeAdmin { name, client: log_in(name), path: team.member_path(name), is_named }
+}
+
+test "however the admins came, each removes just those that they may" (
+  arrivals: FewArrivals,
+  newest_first: Bool,
+) with scenarios {
+  set_time_limit(120s)
+  with_server(() => {
+    var admins: List<SomeAdmin> = [some_admin("ada", is_named: true)]
+    for arrival in arrivals {
+      name = "admin{admins.size}"
+      match arrival {
+        :added => {
+          new = json.object()
+            .put("name", name)
+            .put("password", "{name} password")
+            .put("role", "admin")
+          expect admins[admins.size - 1].client.post("/members", new.finish()).status() == 201
+        }
+        :named => team.restart_with_admin(name)
+        :named_again(choice) => {
+          team.restart_with_admin(admins[Int(choice) % admins.size].name)
+          continue
+        }
+      }
+
+      admins.push(some_admin(name, is_named: arrival is :named))
+    }
+
+    for turn in 0..admins.size {
+      caller = if newest_first { admins.size - 1 - turn } else { turn }
+      for target in 0..admins.size {
+        if admins[target].is_removed { continue }
+        may_remove = admins[caller].is_named and (target < caller or not admins[target].is_named)
+        expected = if admins[caller].is_removed { 401 } else if may_remove { 204 } else { 403 }
+        expect admins[caller].client.delete(admins[target].path).status() == expected
+        admins[target].is_removed = expected == 204
+      }
+    }
+  })
+}
+
 test "a member replaces the password that the admin chose" with scenarios {
   with_server(() => {
     cleo = hire("cleo", "clerk")
