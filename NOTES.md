@@ -12,8 +12,6 @@
 - **Can two faults cancel out?** Yes. A skipped picture and an extra one between the same two
   readable barcodes leave a single best alignment, which is wrong, and nothing in one pass shows it.
   Every link says whether it rests on a barcode, on order alone or on a supervisor.
-- **Who can remove an admin?** Here nobody can, even after a restart with a new `ADMIN_NAME`, so one
-  who leaves the team keeps their access. The alternative is to rank that account above the others.
 
 ## Rules that must always hold
 1. An image with no barcode is linked automatically only when every best alignment puts it with the
@@ -60,5 +58,9 @@
 - A decision is refused if the envelope has changed since its `revision` was read. It may keep any image
   of an aligned pass, whatever its barcode, unless another envelope has that file. A later guess opens a
   new conflict, unless it's one of the files that were kept.
-- A password that the admin chose works until the member changes it. An admin can't remove an admin.
+- A password that the admin chose works until the member changes it.
   To change someone's role or reset their password, remove them and add them again.
+- An account that `ADMIN_NAME` creates may remove any admin who was added through `POST /members`, or
+  whom an earlier `ADMIN_NAME` created. Any other attempt to remove an admin gets 403, even on oneself.
+  One that was created before this rule has no such right, so restart with a new name to get it.
+- `ADMIN_NAME` never promotes a member who has that name, and creates an account of a name only once.

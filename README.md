@@ -46,7 +46,7 @@ like `{"error":"no_image","message":"…"}`. A list takes `?limit=` and `?from=`
 | `GET /envelopes/:number/image` | clerk | Its surest image, or 404 `no_image`, or 409 `in_conflict` |
 | `GET /conflicts` | clerk | Lists the envelopes that passes disagree about |
 | `POST /envelopes/:number/decisions` | supervisor | Takes `{revision, keep, note?}`. Links the images in `keep`, unlinks the envelope's others, and ends its conflict |
-| `POST /members`, `GET /members`, `DELETE /members/:id` | admin | Accounts. A new one is `{name, password, role}` |
+| `POST /members`, `GET /members`, `DELETE /members/:id` | admin | Accounts. A new one is `{name, password, role}`. Only an admin from `ADMIN_NAME` removes admins, and a restart with a new name makes one who can remove them in turn |
 | `POST /logout`, `POST /password` | clerk | The second takes `{old_password, new_password}` |
 | `POST /login`, `GET /healthz` | anyone | The first takes `{name, password}`, and returns a `token` |
 
@@ -124,5 +124,6 @@ only tested.
   what a decision does, that a resolved stretch is dropped, which of several equally sure images a clerk
   gets, that a revision goes up with each change, and that a kept file opens no conflict when it's sent
   again for its envelope.
-- Which roles may use which route, that an outsider's replies don't depend on what was scanned, that an
-  image's bytes come back as they were sent, races, crashes and disk faults, and the largest pass.
+- Which roles may use which route, which admin may remove which, that an outsider's replies don't depend
+  on what was scanned, that an image's bytes come back as they were sent, races, crashes and disk faults,
+  and the largest pass.

@@ -13,8 +13,9 @@ pub table Role | rank: Int {
 
 pub Role is Json
 
+// An admin whom ADMIN_NAME created has a higher rank than the role's own.
 pub fn role_with_rank(rank: Int) -> Role {
-  Role.all.first_where(role => role.rank == rank) else panic("every member is given a Role's rank")
+  Role.all.last_where(role => role.rank <= rank) else panic("no rank is below a clerk's")
 }
 
 // A handler's first parameter is one of these.

@@ -20,6 +20,14 @@ pub fn add_routes(edit router: http.Router<Text>) {
   })
 }
 
+// Adds the admin in ADMIN_NAME, if that name is new. A member can only be removed by one of a
+// higher rank, so this one outranks all who are here, and any admin who's later added by a route.
+pub fn add_named_admin() {
+  var highest = Role.admin.rank
+  for member in database.members().list().items { highest = max(highest, member.role) }
+  members.add_admin_from_env("ADMIN_NAME", "ADMIN_PASSWORD", database, role: highest + 1)
+}
+
 data MemberView is Json { id: Text, name: Text, role: Role }
 
 fn view(member: members.Member) -> MemberView {
