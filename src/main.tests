@@ -191,6 +191,20 @@ test "a bad upload is refused" with scenarios {
   })
 }
 
+test "an upload with a misspelled parameter is refused, and can be sent again" with scenarios {
+  with_server(() => {
+    olga = hire("olga", "operator")
+    image = "{open_pass(olga, "T1")}/images/1"
+    for query in ["barcodes=A", "barcode=A&x=1"] {
+      expect olga.call_with_bytes("PUT", "{image}?{query}", png("one")).status() == 400
+    }
+
+    expect olga.get(image).status() == 404
+    expect olga.call_with_bytes("PUT", "{image}?barcode=A", png("one")).status() == 201
+    expect olga.get("{image}?x=1").status() == 200 and olga.get("/trays?x=1").status() == 200
+  })
+}
+
 test "of two images that are sent to one position at once, one is kept" with scenarios {
   with_server(() => {
     olga = hire("olga", "operator")
