@@ -205,6 +205,46 @@ test "an upload with a misspelled parameter is refused, and can be sent again" w
   })
 }
 
+// A barcode's name may be sent with an escape. Any other parameter may have no value.
+type Parameter = barcode(Name, is_escaped: Bool) | other(Text, has_value: Bool) | near_miss(Char)
+type FewParameters = List<Parameter> where it.size <= 4
+
+test "each parameter of an upload is saved as a barcode, or the upload is refused" (
+  parameters: FewParameters,
+) with scenarios {
+  var sent = List<Text>(), barcodes = Set<Text>(), unknown = List<Text>()
+  for parameter in parameters {
+    match parameter {
+      :barcode(envelope, is_escaped) => {
+        sent.push("{if is_escaped { "%62" } else { "b" }}arcode={envelope.name}")
+        barcodes.add(envelope.name)
+      }
+      :other("barcode", _) => {}
+      :other(name, has_value) => {
+        sent.push("{name.percent_encode()}{if has_value or name.is_empty() { "=A" } else { "" }}")
+        unknown.push(name)
+      }
+      :near_miss(extra) => {
+        sent.push("{"barcode{extra}".percent_encode()}=A")
+        unknown.push("barcode{extra}")
+      }
+    }
+  }
+
+  with_server(() => {
+    olga = hire("olga", "operator")
+    image = "{open_pass(olga, "T1")}/images/1"
+    reply = olga.call_with_bytes("PUT", "{image}?{sent.join("&")}", png("one"))
+    if unknown.first() is some(name) {
+      expect reply.status() == 400 and reply.text_at("error") == "bad_request"
+      expect reply.text_at("message").contains(name) and olga.get(image).status() == 404
+    } else {
+      expect reply.status() == 201
+        and reply.json_at("barcodes") == json.encode(barcodes.keys().sorted())
+    }
+  })
+}
+
 test "of two images that are sent to one position at once, one is kept" with scenarios {
   with_server(() => {
     olga = hire("olga", "operator")
