@@ -28,7 +28,8 @@
 
 ## Other rules
 - Envelope numbers and tray names are compared exactly, so `007` isn't `7` and `a` isn't `A`.
-- A query parameter that isn't known is ignored, so `?barcodes=A` uploads an image with no barcode.
+- An upload with any query parameter but `barcode` gets 400 `bad_request`, which names the first such
+  one, and stores nothing. Other routes ignore a parameter that they don't know.
 - A pass with no readable barcode is linked by order, if it has as many images as log entries.
 - A repeated number's barcodes are `out_of_order` only in a stretch that doesn't log that number, or
   doesn't log it in that order. Several readings of it in a row count as one.

@@ -36,7 +36,7 @@ like `{"error":"no_image","message":"…"}`. A list takes `?limit=` and `?from=`
 |-|-|-|
 | `POST /trays/:tray/passes` | operator | Opens the tray's next pass |
 | `PUT /trays/:tray/passes/:pass/log` | operator | Sets its log: `{envelopes}`, in order |
-| `PUT /trays/:tray/passes/:pass/images/:position` | operator | Stores a PNG, JPEG, GIF or WebP. Positions count from 1. Add `?barcode=` for each barcode read |
+| `PUT /trays/:tray/passes/:pass/images/:position` | operator | Stores a PNG, JPEG, GIF or WebP. Positions count from 1. Add `?barcode=` for each barcode read. Any other parameter gets 400 |
 | `POST /trays/:tray/passes/:pass/align` | operator | Takes `{image_count}`, aligns the pass, closes it and returns its report |
 | `GET /trays/:tray/passes/:pass` | clerk | The report: the log, each image's envelope, and the stretches |
 | `GET /trays/:tray/passes/:pass/images/:position` | clerk | Any image, linked or not |

@@ -1,6 +1,7 @@
 // The routes that upload and download an image by its place in a pass.
 import error
 import json { Json }
+import url
 import server/attachments
 import server/http { Request }
 import server/rules
@@ -53,6 +54,17 @@ type FewBarcodes = List<EnvelopeNumber> where it.size <= 8
 
 data Read is http.Query { barcode: FewBarcodes = [] }
 
+// An image is never replaced, so to ignore a misspelled parameter would lose its barcode for good.
+fn check_parameters(request: Request) {
+  query = request.target().cut('?').1 else return
+  if url.parse_query(query).first_where(it => it.name != "barcode") is some(unknown) {
+    fail error.with_field(
+      error.bad_request("is unknown. An upload takes only barcode."),
+      unknown.name,
+    )
+  }
+}
+
 fn upload(
   operator: Operator,
   edit out: http.Stream,
@@ -60,12 +72,13 @@ fn upload(
   tray: TrayName,
   pass: Int,
   position: Position,
-  read: Read,
+  query: http.Later<Read>,
 ) {
+  check_parameters(request)
   id = ImageId { tray, pass, position }
 
   // A barcode that's read twice on one image is still one envelope.
-  var barcodes: Barcodes = read.barcode.sorted()
+  var barcodes: Barcodes = query.read().barcode.sorted()
   barcodes.dedup()
 
   attachments.receive_only(
