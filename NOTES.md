@@ -1,17 +1,10 @@
 # Notes
 
 ## Open questions
-- **What if a rescan logs an envelope that the tray's first pass didn't?** That's what a rescan of a
-  double feed should find, but the spec says that a rescan never increases the count. So the first
-  aligned pass fixes the tray's count, and such envelopes are indexed and counted separately.
-- **What makes an alignment best?** The spec doesn't say. Here it's the one that matches the most
-  barcodes and, among those, pairs the most images.
-- **What is a conflict between passes?** The service can't see what a picture shows. So here two
-  passes conflict if they give an envelope different pictures and one was linked by its order alone,
-  or if they put the very same file with different envelopes.
-- **Can two faults cancel out?** Yes. A skipped picture and an extra one between the same two
-  readable barcodes leave a single best alignment, which is wrong, and nothing in one pass shows it.
-  Every link says whether it rests on a barcode, on order alone or on a supervisor.
+- **Should supervisors be pointed to doubtful links in older data?** Those links stay as they were saved,
+  and no conflict is opened for them. Clerks get 409 in place of a guess that a barcode contradicts, until
+  a supervisor decides, but `GET /conflicts` doesn't list it. Pictures that were linked to a repeated
+  number are still served. The alternative is to open a conflict for each at startup.
 
 ## Rules that must always hold
 1. An image with no barcode is linked automatically only when every best alignment puts it with the
@@ -30,11 +23,13 @@
 - Envelope numbers and tray names are compared exactly, so `007` isn't `7` and `a` isn't `A`.
 - An upload with any query parameter but `barcode` gets 400 `bad_request`, which names the first such
   one, and stores nothing. Other routes ignore a parameter that they don't know.
+- The first aligned pass fixes a tray's count. An envelope that only a rescan logs is indexed, and is
+  listed apart.
 - A pass with no readable barcode is linked by order, if it has as many images as log entries.
 - A repeated number's barcodes are `out_of_order` only in a stretch that doesn't log that number, or
   doesn't log it in that order. Several readings of it in a row count as one.
-- An open pass links and counts nothing. Its log may be replaced, but an image can't: the same file
-  and barcodes get 200, and anything else 409. After a wrong upload, open another pass.
+- An open pass links, counts and disputes nothing. Its log may be replaced, but an image can't: the same
+  file and barcodes get 200, and anything else 409. After a wrong upload, open another pass.
 - Aligning is refused unless positions 1 to `image_count` are all uploaded, and no others. Aligning
   again changes nothing.
 - A tray's stretch stays open while one of its envelopes has no image and hasn't been rescanned. If it
@@ -47,6 +42,8 @@
 - A clerk gets the image that a supervisor chose, else one linked by barcode, else one linked by
   order. Among equals it's the one with the highest pass number. During a conflict they get 409 if
   there are only guesses, or if a file is disputed.
+- Two passes conflict if they give an envelope different pictures and one was linked by its order alone,
+  or if they put the very same file with different envelopes.
 - A file isn't linked automatically if another envelope has it, or if a supervisor has rejected it for
   this one. It's listed as `disputed` in a conflict instead. Keeping any upload of the file for this
   envelope ends that rejection.
@@ -54,11 +51,9 @@
   barcode but the envelope's. If that barcode comes after the link, its own upload is `disputed`, even
   from a stretch, and the link stays until a supervisor decides. Neither applies if the envelope has
   the file by barcode or by a supervisor, so sending it with the right barcode corrects a wrong one.
-- Older data may have such a guess with no conflict. Clerks get 409 in place of it until a supervisor
-  decides, though `GET /conflicts` doesn't list the envelope.
 - A decision is refused if the envelope has changed since its `revision` was read. It may keep any image
   of an aligned pass, whatever its barcode, unless another envelope has that file. A later guess opens a
-  new conflict, unless it's one of the files that were kept.
+  new conflict, unless it's one of the files that were kept. Its body is limited to 64 KiB.
 - A password that the admin chose works until the member changes it.
   To change someone's role or reset their password, remove them and add them again.
 - An account that `ADMIN_NAME` creates may remove any admin who was added through `POST /members`, or

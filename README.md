@@ -71,6 +71,10 @@ linked.
 
 A rescan is another pass of the same tray, and may cover any part of it in any order.
 
+**Two faults can cancel out.** A skipped picture and an extra one between the same two readable barcodes
+leave the counts equal. The unlabeled pictures there may then be linked to the wrong envelopes, and
+nothing in that pass shows it. Such links have `linked_by: "order"`, so treat those as guesses.
+
 ## What's proved, and what isn't
 The numbers are those of the rules in NOTES.md. The proofs take the store and server libraries on
 trust, including who the caller is and what a file's hash is.
@@ -120,10 +124,10 @@ only tested.
   linked is, and each stretch's ends and problems. On generated passes: that each log entry is either
   linked or in a stretch.
 - Against a plain model of the service, over random histories: when differing pictures open a conflict,
-  that a later barcode disputes a guess, that a file's link by barcode or by a supervisor prevents that,
-  what a decision does, that a resolved stretch is dropped, which of several equally sure images a clerk
-  gets, that a revision goes up with each change, and that a kept file opens no conflict when it's sent
-  again for its envelope.
+  that a later barcode disputes a guess, that a wrong barcode is forgiven once the file has a surer
+  link, what a decision does, that a resolved stretch is dropped, which of several equally sure images a
+  clerk gets, that a revision goes up with each change, and that a kept file opens no conflict when it's
+  sent again for its envelope.
 - Which roles may use which route, which admin may remove which, that an outsider's replies don't depend
   on what was scanned, that an image's bytes come back as they were sent, races, crashes and disk faults,
-  and the largest pass.
+  an upload's unknown parameters, and the largest pass.
