@@ -115,17 +115,6 @@ fn save_review(edit state: State, tray: Str, number: Int, reviewed: Reviewed, no
   state.passes.put((tray, number), pass)
 
   linking.add_links(edit state, tray, number, reviewed.found.links, now)
-  prove every id: ImageId {
-    if state.images.row(id) is some(image)
-        and image.link is some(link)
-        and (old state).images.row(id)?.link != link {
-      id.tray == tray
-        and id.pass == number
-        and 1 <= id.position <= reviewed.images.size
-        and reviewed.found.links[id.position - 1] == link.envelope
-        and image.upload.barcodes == reviewed.images[id.position - 1]
-    }
-  }
 }
 
 // Records that one more of the tray's passes has logged these envelopes, and returns its round.

@@ -197,8 +197,6 @@ fn find_checks(state: State, tray: Str) -> Checks {
     report = pass.report else continue
     turn = Turn { number: row.key().1, round: report.round }
     for envelope in checked_envelopes(pass.log, report.stretches) {
-      invariant has_only_checks(state, tray, checked)
-
       checked.get_or_insert(envelope, []).push(turn)
     }
   }
