@@ -25,7 +25,8 @@
   one, and stores nothing. Other routes ignore a parameter that they don't know.
 - The first aligned pass fixes a tray's count. An envelope that only a rescan logs is indexed, and is
   listed apart.
-- A pass with no readable barcode is linked by order, if it has as many images as log entries.
+- A pass with no readable barcode is linked by order, if it has as many images as log entries, and
+  repeats none of either.
 - A repeated number's barcodes are `out_of_order` only in a stretch that doesn't log that number, or
   doesn't log it in that order. Several readings of it in a row count as one.
 - An open pass links, counts and disputes nothing. Its log may be replaced, but an image can't: the same

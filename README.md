@@ -129,5 +129,5 @@ only tested.
   clerk gets, that a revision goes up with each change, and that a kept file opens no conflict when it's
   sent again for its envelope.
 - Which roles may use which route, which admin may remove which, that an outsider's replies don't depend
-  on what was scanned, that an image's bytes come back as they were sent, races, crashes and disk faults,
-  an upload's unknown parameters, and the largest pass.
+  on what was scanned, that an image's bytes come back as they were sent, that an upload's unknown
+  parameter is refused, races, crashes and disk faults, and the largest pass.
