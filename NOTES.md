@@ -1,10 +1,9 @@
 # Notes
 
 ## Open questions
-- **Should supervisors be pointed to doubtful links in older data?** Those links stay as they were saved,
-  and no conflict is opened for them. Clerks get 409 in place of a guess that a barcode contradicts, until
-  a supervisor decides, but `GET /conflicts` doesn't list it. Pictures that were linked to a repeated
-  number are still served. The alternative is to open a conflict for each at startup.
+- **What if the `pull` list doesn't fit in one pass?** Rescans that log new numbers can take it past a
+  pass's 2,000 entries, and a tray that has 100 passes takes no more. The list is given whole, and the
+  limits stay. Feeding it in several passes does what rule 10 promises of one.
 
 ## Rules that must always hold
 1. An image with no barcode is linked automatically only when every best alignment puts it with the
@@ -15,9 +14,15 @@
 3. Each image belongs to at most one envelope.
 4. Rescanning a tray never increases its count of envelopes already logged.
 5. No image is ever discarded or replaced.
-6. No gap is hidden: each logged envelope gets an image or is reported as needing another pass.
-7. Only a supervisor undoes a link or settles a conflict, and only the team sees any image.
+6. No gap is hidden: each logged envelope gets an image or is listed as having none. It then needs
+   another pass, unless a sign-off that stands has set it aside.
+7. Only a supervisor undoes a link, settles a conflict or signs off, and only the team sees any image.
 8. A pass never links a picture to a number that its log repeats, and always reports the repeat.
+9. A tray reads `signed_off` only if a supervisor's count matched after the tray's last alignment, and
+   a clerk can fetch the image of each of its envelopes that isn't set aside.
+10. One new, faultless pass of just the `pull` list, with every barcode read, leaves no stretch open
+    and none of those envelopes without an image.
+11. Nobody edits or removes a sign-off.
 
 ## Other rules
 - Envelope numbers and tray names are compared exactly, so `007` isn't `7` and `a` isn't `A`.
@@ -39,10 +44,24 @@
   is a pass that has a higher number and was aligned later. It doesn't count where it has a stretch of
   its own that can't hide one, as when it skips the pictures. The envelopes may be rescanned in separate
   passes, and a barcode that was seen but not logged needn't turn up.
+- A sign-off closes every stretch of the passes that are aligned by then, for good. Their reports stay
+  as they were, and so do all links, conflicts and `envelopes_logged`.
+- A sign-off stands until another of the tray's passes is aligned, or a newer one replaces it. Open
+  passes neither prevent nor end it. If an envelope loses its image or is withheld meanwhile, the status
+  says so until that's put right.
+- While a sign-off stands, what it set aside is left out of that tray's `pull` and `withheld`, and needs
+  no pass. A newer sign-off has to set those envelopes aside again.
+- A sign-off's note is limited to 2,000 bytes, as a decision's is. One of only spaces isn't empty.
+  Something in `set_aside` that can't be an envelope's number makes the body malformed.
+- A tray's `revision` counts only its aligned passes and sign-offs, so a decision doesn't make it stale.
+- `GET /trays?status=` with an empty value gets 400, as an unknown status does.
 - A number that's logged in two trays is one envelope, and counts in both.
 - A clerk gets the image that a supervisor chose, else one linked by barcode, else one linked by
   order. Among equals it's the one with the highest pass number. During a conflict they get 409 if
   there are only guesses, or if a file is disputed.
+- Links in older data stay as they were saved, and no conflict is opened for them. A guess there that a
+  barcode contradicts gets 409 and is in its trays' `withheld`, but not in `GET /conflicts`. Pictures
+  that were linked to a repeated number are still served.
 - Two passes conflict if they give an envelope different pictures and one was linked by its order alone,
   or if they put the very same file with different envelopes.
 - A file isn't linked automatically if another envelope has it, or if a supervisor has rejected it for
