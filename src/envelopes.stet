@@ -62,6 +62,22 @@ fn basis_of(image: Image) -> Basis {
 }
 
 // Of the images whose links are equally strong, this takes the one from the last pass.
+fn surest_linked(state: State, number: Str) -> Image? {
+  state.images_of(number).max_by(((id, image)) => (Int(basis_of(image)), id.pass))?.1
+}
+
+// Whether a clerk gets 409 in place of the envelope's image.
+pub fn is_withheld(state: State, number: EnvelopeNumber) -> Bool {
+  surest = surest_linked(state, number)
+  if state.conflicts.get(number) is some(conflict) {
+    // A guess from one pass casts no doubt on a barcode from another.
+    not (conflict.disputed.is_empty() and surest is some(image) and basis_of(image) is not :order)
+  } else {
+    // Older data may have a guess that a barcode contradicts, and no conflict over it.
+    surest is some(image) and basis_of(image) is :order and state.has_other_barcode(image, number)
+  }
+}
+
 fn surest_image(state: State, number: EnvelopeNumber) -> Image {
   // A clerk never gets an image that isn't linked to this envelope.
   claim if succeeds {
@@ -103,24 +119,12 @@ fn surest_image(state: State, number: EnvelopeNumber) -> Image {
   }
 
   check_logged(state, number)
-  linked = state.images_of(number)
-  surest = linked.max_by(((id, image)) => (Int(basis_of(image)), id.pass))?.1
-
-  // A guess from one pass casts no doubt on a barcode from another.
-  is_settled = if state.conflicts.get(number) is some(conflict) {
-    conflict.disputed.is_empty() and surest is some(image) and basis_of(image) is not :order
-  } else {
-    // Older data may have a guess that a barcode contradicts, and no conflict over it.
-    not (surest is some(image)
-      and basis_of(image) is :order
-      and state.has_other_barcode(image, number))
-  }
-
-  if not is_settled {
+  if is_withheld(state, number) {
     fail error.conflict("A supervisor has to settle this envelope.", code: "in_conflict")
   }
 
-  surest else fail error.new(404, "This envelope has no image yet.", code: "no_image")
+  surest_linked(state, number)
+    else fail error.new(404, "This envelope has no image yet.", code: "no_image")
 }
 
 // ## Terms for claims

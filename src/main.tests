@@ -774,6 +774,20 @@ test "of two decisions that clash, one is saved" with scenarios {
   })
 }
 
+test "a tray lists the envelopes whose image is withheld, with an image or without" with scenarios {
+  with_server(() => {
+    olga = hire("olga", "operator")
+    _ = scan_named(olga, "D C B A", "d[] c[] b[] a[A]")
+    _ = scan_named(olga, "D C", "d2[] c2[C]")
+    _ = scan_named(olga, "Z", "b[Z]", "T2")
+
+    // C has a conflict too, but clerks get the picture that shows its barcode.
+    expect olga.get("/trays/T1").json_at("withheld") == `["B","D"]`
+    expect olga.get("/trays/T2").json_at("withheld") == `["Z"]`
+    expect olga.get("/trays/T2").json_at("envelopes_without_image") == `["Z"]`
+  })
+}
+
 // This passes through a stretch, a conflict and a decision, and leaves one pass open, so that the
 // next two tests can find a working request for each route.
 fn set_up_team(name: Str) -> Customer {

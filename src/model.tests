@@ -32,6 +32,7 @@ pub data TrayReply is Json {
   envelopes_logged: Int?,
   found_on_rescan: List<Text>,
   envelopes_without_image: List<Text>,
+  withheld: List<Text>,
   stretches: List<Gap>,
   needs_another_pass: Bool,
 }
@@ -190,6 +191,7 @@ pub fn Model.tray(self, tray: Str) -> TrayReply {
     envelopes_logged: if scans.is_empty() { none } else { logged.size - found_on_rescan.size },
     found_on_rescan,
     envelopes_without_image: without_image,
+    withheld: logged.filter(envelope => @fetch(envelope) == :refused("in_conflict")),
     stretches: open.sorted_by(gap => gap.pass),
     needs_another_pass: without_image.size + open.size > 0,
   }

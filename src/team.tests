@@ -70,16 +70,20 @@ pub fn scan(operator: TestClient, tray: Str, log: Str, images: Str) -> Reply {
   report
 }
 
-// Aligns a pass of T1 whose files have names. In `images`, "f[A] g[]" is the `png` of f with the
-// barcode A, and then that of g with none.
-pub fn scan_named(operator: TestClient, log: Str, images: Str) -> Reply {
-  pass = upload(operator, "T1", log, "")
+// Uploads a pass whose files have names, and returns its path. In `images`, "f[A] g[]" is the `png`
+// of f with the barcode A, and then that of g with none.
+pub fn upload_named(operator: TestClient, log: Str, images: Str, tray: Str = "T1") -> Text {
+  pass = upload(operator, tray, log, "")
   for i, image in images.words().list() {
     (name, read) = image.trim_suffix("[]").trim_suffix("]").cut('[')
     expect put_image(operator, pass, i + 1, read else "?", png(name)).status() == 201
   }
 
-  report = align(operator, pass, images.words().count())
+  pass
+}
+
+pub fn scan_named(operator: TestClient, log: Str, images: Str, tray: Str = "T1") -> Reply {
+  report = align(operator, upload_named(operator, log, images, tray), images.words().count())
   expect report.status() == 200
   report
 }

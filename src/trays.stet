@@ -4,6 +4,7 @@ import json { Json }
 import server/http { Request }
 import server/verbs { Verbs }
 import ./access { Clerk }
+import ./envelopes
 import ./names { EnvelopeNumber, TrayName }
 import ./paging { Paging }
 import ./reports { StretchView }
@@ -37,6 +38,7 @@ data TrayView {
   envelopes_logged: Int?,
   found_on_rescan: List<EnvelopeNumber> = [],
   envelopes_without_image: List<EnvelopeNumber> = [],
+  withheld: List<EnvelopeNumber> = [],
   stretches: List<StretchView> = [],
   needs_another_pass: Bool = false,
   passes: List<PassSummary> = [],
@@ -106,6 +108,7 @@ fn view(state: State, tray: Str) -> TrayView {
     envelope = row.key().1
     if row.value().first_round > 1 { shown.found_on_rescan.push(envelope) }
     if not state.has_image(envelope) { shown.envelopes_without_image.push(envelope) }
+    if envelopes.is_withheld(state, envelope) { shown.withheld.push(envelope) }
   }
 
   checked = find_checks(state, tray)
