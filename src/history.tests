@@ -2,7 +2,7 @@
 import json
 import random
 import server/scenarios { TestClient, kill, start }
-import ./model { EnvelopeReply, Model, PassReply, Picture, Scan, TrayReply }
+import ./model { EnvelopeReply, Listed, ListReply, Model, PassReply, Picture, Scan, TrayReply }
 import ./shorthand
 import ./state { ImageId }
 import ./team
@@ -159,15 +159,27 @@ fn History.resend_kept(edit self, envelope: Text) {
   }
 }
 
-fn History.compare(edit self) {
+fn History.compare_trays(self) {
+  var known = List<Listed>()
   for tray in trays {
     reply = @clerk.get("/trays/{tray}")
     if @model.scans.any(it => it.tray == tray) or @waiting.any(it => it.0.tray == tray) {
-      expect json.decode<TrayReply>(reply.body) == @model.tray(tray)
+      page = @model.tray(tray)
+      expect json.decode<TrayReply>(reply.body) == page
+      known.push(Listed { tray, envelopes_logged: page.envelopes_logged, status: page.status })
     } else {
       expect reply.status() == 404
     }
   }
+
+  expect json.decode<ListReply>(@clerk.get("/trays").body).trays == known
+  status = known.first()?.status else "ready"
+  expect json.decode<ListReply>(@clerk.get("/trays?status={status}").body).trays
+    == known.filter(it => it.status == status)
+}
+
+fn History.compare(edit self) {
+  @compare_trays()
 
   listed = @clerk.get("/conflicts")
   expect List.filled_by(

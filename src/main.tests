@@ -788,6 +788,30 @@ test "a tray lists the envelopes whose image is withheld, with an image or witho
   })
 }
 
+test "trays are listed with their statuses, and a filtered list still pages" with scenarios {
+  with_server(() => {
+    olga = hire("olga", "operator")
+    _ = scan_named(olga, "A", "a[A]")
+    for (tray, log) in [("T2", "B"), ("T2", "B"), ("T4", "C")] { _ = scan(olga, tray, log, "") }
+    _ = open_pass(olga, "T3")
+    expect olga.get("/trays").json_at("trays")
+      == `[{"tray":"T1","envelopes_logged":1,"status":"ready"},`
+        + `{"tray":"T2","envelopes_logged":1,"status":"needs_pass"},`
+        + `{"tray":"T3","envelopes_logged":null,"status":"unaligned"},`
+        + `{"tray":"T4","envelopes_logged":1,"status":"needs_pass"}]`
+    expect olga.get("/trays/T3").json_at("needs_another_pass") == "true"
+
+    first = olga.get("/trays?status=needs_pass&limit=1")
+    expect first.int_at("trays.size") == 1 and first.text_at("trays.0.tray") == "T2"
+    last = olga.get("/trays?status=needs_pass&limit=1&from={first.text_at("next")}")
+    expect last.text_at("trays.0.tray") == "T4" and last.json_at("next") == "null"
+    expect olga.get("/trays?status=needs_decision").body == `{"trays":[],"next":null}`
+    for status in ["done", "Ready", ""] {
+      expect olga.get("/trays?status={status}").status() == 400
+    }
+  })
+}
+
 // This passes through a stretch, a conflict and a decision, and leaves one pass open, so that the
 // next two tests can find a working request for each route.
 fn set_up_team(name: Str) -> Customer {

@@ -29,6 +29,7 @@ pub data Gap is Json {
 pub data PassReply is Json { images: List<Picture>, stretches: List<Gap> }
 
 pub data TrayReply is Json {
+  status: Text,
   envelopes_logged: Int?,
   found_on_rescan: List<Text>,
   envelopes_without_image: List<Text>,
@@ -36,6 +37,9 @@ pub data TrayReply is Json {
   stretches: List<Gap>,
   needs_another_pass: Bool,
 }
+
+pub data Listed is Json { tray: Text, envelopes_logged: Int?, status: Text }
+pub data ListReply is Json { trays: List<Listed> }
 
 pub data Dispute is Json { disputed: List<Picture> }
 pub data EnvelopeReply is Json { trays: List<Text>, images: List<Picture>, conflict: Dispute? }
@@ -187,13 +191,22 @@ pub fn Model.tray(self, tray: Str) -> TrayReply {
     }))
   }
 
+  withheld = logged.filter(envelope => @fetch(envelope) == :refused("in_conflict"))
+  needs_another_pass = scans.is_empty() or without_image.size + open.size > 0
+  statuses = [
+    ("unaligned", scans.is_empty()),
+    ("needs_pass", needs_another_pass),
+    ("needs_decision", withheld.size > 0),
+  ]
+
   TrayReply {
+    status: statuses.first_where(((_, fits)) => fits)?.0 else "ready",
     envelopes_logged: if scans.is_empty() { none } else { logged.size - found_on_rescan.size },
     found_on_rescan,
     envelopes_without_image: without_image,
-    withheld: logged.filter(envelope => @fetch(envelope) == :refused("in_conflict")),
+    withheld,
     stretches: open.sorted_by(gap => gap.pass),
-    needs_another_pass: without_image.size + open.size > 0,
+    needs_another_pass,
   }
 }
 

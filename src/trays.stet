@@ -16,15 +16,26 @@ pub fn add_routes(edit router: http.Router<Text>) {
   router.read("GET /trays/:tray", show)
 }
 
-data TraySummary is Json { tray: Text, envelopes_logged: Int }
+pub type Status = unaligned | needs_pass | needs_decision | ready
+pub Status is Json
+
+data TraySummary { tray: Text, envelopes_logged: Int?, status: Status }
+TraySummary is Json { writes_null = true }
 
 data TrayList { trays: List<TraySummary>, next: Text? }
 TrayList is Json { writes_null = true }
 
-fn list(_: Clerk, request: Request, wanted: Paging) -> TrayList {
+data Filter { status: Status? }
+Filter is http.Query { null_is_none = false }
+
+fn list(_: Clerk, request: Request, wanted: Paging, filter: Filter) -> TrayList {
   database.read(request, state => {
-    page = state.trays.all().page(wanted.from, wanted.limit, (tray, counts) => {
-      TraySummary { tray, envelopes_logged: counts.logged }
+    page = state.passes.all().page(wanted.from, wanted.limit, ((tray, number), _) => {
+      // Each tray has a pass 1, whether or not any is aligned.
+      if number != 1 { return none }
+      status = view(state, tray).status
+      if filter.status is some(only) and status != only { return none }
+      some(TraySummary { tray, envelopes_logged: state.trays.get(tray)?.logged, status })
     })
 
     TrayList { trays: page.items, next: page.next }
@@ -35,6 +46,7 @@ data PassSummary { pass: Int, opened_at: Moment, aligned_at: Moment? }
 
 data TrayView {
   tray: Text,
+  status: Status = :unaligned,
   envelopes_logged: Int?,
   found_on_rescan: List<EnvelopeNumber> = [],
   envelopes_without_image: List<EnvelopeNumber> = [],
@@ -70,7 +82,9 @@ fn view(state: State, tray: Str) -> TrayView {
   }
 
   claim if succeeds {
-    result.needs_another_pass == (result.envelopes_without_image.size + result.stretches.size > 0)
+    result.needs_another_pass
+      == (state.trays.row(tray) is none
+        or result.envelopes_without_image.size + result.stretches.size > 0)
   }
 
   // The count is that of the first aligned log. What only rescans have logged is listed apart.
@@ -133,8 +147,17 @@ fn view(state: State, tray: Str) -> TrayView {
     shown.stretches.append(open_stretches(state, tray, number, pass, checked))
   }
 
-  shown.needs_another_pass =
-    not shown.envelopes_without_image.is_empty() or not shown.stretches.is_empty()
+  shown.status = if not state.trays.has(tray) {
+    :unaligned
+  } else if not shown.envelopes_without_image.is_empty() or not shown.stretches.is_empty() {
+    :needs_pass
+  } else if not shown.withheld.is_empty() {
+    :needs_decision
+  } else {
+    :ready
+  }
+
+  shown.needs_another_pass = shown.status is :unaligned | :needs_pass
   shown
 }
 
