@@ -34,13 +34,14 @@ pub fn play(seed: Int, steps: Int) {
   }
 
   for _ in 0..steps {
-    match history.rng.below(12) {
+    match history.rng.below(13) {
       0 => {
         kill()
         start([])
       }
       1 => history.upload()  // This stays open, so passes are aligned out of order.
       2..=5 => history.decide()
+      6 => history.feed_pull_list(history.any_tray())
       else => {
         history.upload()
         history.align_any()
@@ -50,6 +51,7 @@ pub fn play(seed: Int, steps: Int) {
     history.compare()
   }
 
+  for tray in trays { history.feed_pull_list(tray) }
   for scan in history.model.scans {
     expect json.decode<PassReply>(history.clerk.get(scan.path()).body) == history.model.pass(scan)
   }
@@ -62,6 +64,8 @@ pub fn play(seed: Int, steps: Int) {
 }
 
 fn Scan.path(self) -> Text { "/trays/{@tray}/passes/{@pass}" }
+
+fn History.any_tray(edit self) -> Text { trays[@rng.below(4) / 3] }
 
 // Returns a log and its images, in shorthand. Most envelopes go through the sorter without a fault.
 fn History.run_sorter(edit self) -> (Text, List<Text>) {
@@ -87,20 +91,32 @@ fn History.run_sorter(edit self) -> (Text, List<Text>) {
 
 fn History.upload(edit self) {
   (log, images) = @run_sorter()
-  @waiting.push(@send(log, images, none))
+  tray = @any_tray()
+  @waiting.push(@send(tray, log, images, :mostly_new))
 }
 
-// Uploads a pass. Its images are all `given`, if there is one, and otherwise mostly new files.
-fn History.send(edit self, log: Str, images: [Text], given: List<u8>?) -> (Scan, List<Picture>) {
-  tray = trays[@rng.below(4) / 3]
+type Files = all_new | mostly_new | given(List<u8>)
+
+// Uploads a pass.
+fn History.send(
+  edit self,
+  tray: Str,
+  log: Str,
+  images: [Text],
+  files: Files,
+) -> (Scan, List<Picture>) {
   pass = @operator.post("/trays/{tray}/passes", "").int_at("pass")
   scan = Scan { tray, pass, log: shorthand.log_of(log) }
   expect team.put_log(@operator, scan.path(), log).status() == 204
 
   var pictures = List<Picture>()
   for i, image in images {
-    is_resent = @rng.below(3) == 0
-    file = given else team.png(if is_resent { "{@rng.below(3)}" } else { "{scan.path()} {i}" })
+    file = match files {
+      :given(bytes) => bytes
+      :mostly_new if @rng.below(3) == 0 => team.png("{@rng.below(3)}")
+      :mostly_new | :all_new => team.png("{scan.path()} {i}")
+    }
+
     sha256 = team.put_image(@operator, scan.path(), i + 1, image, file).text_at("sha256")
     expect @files.get_or_insert(sha256, file) == file
     id = ImageId { tray, pass, position: i + 1 }
@@ -153,10 +169,25 @@ fn History.decide(edit self) {
 fn History.resend_kept(edit self, envelope: Text) {
   for kept in @model.pictures.filter(picture => picture.envelope == envelope) {
     read = if @rng.below(3) == 0 { envelope } else { "?" }
-    (scan, pictures) = @send(envelope, [read], @files[kept.sha256])
+    tray = @any_tray()
+    (scan, pictures) = @send(tray, envelope, [read], :given(@files[kept.sha256]))
     @align(scan, pictures)
     expect @clerk.get("/envelopes/{envelope}").json_at("conflict") == "null"
   }
+}
+
+// Whatever the model says, one faultless pass of the pull list leaves none of it to do again.
+fn History.feed_pull_list(edit self, tray: Text) {
+  reply = @clerk.get("/trays/{tray}")
+  if reply.status() == 404 { return }
+  pull = json.decode<TrayReply>(reply.body).pull.map(it => it.envelope)
+  if not pull.is_empty() {
+    (scan, pictures) = @send(tray, pull.join(" "), pull, :all_new)
+    @align(scan, pictures)
+  }
+
+  page = json.decode<TrayReply>(@clerk.get("/trays/{tray}").body)
+  expect page.stretches == [] and page.envelopes_without_image.all(it => not pull.has(it))
 }
 
 fn History.compare_trays(self) {

@@ -8,8 +8,8 @@ import server/two_worlds
 import ./history
 import ./state { ImageId }
 import ./team {
-  align, decide, decide_at, disputed, hire, log_in, open_pass, png, put_image, put_log, scan,
-  scan_file, scan_named, upload,
+  align, decide, decide_at, disputed, hire, log_in, open_pass, png, pull_of, put_image, put_log,
+  scan, scan_file, scan_named, upload,
 }
 
 fn with_server(scenario: fn()) { scenarios.run(main, settings: team.admin_settings, scenario) }
@@ -809,6 +809,24 @@ test "trays are listed with their statuses, and a filtered list still pages" wit
     for status in ["done", "Ready", ""] {
       expect olga.get("/trays?status={status}").status() == 400
     }
+  })
+}
+
+test "the pull list goes by the order of aligning, and has each envelope once" with scenarios {
+  with_server(() => {
+    olga = hire("olga", "operator")
+    late = upload(olga, "T1", "Y B X", "")
+    expect pull_of(olga.get("/trays/T1")) == ""
+
+    _ = scan(olga, "T1", "F E D C D B A", "F E D C D B A")
+    expect pull_of(olga.get("/trays/T1")) == "E(2) D(3) C(4) B(6)"
+    _ = scan(olga, "T1", "Z", "")
+    expect align(olga, late, 0).status() == 200
+    expect pull_of(olga.get("/trays/T1")) == "E(2) D(3) C(4) B(6) Z(null) Y(null) X(null)"
+
+    _ = scan(olga, "T1", "E D C B Z Y X", "E D C B Z Y X")
+    done = olga.get("/trays/T1")
+    expect done.text_at("status") == "ready" and pull_of(done) == ""
   })
 }
 

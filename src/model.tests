@@ -28,6 +28,8 @@ pub data Gap is Json {
 
 pub data PassReply is Json { images: List<Picture>, stretches: List<Gap> }
 
+pub data Pulled is Json { envelope: Text, place: Int? }
+
 pub data TrayReply is Json {
   status: Text,
   envelopes_logged: Int?,
@@ -36,6 +38,7 @@ pub data TrayReply is Json {
   withheld: List<Text>,
   stretches: List<Gap>,
   needs_another_pass: Bool,
+  pull: List<Pulled>,
 }
 
 pub data Listed is Json { tray: Text, envelopes_logged: Int?, status: Text }
@@ -161,6 +164,10 @@ fn Scan.checks(self, envelope: Text) -> Bool {
   @lists(envelope) and not @gaps.any(gap => gap.envelopes.has(envelope) and not gap.may_hide())
 }
 
+fn Gap.touches(self, envelope: Text) -> Bool {
+  @envelopes.has(envelope) or @after == envelope or @before == envelope
+}
+
 fn Gap.may_hide(self) -> Bool {
   @problems.any(it => it is :double_feed | :unlogged_barcode | :repeated_entry)
 }
@@ -184,11 +191,20 @@ pub fn Model.tray(self, tray: Str) -> TrayReply {
     unchecked = logged.filter(envelope => rescans.all(later => not later.checks(envelope)))
     open.append(scan.gaps.filter(gap => {
       if gap.may_hide() {
-        unchecked.any(it => gap.envelopes.has(it) or gap.after == it or gap.before == it)
+        unchecked.any(it => gap.touches(it))
       } else {
         waiting.any(it => gap.envelopes.has(it) and without_image.has(it))
       }
     }))
+  }
+
+  var pull = List<Pulled>()
+  for envelope in scans.flat_map(scan => scan.log.map(entry => "{entry}")) {
+    is_wanted = without_image.has(envelope) or open.any(gap => gap.touches(envelope))
+    if is_wanted and pull.all(it => it.envelope != envelope) {
+      place = scans[0].log.find_where(entry => entry == envelope).map(at => at + 1)
+      pull.push(Pulled { envelope, place })
+    }
   }
 
   withheld = logged.filter(envelope => @fetch(envelope) == :refused("in_conflict"))
@@ -207,6 +223,7 @@ pub fn Model.tray(self, tray: Str) -> TrayReply {
     withheld,
     stretches: open.sorted_by(gap => gap.pass),
     needs_another_pass,
+    pull,
   }
 }
 

@@ -24,6 +24,10 @@ pub data StretchView {
 
 pub StretchView is Json { writes_null = true }
 
+pub fn StretchView.with_neighbors(self) -> List<EnvelopeNumber> {
+  @envelopes + [@after, @before].filter_map(envelope => envelope)
+}
+
 pub fn stretch_view(pass: Int, log: [EnvelopeNumber], stretch: Stretch) -> StretchView {
   Stretch { entries, images: shown, problems } = stretch
   StretchView {

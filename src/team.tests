@@ -120,3 +120,12 @@ pub fn decide_at(
 pub fn decide(supervisor: TestClient, envelope: Str, keep: [(Int, Int)]) -> Reply {
   decide_at(supervisor, envelope, supervisor.get("/envelopes/{envelope}").int_at("revision"), keep)
 }
+
+// The pull list on a tray's page, like "B(2) H(null)".
+pub fn pull_of(page: Reply) -> Text {
+  List
+    .filled_by(page.int_at("pull.size"), i => {
+      "{page.text_at("pull.{i}.envelope")}({page.json_at("pull.{i}.place")})"
+    })
+    .join(" ")
+}

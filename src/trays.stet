@@ -7,6 +7,7 @@ import ./access { Clerk }
 import ./envelopes
 import ./names { EnvelopeNumber, TrayName }
 import ./paging { Paging }
+import ./pulling { Pull }
 import ./reports { StretchView }
 import ./review { Stretch }
 import ./state { database, distinct, Pass, State }
@@ -53,6 +54,7 @@ data TrayView {
   withheld: List<EnvelopeNumber> = [],
   stretches: List<StretchView> = [],
   needs_another_pass: Bool = false,
+  pull: List<Pull> = [],
   passes: List<PassSummary> = [],
 }
 
@@ -158,6 +160,7 @@ fn view(state: State, tray: Str) -> TrayView {
   }
 
   shown.needs_another_pass = shown.status is :unaligned | :needs_pass
+  shown.pull = pulling.pull_list(state, tray, shown.envelopes_without_image, shown.stretches)
   shown
 }
 
@@ -193,8 +196,7 @@ fn open_stretches(
 fn is_open(state: State, tray: Str, turn: Turn, stretch: StretchView, checked: Checks) -> Bool {
   if stretch.problems.any(review.may_hide_envelope) {
     // The hidden envelope may be stuck to a neighbor.
-    neighbors = [stretch.after, stretch.before].filter_map(envelope => envelope)
-    (stretch.envelopes + neighbors).any(envelope => {
+    stretch.with_neighbors().any(envelope => {
       turns = checked.get(envelope) else return true
       not turns.any(later => later.number > turn.number and later.round > turn.round)
     })
