@@ -31,7 +31,7 @@ fn list(_: Clerk, request: Request, wanted: Paging) -> ConflictList {
   })
 }
 
-type Note = Text where it.size <= 2_000
+pub type Note = Text where it.size <= 2_000
 
 // `keep` lists all the images that show the envelope. It may have some that aren't linked yet.
 data Ruling is Json { revision: Int, keep: List<ImageId>, note: Note = "" }

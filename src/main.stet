@@ -17,6 +17,7 @@ import ./envelopes
 import ./images
 import ./passes
 import ./reports
+import ./sign_offs
 import ./state { database }
 import ./trays
 
@@ -34,6 +35,7 @@ fn add_routes(edit router: http.Router<Text>) {
   aligning.add_routes(edit router)
   reports.add_routes(edit router)
   trays.add_routes(edit router)
+  sign_offs.add_routes(edit router)
   envelopes.add_routes(edit router)
   conflicts.add_routes(edit router)
   router.health("/healthz", () => true)

@@ -9,7 +9,7 @@ import ./history
 import ./state { ImageId }
 import ./team {
   align, decide, decide_at, disputed, hire, log_in, open_pass, png, pull_of, put_image, put_log,
-  scan, scan_file, scan_named, upload,
+  refusal, scan, scan_file, scan_named, sign_off, sign_off_at, status_of, upload,
 }
 
 fn with_server(scenario: fn()) { scenarios.run(main, settings: team.admin_settings, scenario) }
@@ -793,9 +793,10 @@ test "trays are listed with their statuses, and a filtered list still pages" wit
     olga = hire("olga", "operator")
     _ = scan_named(olga, "A", "a[A]")
     for (tray, log) in [("T2", "B"), ("T2", "B"), ("T4", "C")] { _ = scan(olga, tray, log, "") }
+    expect sign_off(hire("sue", "supervisor"), 1).status() == 201
     _ = open_pass(olga, "T3")
     expect olga.get("/trays").json_at("trays")
-      == `[{"tray":"T1","envelopes_logged":1,"status":"ready"},`
+      == `[{"tray":"T1","envelopes_logged":1,"status":"signed_off"},`
         + `{"tray":"T2","envelopes_logged":1,"status":"needs_pass"},`
         + `{"tray":"T3","envelopes_logged":null,"status":"unaligned"},`
         + `{"tray":"T4","envelopes_logged":1,"status":"needs_pass"}]`
@@ -805,7 +806,7 @@ test "trays are listed with their statuses, and a filtered list still pages" wit
     expect first.int_at("trays.size") == 1 and first.text_at("trays.0.tray") == "T2"
     last = olga.get("/trays?status=needs_pass&limit=1&from={first.text_at("next")}")
     expect last.text_at("trays.0.tray") == "T4" and last.json_at("next") == "null"
-    expect olga.get("/trays?status=needs_decision").body == `{"trays":[],"next":null}`
+    expect olga.get("/trays?status=ready").body == `{"trays":[],"next":null}`
     for status in ["done", "Ready", ""] {
       expect olga.get("/trays?status={status}").status() == 400
     }
@@ -830,6 +831,117 @@ test "the pull list goes by the order of aligning, and has each envelope once" w
   })
 }
 
+test "a tray goes through a rescan to its sign-off, which outlasts a restart" with scenarios {
+  with_server(() => {
+    (olga, sue) = (hire("olga", "operator"), hire("sue", "supervisor"))
+    _ = scan_named(olga, "A B C D E F", "a[A] b[B] x[] e[E] f[F]")
+    first = olga.get("/trays/T1")
+    expect status_of(first) == "needs_pass at 1" and pull_of(first) == "B(2) C(3) D(4) E(5)"
+    expect refusal(sign_off(sue, 6)) == "409 images_missing"
+
+    _ = scan_named(olga, "B C D E", "b2[B] c2[C] d2[D] e2[E]")
+    ready = olga.get("/trays/T1")
+    expect status_of(ready) == "ready at 2" and pull_of(ready) == ""
+    expect sign_off(olga, 6).status() == 403
+    expect refusal(sign_off_at(sue, "T1", 1, 6)) == "409 stale_revision"
+    short = sign_off(sue, 5)
+    expect refusal(short) == "409 count_differs"
+    expect short.text_at("message") == "The hand count is 5, but the tray should have 6."
+
+    signed = sign_off(sue, 6)
+    expect signed.status() == 201 and status_of(signed) == "signed_off at 3"
+    id = team.member_path("sue").trim_prefix("/members/")
+    expect signed.json_at("sign_offs")
+      == `[{"member_id":"`
+        + id
+        + `","member_name":"sue","signed_at":`
+        + signed.json_at("sign_offs.0.signed_at")
+        + `,"hand_count":6,"set_aside":[],"note":""}]`
+
+    kill()
+    start([])
+    expect olga.get("/trays/T1").body == signed.body
+  })
+}
+
+test "a hand count includes an envelope that was found on a rescan" with scenarios {
+  with_server(() => {
+    sue = hire("sue", "supervisor")
+    _ = scan_named(sue, "A B C", "a[A] x[] b[B] c[C]")
+    _ = scan_named(sue, "A H B", "a2[A] b2[B]")
+    expect pull_of(sue.get("/trays/T1")) == "A(1) B(2) H(null)"
+    _ = scan_named(sue, "H", "h[H]")
+    expect status_of(sue.get("/trays/T1")) == "ready at 3"
+    expect refusal(sign_off(sue, 3)) == "409 count_differs"
+    signed = sign_off(sue, 4)
+    expect signed.status() == 201 and signed.int_at("envelopes_logged") == 3
+  })
+}
+
+test "a signed-off tray says at once when an image is withheld or lost" with scenarios {
+  with_server(() => {
+    sue = hire("sue", "supervisor")
+    _ = scan_named(sue, "A B C", "a[A] x[] c[C]")
+    expect sign_off(sue, 3).status() == 201
+    _ = scan_named(sue, "Z", "x[Z]", "T2")
+    (first, second) = (sue.get("/trays/T1"), sue.get("/trays/T2"))
+    expect status_of(first) == "needs_decision at 2" and first.json_at("withheld") == `["B"]`
+    expect status_of(second) == "needs_pass at 1" and second.json_at("withheld") == `["Z"]`
+    expect refusal(sign_off(sue, 3)) == "409 images_missing"
+
+    expect decide(sue, "B", [(1, 2)]).status() == 201
+    expect status_of(sue.get("/trays/T1")) == "signed_off at 2"
+    expect decide(sue, "A", []).status() == 201
+    lost = sue.get("/trays/T1")
+    expect status_of(lost) == "needs_pass at 2" and pull_of(lost) == "A(1)"
+  })
+}
+
+test "a conflict that withholds nothing is no obstacle, and stays open" with scenarios {
+  with_server(() => {
+    sue = hire("sue", "supervisor")
+    _ = scan_named(sue, "A B C", "a[A] x[] c[C]")
+    _ = scan_named(sue, "A B C", "a2[A] b2[B] c2[C]")
+    expect sue.get("/envelopes/B/image").bytes() == png("b2")
+    page = sue.get("/trays/T1")
+    expect status_of(page) == "ready at 2" and page.json_at("withheld") == "[]"
+    expect sign_off(sue, 3).status() == 201
+    expect sue.get("/conflicts").text_at("conflicts.0.envelope") == "B"
+  })
+}
+
+test "a sign-off gets the first refusal that fits, and changes nothing" with scenarios {
+  with_server(() => {
+    sue = hire("sue", "supervisor")
+    _ = scan(sue, "T1", "A B C", "A")
+    _ = open_pass(sue, "T2")
+    page = sue.get("/trays/T1").body
+
+    // Each of these is wrong in the later ways too.
+    for tray in ["T9", "a.b"] {
+      for body in ["", `{"revision":9}`, `{"hand_count":9}`, `{"revision":9,"hand_count":-1}`] {
+        expect sue.post("/trays/{tray}/sign-offs", body).status() == 400
+      }
+
+      expect sign_off_at(sue, tray, 9, 9, "Z").status() == 400
+      expect sign_off_at(sue, tray, 9, 9, "Z", "x".repeat(2_001)).status() == 400
+      expect sign_off_at(sue, tray, 9, 9, "Z", "x".repeat(2_000)).status() == 404
+    }
+
+    empty_note = `{"revision":9,"hand_count":9,"set_aside":["Z"],"note":""}`
+    expect sue.post("/trays/T9/sign-offs", empty_note).status() == 400
+    expect refusal(sign_off_at(sue, "T2", 9, 9, "Z", "torn")) == "409 no_aligned_pass"
+    for revision in [-1, 0, 2] {
+      expect refusal(sign_off_at(sue, "T1", revision, 9, "Z", "torn")) == "409 stale_revision"
+    }
+
+    expect sign_off(sue, 9, "B Z", "torn").status() == 400
+    expect refusal(sign_off(sue, 9, "B", "torn")) == "409 images_missing"
+    expect refusal(sign_off(sue, Int.max_value(), "C B", "torn")) == "409 count_differs"
+    expect sue.get("/trays/T1").body == page
+  })
+}
+
 // This passes through a stretch, a conflict and a decision, and leaves one pass open, so that the
 // next two tests can find a working request for each route.
 fn set_up_team(name: Str) -> Customer {
@@ -848,6 +960,7 @@ fn set_up_team(name: Str) -> Customer {
   ruling = json.object().put("revision", revision).put("keep", keep).put("note", "By the postmark.")
   _ = supervisor.post("/envelopes/D/decisions", ruling.finish())
   _ = upload(operator, "T1", "C D", "C ?")
+  _ = sign_off(supervisor, 2, "C D", "Torn.")
   _ = clerk.get("/envelopes/B/image")
   passwords =
     json.object().put("old_password", "{name}-spare password").put("new_password", "a new password")
@@ -858,6 +971,7 @@ fn set_up_team(name: Str) -> Customer {
     refused: [
       (clerk, "POST PUT DELETE /* except /login /logout /password"),
       (operator, "POST /envelopes/*"),
+      (operator, "POST /trays/:tray/sign-offs"),
       (operator, "/members/*"),
       (supervisor, "/members/*"),
     ],

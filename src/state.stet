@@ -129,6 +129,18 @@ pub data Decision {
 
 pub Decision is Json
 
+// A supervisor's word that they counted a tray, whose last round was then `round`. `set_aside` is
+// sorted, and has no repeats.
+pub data SignOff {
+  round: Int,
+  member_id: Text,
+  member_name: Text,
+  signed_at: Moment,
+  hand_count: Int,
+  set_aside: List<EnvelopeNumber>,
+  note: Text,
+}
+
 pub type State {
   pub passes: store.Table<(Text, Int), Pass> = store.Table(),  // by tray and number, from 1
   pub trays: store.Table<Text, Tray> = store.Table(),
@@ -138,6 +150,7 @@ pub type State {
   pub conflicts: store.Table<EnvelopeNumber, Conflict> = store.Table(),
   pub revisions: store.Table<EnvelopeNumber, Int> = store.Table(),
   pub decisions: store.Table<(EnvelopeNumber, Int), Decision> = store.Table(),  // by revision
+  pub sign_offs: store.Table<(Text, Int), SignOff> = store.Table(),  // by tray and number, from 1
 }
 
 pub State is store.Tables
@@ -244,6 +257,25 @@ pub fn State.revise(edit self, envelope: EnvelopeNumber) {
   @revisions.put(envelope, @revision(envelope) + 1)
 }
 
+// This goes up with each aligned pass and each sign-off, so that a supervisor can't sign off on a
+// view that's out of date.
+pub fn State.tray_revision(self, tray: Str) -> Int {
+  (@trays.get(tray)?.rounds else 0) + @sign_offs.count_under(tray)
+}
+
+pub fn State.last_sign_off(self, tray: Str) -> SignOff? {
+  @sign_offs.get((tray, @sign_offs.count_under(tray)))
+}
+
+// Whether the sign-off is of the tray's last round, and its count and what it sets aside add up to
+// the tray's envelopes.
+pub fn State.matches_count(self, tray: Str, signed: SignOff) -> Bool {
+  @trays.get(tray)?.rounds == signed.round
+    and signed.hand_count == @sightings.count_under(tray) - signed.set_aside.size
+    and signed.set_aside.all(envelope => @sightings.has((tray, envelope)))
+    and every i in 1..signed.set_aside.size { signed.set_aside[i - 1] < signed.set_aside[i] }
+}
+
 pub const database = saved_state.Database<State>.new()
 
 pub State is saved_state.Stored {
@@ -253,7 +285,8 @@ pub State is saved_state.Stored {
   // This runs after every change, whichever route made it. If a rule is broken, nothing is saved.
   fn rules(before: State, after: State, edit tx: Tx) {
     // A new table won't compile until it's listed here.
-    State { passes, trays, sightings, images, conflicts, revisions: _, decisions } = after
+    State { passes, trays, sightings, images, conflicts, revisions: _, decisions, sign_offs } =
+      after
 
     passes_stay = passes.all_changes(before.passes, (_, _, pass) => pass is not none)
     kept_passes_stay = tx.keeps_rule("a pass is never removed", passes_stay)
@@ -355,6 +388,23 @@ pub State is saved_state.Stored {
     decisions_stay = decisions.all_old_rows(before.decisions, _ => false)
     kept_decisions_stay = tx.keeps_rule("a decision stays on record", decisions_stay)
     proved require kept_decisions_stay
+
+    sign_offs_stay = sign_offs.all_old_rows(before.sign_offs, _ => false)
+    kept_sign_offs_stay = tx.keeps_rule("a sign-off stays on record", sign_offs_stay)
+    proved require kept_sign_offs_stay
+
+    supervisors_sign =
+      sign_offs.all_changes(before.sign_offs, (_, _, _) => tx.role >= Role.supervisor.rank)
+    kept_supervisors_sign = tx.keeps_rule("only a supervisor signs off", supervisors_sign)
+    proved require kept_supervisors_sign
+
+    counts_match = sign_offs.all_changes(before.sign_offs, (key, _, changed) => {
+      signed = changed else return true
+      after.matches_count(key.0, signed)
+    })
+
+    kept_counts_match = tx.keeps_rule("a sign-off's count matches its tray", counts_match)
+    proved require kept_counts_match
 
     // These never run. They're proved for every route, and invariants.stet says what they mean.
     if not tx.skips_proof {

@@ -32,6 +32,18 @@ fn decision() -> Decision {
   }
 }
 
+fn sign_off(round: Int, hand_count: Int, take set_aside: List<EnvelopeNumber>) -> SignOff {
+  SignOff {
+    round,
+    member_id: "s",
+    member_name: "sue",
+    signed_at: Moment.epoch(),
+    hand_count,
+    set_aside,
+    note: "",
+  }
+}
+
 fn sample_state() -> State {
   var state = State {}
   state.passes.put(("T1", 1), Pass { opened_by: "olga", opened_at: Moment.epoch(), log: ["A"] })
@@ -56,6 +68,7 @@ fn sample_state() -> State {
   state.images.put(rescan_id(6), image("after a stretch"))
   state.conflicts.put("A", conflict([3]))
   state.decisions.put(("A", 1), decision())
+  state.sign_offs.put(("T1", 1), sign_off(1, 1, []))
   state
 }
 
@@ -223,4 +236,36 @@ test "an operator's pass may open a conflict, or add to one" {
 test "a decision stays on record" {
   expect broken_rule(:admin, state => state.decisions.remove(("A", 1)))
     == "a decision stays on record"
+}
+
+test "a sign-off stays on record" {
+  rule = "a sign-off stays on record"
+  expect broken_rule(:admin, state => state.sign_offs.remove(("T1", 1))) == rule
+  expect broken_rule(:admin, state => state.sign_offs.put(("T1", 1), sign_off(1, 0, ["A"]))) == rule
+}
+
+test "only a supervisor signs off" {
+  role = each(Role.all)
+  expected: Text? = if role is :clerk | :operator { "only a supervisor signs off" } else { none }
+  expect broken_rule(role, state => state.sign_offs.put(("T1", 2), sign_off(1, 1, []))) == expected
+}
+
+fn rule_broken_by_count(round: Int, hand_count: Int, set_aside: List<EnvelopeNumber>) -> Text? {
+  var before = sample_state()
+  before.trays.put("T1", Tray { logged: 1, rounds: 2 })
+  before.sightings.put(("T1", "B"), Sighting { first_round: 2, last_round: 2 })
+  broken_rule_in(before, :supervisor, state => {
+    state.sign_offs.put(("T1", 2), sign_off(round, hand_count, set_aside))
+  })
+}
+
+const count_rule = "a sign-off's count matches its tray"
+
+test rule_broken_by_count {
+  2, 2, []         => none
+  2, 0, ["A", "B"] => none
+  1, 2, []         => count_rule  // A pass was aligned since.
+  2, 1, []         => count_rule  // B counts too, though only a rescan logged it.
+  2, 1, ["Z"]      => count_rule
+  2, 0, ["A", "A"] => count_rule
 }

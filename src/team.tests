@@ -129,3 +129,34 @@ pub fn pull_of(page: Reply) -> Text {
     })
     .join(" ")
 }
+
+pub fn sign_off_at(
+  supervisor: TestClient,
+  tray: Str,
+  revision: Int,
+  hand_count: Int,
+  set_aside: Str = "",
+  note: Str = "",
+) -> Reply {
+  var body = json.object().put("revision", revision).put("hand_count", hand_count)
+  if not set_aside.is_empty() { body = body.put("set_aside", shorthand.log_of(set_aside)) }
+  if not note.is_empty() { body = body.put("note", note) }
+  supervisor.post("/trays/{tray}/sign-offs", body.finish())
+}
+
+// Signs off T1 at its current revision. `set_aside` is like "A B".
+pub fn sign_off(
+  supervisor: TestClient,
+  hand_count: Int,
+  set_aside: Str = "",
+  note: Str = "",
+) -> Reply {
+  revision = supervisor.get("/trays/T1").int_at("revision")
+  sign_off_at(supervisor, "T1", revision, hand_count, set_aside, note)
+}
+
+// A tray's status and revision, like "ready at 2".
+pub fn status_of(page: Reply) -> Text { "{page.text_at("status")} at {page.int_at("revision")}" }
+
+// The status and the error of a refusal, like "409 stale_revision".
+pub fn refusal(reply: Reply) -> Text { "{reply.status()} {reply.text_at("error")}" }

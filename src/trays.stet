@@ -10,14 +10,14 @@ import ./paging { Paging }
 import ./pulling { Pull }
 import ./reports { StretchView }
 import ./review { Stretch }
-import ./state { database, distinct, Pass, State }
+import ./state { database, distinct, Pass, SignOff, State }
 
 pub fn add_routes(edit router: http.Router<Text>) {
   router.read("GET /trays", list)
   router.read("GET /trays/:tray", show)
 }
 
-pub type Status = unaligned | needs_pass | needs_decision | ready
+pub type Status = unaligned | needs_pass | needs_decision | signed_off | ready
 pub Status is Json
 
 data TraySummary { tray: Text, envelopes_logged: Int?, status: Status }
@@ -43,10 +43,25 @@ fn list(_: Clerk, request: Request, wanted: Paging, filter: Filter) -> TrayList 
   })
 }
 
-data PassSummary { pass: Int, opened_at: Moment, aligned_at: Moment? }
+pub data PassSummary { pass: Int, opened_at: Moment, aligned_at: Moment? }
 
-data TrayView {
+pub data SignOffView is Json {
+  member_id: Text,
+  member_name: Text,
+  signed_at: Moment,
+  hand_count: Int,
+  set_aside: List<EnvelopeNumber>,
+  note: Text,
+}
+
+fn sign_off_view(take signed: SignOff) -> SignOffView {
+  SignOff { round: _, member_id, member_name, signed_at, hand_count, set_aside, note } = take signed
+  SignOffView { member_id, member_name, signed_at, hand_count, set_aside, note }
+}
+
+pub data TrayView {
   tray: Text,
+  revision: Int,
   status: Status = :unaligned,
   envelopes_logged: Int?,
   found_on_rescan: List<EnvelopeNumber> = [],
@@ -56,16 +71,17 @@ data TrayView {
   needs_another_pass: Bool = false,
   pull: List<Pull> = [],
   passes: List<PassSummary> = [],
+  sign_offs: List<SignOffView>,
 }
 
-PassSummary is Json { writes_null = true }
-TrayView is Json { writes_null = true }
+pub PassSummary is Json { writes_null = true }
+pub TrayView is Json { writes_null = true }
 
 fn show(_: Clerk, request: Request, tray: TrayName) -> TrayView {
   database.read(request, state => view(state, tray))
 }
 
-fn view(state: State, tray: Str) -> TrayView {
+pub fn view(state: State, tray: Str) -> TrayView {
   // No gap is hidden: each logged envelope has an image, or is listed as having none.
   claim if succeeds and state.trays_match_logs() {
     every envelope: EnvelopeNumber {
@@ -105,7 +121,13 @@ fn view(state: State, tray: Str) -> TrayView {
 
   if state.passes.count_under(tray) == 0 { fail error.not_found() }
 
-  var shown = TrayView { tray, envelopes_logged: state.trays.get(tray)?.logged }
+  var shown = TrayView {
+    tray,
+    revision: state.tray_revision(tray),
+    envelopes_logged: state.trays.get(tray)?.logged,
+    sign_offs: state.sign_offs.all().under(tray).map(row => sign_off_view(row.value())),
+  }
+
   for row in state.sightings.all().under(tray) {
     invariant every number: EnvelopeNumber {
       shown.envelopes_without_image.has(number)
@@ -155,6 +177,8 @@ fn view(state: State, tray: Str) -> TrayView {
     :needs_pass
   } else if not shown.withheld.is_empty() {
     :needs_decision
+  } else if state.last_sign_off(tray)?.round == state.trays.get(tray)?.rounds {
+    :signed_off
   } else {
     :ready
   }
