@@ -2,7 +2,9 @@
 import json
 import random
 import server/scenarios { TestClient, kill, start }
-import ./model { EnvelopeReply, Listed, ListReply, Model, PassReply, Picture, Scan, TrayReply }
+import ./model {
+  EnvelopeReply, Listed, ListReply, Model, PassReply, Picture, Scan, Signed, TrayReply,
+}
 import ./shorthand
 import ./state { ImageId }
 import ./team
@@ -34,7 +36,7 @@ pub fn play(seed: Int, steps: Int) {
   }
 
   for _ in 0..steps {
-    match history.rng.below(13) {
+    match history.rng.below(17) {
       0 => {
         kill()
         start([])
@@ -42,6 +44,7 @@ pub fn play(seed: Int, steps: Int) {
       1 => history.upload()  // This stays open, so passes are aligned out of order.
       2..=5 => history.decide()
       6 => history.feed_pull_list(history.any_tray())
+      7..=10 => history.sign_off(history.any_tray())
       else => {
         history.upload()
         history.align_any()
@@ -188,6 +191,39 @@ fn History.feed_pull_list(edit self, tray: Text) {
 
   page = json.decode<TrayReply>(@clerk.get("/trays/{tray}").body)
   expect page.stretches == [] and page.envelopes_without_image.all(it => not pull.has(it))
+}
+
+// The supervisor mostly sets aside what clerks can't fetch, and mostly counts right.
+fn History.sign_off(edit self, tray: Text) {
+  shown = @supervisor.get("/trays/{tray}")
+  if shown.status() == 404 { return }
+
+  var set_aside = List<Text>(), hand_count = 0
+  for envelope in @model.envelopes_of(tray) {
+    is_stuck = @model.fetch(envelope) is :refused(_)
+    if is_stuck != (@rng.below(8) == 0) { set_aside.push(envelope) } else { hand_count += 1 }
+  }
+
+  var revision = shown.int_at("revision"), note = "Torn."
+  match @rng.below(16) {
+    0 => revision -= 1
+    1 => hand_count += 1
+    2 => note = ""
+    3 | 4 => set_aside.push(envelopes[@rng.below(envelopes.size)])
+    else => {}
+  }
+
+  @rng.shuffle(edit set_aside)
+  reply = team.sign_off_at(@supervisor, tray, revision, hand_count, set_aside.join(" "), note)
+  match @model.sign_off(tray, revision, Signed {
+    member_name: "sue",
+    hand_count,
+    set_aside,
+    note,
+  }) {
+    none => expect reply.status() == 201 and reply.body == @clerk.get("/trays/{tray}").body
+    some(error) => expect reply.text_at("error") == error
+  }
 }
 
 fn History.compare_trays(self) {

@@ -9,7 +9,7 @@ import ./history
 import ./state { ImageId }
 import ./team {
   align, decide, decide_at, disputed, hire, log_in, open_pass, png, pull_of, put_image, put_log,
-  refusal, scan, scan_file, scan_named, sign_off, sign_off_at, status_of, upload,
+  refusal, scan, scan_file, scan_named, sign_off, sign_off_at, status_of, upload, upload_named,
 }
 
 fn with_server(scenario: fn()) { scenarios.run(main, settings: team.admin_settings, scenario) }
@@ -942,6 +942,129 @@ test "a sign-off gets the first refusal that fits, and changes nothing" with sce
   })
 }
 
+test "a count that matches closes a double feed for good" with scenarios {
+  with_server(() => {
+    sue = hire("sue", "supervisor")
+    report = scan_named(sue, "A B C", "a[A] x[] b[B] c[C]")
+    expect pull_of(sue.get("/trays/T1")) == "A(1) B(2)"
+    expect refusal(sign_off(sue, 4)) == "409 count_differs"
+    expect sue.get("/trays/T1").int_at("stretches.size") == 1
+
+    signed = sign_off(sue, 3)
+    expect signed.status() == 201 and status_of(signed) == "signed_off at 2"
+    expect signed.json_at("stretches") == "[]" and signed.json_at("needs_another_pass") == "false"
+    expect report.int_at("stretches.size") == 1
+      and sue.get("/trays/T1/passes/1").body == report.body
+
+    _ = scan_named(sue, "C", "c2[C]")
+    later = sue.get("/trays/T1")
+    expect status_of(later) == "ready at 3" and later.json_at("stretches") == "[]"
+    expect later.json_at("sign_offs") == signed.json_at("sign_offs")
+  })
+}
+
+test "an envelope that's set aside needs no pass until another is aligned" with scenarios {
+  with_server(() => {
+    sue = hire("sue", "supervisor")
+    _ = scan_named(sue, "A B C", "a[A] c[C]")
+    expect sign_off(sue, 2, "Z", "torn").status() == 400 and sign_off(sue, 2, "B").status() == 400
+    expect refusal(sign_off(sue, 3, "B B", "torn")) == "409 count_differs"
+    signed = sign_off(sue, 2, "B B", "torn")
+    expect signed.status() == 201 and status_of(signed) == "signed_off at 2"
+    expect signed.json_at("sign_offs.0.set_aside") == `["B"]`
+    expect signed.json_at("envelopes_without_image") == `["B"]`
+    expect signed.json_at("needs_another_pass") == "false" and pull_of(signed) == ""
+
+    _ = scan_named(sue, "A", "a2[A]")
+    later = sue.get("/trays/T1")
+    expect status_of(later) == "needs_pass at 3" and later.json_at("stretches") == "[]"
+    expect pull_of(later) == "B(2)"
+  })
+}
+
+test "what's set aside is excused only in its tray, and only by the newest sign-off"
+    with scenarios {
+  with_server(() => {
+    sue = hire("sue", "supervisor")
+    for tray in ["T1", "T2"] { _ = scan(sue, tray, "A B C D", "? B D") }
+    expect sign_off(sue, 1, "D C A", "torn").json_at("withheld") == "[]"
+    other = sue.get("/trays/T2")
+    expect other.json_at("withheld") == `["A"]` and pull_of(other) == "B(2) C(3) D(4)"
+
+    expect refusal(sign_off(sue, 3, "A", "torn")) == "409 images_missing"
+    expect refusal(sign_off(sue, 3, "C", "torn")) == "409 images_missing"
+    newer = sign_off(sue, 2, "C A", "D turned up")
+    expect status_of(newer) == "signed_off at 3"
+    expect newer.json_at("sign_offs.0.set_aside") == `["A","C","D"]`
+    expect decide(sue, "D", []).status() == 201 and pull_of(sue.get("/trays/T1")) == "D(4)"
+  })
+}
+
+test "an open pass doesn't prevent a sign-off, but aligning it ends one" with scenarios {
+  with_server(() => {
+    sue = hire("sue", "supervisor")
+    first = upload_named(sue, "A B", "a[A] q[] b[B]")
+    page = sue.get("/trays/T1")
+    expect status_of(page) == "unaligned at 0" and pull_of(page) == ""
+    expect page.json_at("needs_another_pass") == "true"
+    expect refusal(sign_off(sue, 2)) == "409 no_aligned_pass"
+
+    _ = scan_named(sue, "A B", "a2[A] b2[B]")
+    expect sign_off(sue, 2).status() == 201
+
+    // Nor does opening a pass end it, or aligning one again.
+    _ = open_pass(sue, "T1")
+    expect align(sue, "/trays/T1/passes/2", 2).status() == 200
+    expect status_of(sue.get("/trays/T1")) == "signed_off at 2"
+
+    expect align(sue, first, 3).status() == 200
+    ended = sue.get("/trays/T1")
+    expect status_of(ended) == "needs_pass at 3" and ended.int_at("stretches.0.pass") == 1
+    expect ended.json_at("stretches.0.problems") == `["double_feed"]`
+  })
+}
+
+test "of two sign-offs at once, one is saved" with scenarios {
+  with_server(() => {
+    supervisors = [hire("sue", "supervisor"), hire("sam", "supervisor")]
+    _ = scan(supervisors[0], "T1", "A", "A")
+    statuses =
+      simulate(only: [], () => tasks.map(supervisors, it => sign_off_at(it, "T1", 1, 1).status()))
+    expect statuses.sorted() == [201, 409]
+    expect status_of(supervisors[0].get("/trays/T1")) == "signed_off at 2"
+  })
+}
+
+test "a sign-off that races with aligning never covers that pass" with scenarios {
+  with_server(() => {
+    sue = hire("sue", "supervisor")
+    _ = scan(sue, "T1", "A B", "A B")
+    pass = upload(sue, "T1", "A B", "A ? B")
+    signer = each(0, 1)
+    statuses = simulate(only: [], () => tasks.map_index(2, i => {
+      if i == signer { sign_off_at(sue, "T1", 1, 2).status() } else { align(sue, pass, 3).status() }
+    }))
+
+    page = sue.get("/trays/T1")
+    expect statuses[1 - signer] == 200 and page.text_at("status") == "needs_pass"
+    expect (statuses[signer], page.int_at("sign_offs.size")) is (201, 1) | (409, 0)
+  })
+}
+
+test "whatever fails, an acknowledged sign-off is kept, and a retry doesn't add another"
+    with scenarios {
+  with_server(() => {
+    sue = hire("sue", "supervisor")
+    _ = scan(sue, "T1", "A B", "A ? B")
+    signed = simulate(() => sign_off_at(sue, "T1", 1, 2))
+    if signed.end is :status(201) { expect sue.get("/trays/T1").body == signed.body }
+
+    is_saved = sue.get("/trays/T1").int_at("sign_offs.size") == 1
+    expect sign_off_at(sue, "T1", 1, 2).status() == if is_saved { 409 } else { 201 }
+    expect status_of(sue.get("/trays/T1")) == "signed_off at 2"
+  })
+}
+
 // This passes through a stretch, a conflict and a decision, and leaves one pass open, so that the
 // next two tests can find a working request for each route.
 fn set_up_team(name: Str) -> Customer {
@@ -1097,5 +1220,5 @@ test "no history of rescans and decisions loses an image, shares one or hides a 
 
 test "trays, conflicts and each clerk's image agree with a plain model" (seed: u32) with scenarios {
   set_time_limit(5m)
-  with_server(() => history.play(seed, steps: 20))
+  with_server(() => history.play(seed, steps: 28))
 }

@@ -30,8 +30,11 @@ pub data PassReply is Json { images: List<Picture>, stretches: List<Gap> }
 
 pub data Pulled is Json { envelope: Text, place: Int? }
 
+pub data Signed is Json { member_name: Text, hand_count: Int, set_aside: List<Text>, note: Text }
+
 pub data TrayReply is Json {
   status: Text,
+  revision: Int,
   envelopes_logged: Int?,
   found_on_rescan: List<Text>,
   envelopes_without_image: List<Text>,
@@ -39,6 +42,7 @@ pub data TrayReply is Json {
   stretches: List<Gap>,
   needs_another_pass: Bool,
   pull: List<Pulled>,
+  sign_offs: List<Signed>,
 }
 
 pub data Listed is Json { tray: Text, envelopes_logged: Int?, status: Text }
@@ -47,7 +51,13 @@ pub data ListReply is Json { trays: List<Listed> }
 pub data Dispute is Json { disputed: List<Picture> }
 pub data EnvelopeReply is Json { trays: List<Text>, images: List<Picture>, conflict: Dispute? }
 
-pub data Scan { tray: Text, pass: Int, log: List<EnvelopeNumber>, gaps: List<Gap> = [] }
+pub data Scan {
+  tray: Text,
+  pass: Int,
+  log: List<EnvelopeNumber>,
+  gaps: List<Gap> = [],
+  sign_offs: List<Signed> = [],  // of its tray, while this was the last pass to be aligned
+}
 
 pub data Model {
   scans: List<Scan> = [],                       // in the order that they were aligned
@@ -177,15 +187,44 @@ pub fn Model.pass(self, scan: Scan) -> PassReply {
   PassReply { images, stretches: scan.gaps }
 }
 
-pub fn Model.tray(self, tray: Str) -> TrayReply {
+// The tray's envelopes, sorted.
+pub fn Model.envelopes_of(self, tray: Str) -> List<Text> {
   scans = @scans.filter(scan => scan.tray == tray)
   var logged = scans.flat_map(scan => scan.log.map(envelope => "{envelope}")).sorted()
   logged.dedup()
+  logged
+}
+
+// Returns the error that the sign-off is refused with, if any. The tray has a pass, which may be
+// open.
+pub fn Model.sign_off(edit self, tray: Str, revision: Int, sent: Signed) -> Text? {
+  if sent.set_aside.size > 0 and sent.note == "" { return "bad_request" }
+  last = @scans.find_last_where(scan => scan.tray == tray) else return "no_aligned_pass"
+  if revision != @tray(tray).revision { return "stale_revision" }
+  logged = @envelopes_of(tray)
+  if sent.set_aside.any(envelope => not logged.has(envelope)) { return "bad_request" }
+  present = logged.filter(envelope => not sent.set_aside.has(envelope))
+  if present.any(envelope => @fetch(envelope) is :refused(_)) { return "images_missing" }
+  if sent.hand_count != present.size { return "count_differs" }
+
+  set_aside = logged.filter(envelope => sent.set_aside.has(envelope))
+  @scans[last].sign_offs.push(Signed { ..sent, set_aside })
+  none
+}
+
+pub fn Model.tray(self, tray: Str) -> TrayReply {
+  scans = @scans.filter(scan => scan.tray == tray)
+  logged = @envelopes_of(tray)
+  sign_offs = scans.flat_map(scan => scan.sign_offs)
+  standing = scans.last()?.sign_offs.last()
+  present = logged.filter(envelope => not (standing?.set_aside else []).has(envelope))
   found_on_rescan = logged.filter(envelope => not scans[0].lists(envelope))
   without_image = logged.filter(envelope => @linked(envelope).is_empty())
+  missing = without_image.filter(envelope => present.has(envelope))
 
   var open = List<Gap>()
   for at, scan in scans {
+    if scans[at..].any(it => it.sign_offs.size > 0) { continue }
     waiting = logged.filter(envelope => scans[at + 1..].all(later => not later.lists(envelope)))
     rescans = scans[at + 1..].filter(later => later.pass > scan.pass)
     unchecked = logged.filter(envelope => rescans.all(later => not later.checks(envelope)))
@@ -200,23 +239,25 @@ pub fn Model.tray(self, tray: Str) -> TrayReply {
 
   var pull = List<Pulled>()
   for envelope in scans.flat_map(scan => scan.log.map(entry => "{entry}")) {
-    is_wanted = without_image.has(envelope) or open.any(gap => gap.touches(envelope))
+    is_wanted = missing.has(envelope) or open.any(gap => gap.touches(envelope))
     if is_wanted and pull.all(it => it.envelope != envelope) {
       place = scans[0].log.find_where(entry => entry == envelope).map(at => at + 1)
       pull.push(Pulled { envelope, place })
     }
   }
 
-  withheld = logged.filter(envelope => @fetch(envelope) == :refused("in_conflict"))
-  needs_another_pass = scans.is_empty() or without_image.size + open.size > 0
+  withheld = present.filter(envelope => @fetch(envelope) == :refused("in_conflict"))
+  needs_another_pass = scans.is_empty() or missing.size + open.size > 0
   statuses = [
     ("unaligned", scans.is_empty()),
     ("needs_pass", needs_another_pass),
     ("needs_decision", withheld.size > 0),
+    ("signed_off", standing is not none),
   ]
 
   TrayReply {
     status: statuses.first_where(((_, fits)) => fits)?.0 else "ready",
+    revision: scans.size + sign_offs.size,
     envelopes_logged: if scans.is_empty() { none } else { logged.size - found_on_rescan.size },
     found_on_rescan,
     envelopes_without_image: without_image,
@@ -224,6 +265,7 @@ pub fn Model.tray(self, tray: Str) -> TrayReply {
     stretches: open.sorted_by(gap => gap.pass),
     needs_another_pass,
     pull,
+    sign_offs,
   }
 }
 

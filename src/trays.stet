@@ -128,6 +128,9 @@ pub fn view(state: State, tray: Str) -> TrayView {
     sign_offs: state.sign_offs.all().under(tray).map(row => sign_off_view(row.value())),
   }
 
+  last = state.last_sign_off(tray)
+  standing = if last?.round == state.trays.get(tray)?.rounds { last } else { none }
+  set_aside = Set.of(standing?.set_aside else [])
   for row in state.sightings.all().under(tray) {
     invariant every number: EnvelopeNumber {
       shown.envelopes_without_image.has(number)
@@ -146,7 +149,9 @@ pub fn view(state: State, tray: Str) -> TrayView {
     envelope = row.key().1
     if row.value().first_round > 1 { shown.found_on_rescan.push(envelope) }
     if not state.has_image(envelope) { shown.envelopes_without_image.push(envelope) }
-    if envelopes.is_withheld(state, envelope) { shown.withheld.push(envelope) }
+    if not set_aside.has(envelope) and envelopes.is_withheld(state, envelope) {
+      shown.withheld.push(envelope)
+    }
   }
 
   checked = find_checks(state, tray)
@@ -168,23 +173,29 @@ pub fn view(state: State, tray: Str) -> TrayView {
       aligned_at: pass.report?.aligned_at,
     })
 
+    // A count shows that nothing is hidden, even after the sign-off has ended.
+    if last is some(signed) and pass.report is some(report) and report.round <= signed.round {
+      continue
+    }
+
     shown.stretches.append(open_stretches(state, tray, number, pass, checked))
   }
 
+  missing = shown.envelopes_without_image.filter(envelope => not set_aside.has(envelope))
   shown.status = if not state.trays.has(tray) {
     :unaligned
-  } else if not shown.envelopes_without_image.is_empty() or not shown.stretches.is_empty() {
+  } else if not missing.is_empty() or not shown.stretches.is_empty() {
     :needs_pass
   } else if not shown.withheld.is_empty() {
     :needs_decision
-  } else if state.last_sign_off(tray)?.round == state.trays.get(tray)?.rounds {
+  } else if standing is not none {
     :signed_off
   } else {
     :ready
   }
 
   shown.needs_another_pass = shown.status is :unaligned | :needs_pass
-  shown.pull = pulling.pull_list(state, tray, shown.envelopes_without_image, shown.stretches)
+  shown.pull = pulling.pull_list(state, tray, missing, shown.stretches)
   shown
 }
 
