@@ -66,15 +66,27 @@ fn surest_linked(state: State, number: Str) -> Image? {
   state.images_of(number).max_by(((id, image)) => (Int(basis_of(image)), id.pass))?.1
 }
 
-// Whether a clerk gets 409 in place of the envelope's image.
-pub fn is_withheld(state: State, number: EnvelopeNumber) -> Bool {
-  surest = surest_linked(state, number)
-  if state.conflicts.get(number) is some(conflict) {
+// A clerk gets 409 for an envelope that's withheld, whether or not it has an image.
+pub data Availability { has_image: Bool, is_withheld: Bool }
+
+pub fn Availability.can_fetch(self) -> Bool { @has_image and not @is_withheld }
+
+// A list of trays asks this of each of their envelopes, so the usual case reads no image.
+pub fn availability(state: State, number: EnvelopeNumber) -> Availability {
+  claim result.has_image == state.has_linked_image(number)
+
+  conflict = state.conflicts.get(number)
+  if state.has_sure_image(number) {
     // A guess from one pass casts no doubt on a barcode from another.
-    not (conflict.disputed.is_empty() and surest is some(image) and basis_of(image) is not :order)
-  } else {
-    // Older data may have a guess that a barcode contradicts, and no conflict over it.
-    surest is some(image) and basis_of(image) is :order and state.has_other_barcode(image, number)
+    return Availability { has_image: true, is_withheld: conflict?.disputed.is_empty() == false }
+  }
+
+  // Older data may have a guess that a barcode contradicts, and no conflict over it.
+  guess = surest_linked(state, number)
+  is_contradicted = guess is some(image) and state.has_other_barcode(image, number)
+  Availability {
+    has_image: guess is not none,
+    is_withheld: conflict is not none or is_contradicted,
   }
 }
 
@@ -119,7 +131,7 @@ fn surest_image(state: State, number: EnvelopeNumber) -> Image {
   }
 
   check_logged(state, number)
-  if is_withheld(state, number) {
+  if availability(state, number).is_withheld {
     fail error.conflict("A supervisor has to settle this envelope.", code: "in_conflict")
   }
 

@@ -14,10 +14,10 @@ test "a saved guess that a barcode contradicts is withheld, though it has no con
   upload = Upload { file: attachments.fake_file("f"), media_type: "image/png", barcodes: [] }
   guess = Image { upload, link: Link { envelope: "A", basis: :order } }
   state.images.put(ImageId { tray: "T1", pass: 1, position: 1 }, guess)
-  expect surest_image(state, "A") == guess and not is_withheld(state, "A")
+  expect surest_image(state, "A") == guess and not availability(state, "A").is_withheld
 
   labeled = Image { upload: Upload { ..upload, barcodes: ["B"] } }
   state.images.put(ImageId { tray: "T1", pass: 2, position: 1 }, labeled)
   expect surest_image(state, "A") fails error.Error { status: 409, .. }
-  expect is_withheld(state, "A")
+  expect availability(state, "A").is_withheld
 }

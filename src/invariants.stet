@@ -152,6 +152,12 @@ pub spec fn State.has_linked_image(self, envelope: Str) -> Bool {
   any id: ImageId { @is_linked(id, envelope) }
 }
 
+pub spec fn State.has_sure_link(self, envelope: Str) -> Bool {
+  any id: ImageId {
+    @is_linked(id, envelope) and @images.row(id)?.link?.basis != :order
+  }
+}
+
 pub spec fn State.has_file(self, id: ImageId, file: Str) -> Bool {
   @images.row(id) is some(image) and image.upload.file.sha256 == file
 }

@@ -80,7 +80,7 @@ fn check_envelopes(state: State, tray: Str, hand_count: Int, set_aside: [Envelop
   for row in state.sightings.all().under(tray) {
     envelope = row.key().1
     if absent.has(envelope) { continue }
-    if not state.has_image(envelope) or envelopes.is_withheld(state, envelope) {
+    if not envelopes.availability(state, envelope).can_fetch() {
       fail error.conflict(
         "A clerk can't fetch the image of an envelope that isn't set aside.",
         code: "images_missing",

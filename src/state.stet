@@ -58,12 +58,13 @@ pub fn Image.shows_other_than(self, envelope: Str) -> Bool {
   @upload.barcodes.any(barcode => barcode != envelope)
 }
 
-// A file is known by its hash. The first three have only the linked images, and the fourth only
+// A file is known by its hash. The first three have only the linked images, and the next two only
 // those that are linked by more than their order.
 pub data ImageIndexes {
   envelope: store.Index<Text>,
   file: store.Index<Text>,
   file_and_envelope: store.Index<(Text, Text)>,
+  sure_envelope: store.Index<Text>,
   file_and_sure_envelope: store.Index<(Text, Text)>,
   file_and_rejection: store.Index<(Text, Text)>,
   labeled_file: store.Index<Text>,
@@ -87,6 +88,12 @@ pub ImageIndexes is store.Indexes<ImageId, Image> {
           or image.upload.file.sha256 == key.0 and image.rejected_for.any(it => it == key.1))
     }
 
+    claim every key: Text {
+      @sure_envelope.has(key)
+        == ((old @sure_envelope).has(key)
+          or image.is_linked_to(key) and image.link?.basis != :order)
+    }
+
     claim every key: (Text, Text) {
       @file_and_sure_envelope.has(key)
         == ((old @file_and_sure_envelope).has(key)
@@ -108,7 +115,9 @@ pub ImageIndexes is store.Indexes<ImageId, Image> {
     @envelope.add(link.envelope)
     @file.add(file)
     @file_and_envelope.add((file, link.envelope))
-    if link.basis is not :order { @file_and_sure_envelope.add((file, link.envelope)) }
+    if link.basis is :order { return }
+    @sure_envelope.add(link.envelope)
+    @file_and_sure_envelope.add((file, link.envelope))
   }
 }
 
@@ -209,6 +218,13 @@ pub fn State.has_image(self, envelope: Str) -> Bool {
   claim result == @has_linked_image(envelope)
 
   @images.count_by(it => it.envelope, envelope) > 0
+}
+
+// Whether the envelope has an image by a barcode or by a supervisor.
+pub fn State.has_sure_image(self, envelope: Str) -> Bool {
+  claim result == @has_sure_link(envelope)
+
+  @images.count_by(it => it.sure_envelope, envelope) > 0
 }
 
 // The envelope that this image's file is linked to, by this upload of it or by another.

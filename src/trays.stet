@@ -148,10 +148,9 @@ pub fn view(state: State, tray: Str) -> TrayView {
 
     envelope = row.key().1
     if row.value().first_round > 1 { shown.found_on_rescan.push(envelope) }
-    if not state.has_image(envelope) { shown.envelopes_without_image.push(envelope) }
-    if not set_aside.has(envelope) and envelopes.is_withheld(state, envelope) {
-      shown.withheld.push(envelope)
-    }
+    available = envelopes.availability(state, envelope)
+    if not available.has_image { shown.envelopes_without_image.push(envelope) }
+    if available.is_withheld and not set_aside.has(envelope) { shown.withheld.push(envelope) }
   }
 
   checked = find_checks(state, tray)
