@@ -283,6 +283,12 @@ pub fn State.last_sign_off(self, tray: Str) -> SignOff? {
   @sign_offs.get((tray, @sign_offs.count_under(tray)))
 }
 
+// The last sign-off stands until another of the tray's passes is aligned.
+pub fn State.standing_sign_off(self, tray: Str) -> SignOff? {
+  last = try @last_sign_off(tray)
+  if @trays.get(tray)?.rounds == last.round { some(last) } else { none }
+}
+
 // Whether the sign-off is of the tray's last round, and its count and what it sets aside add up to
 // the tray's envelopes.
 pub fn State.matches_count(self, tray: Str, signed: SignOff) -> Bool {

@@ -34,7 +34,7 @@ fn list(_: Clerk, request: Request, wanted: Paging, filter: Filter) -> TrayList 
     page = state.passes.all().page(wanted.from, wanted.limit, ((tray, number), _) => {
       // Each tray has a pass 1, whether or not any is aligned.
       if number != 1 { return none }
-      status = view(state, tray).status
+      status = status_of(state, tray)
       if filter.status is some(only) and status != only { return none }
       some(TraySummary { tray, envelopes_logged: state.trays.get(tray)?.logged, status })
     })
@@ -62,7 +62,7 @@ fn sign_off_view(take signed: SignOff) -> SignOffView {
 pub data TrayView {
   tray: Text,
   revision: Int,
-  status: Status = :unaligned,
+  status: Status,
   envelopes_logged: Int?,
   found_on_rescan: List<EnvelopeNumber> = [],
   envelopes_without_image: List<EnvelopeNumber> = [],
@@ -124,13 +124,12 @@ pub fn view(state: State, tray: Str) -> TrayView {
   var shown = TrayView {
     tray,
     revision: state.tray_revision(tray),
+    status: status_of(state, tray),
     envelopes_logged: state.trays.get(tray)?.logged,
     sign_offs: state.sign_offs.all().under(tray).map(row => sign_off_view(row.value())),
   }
 
-  last = state.last_sign_off(tray)
-  standing = if last?.round == state.trays.get(tray)?.rounds { last } else { none }
-  set_aside = Set.of(standing?.set_aside else [])
+  set_aside = Set.of(state.standing_sign_off(tray)?.set_aside else [])
   for row in state.sightings.all().under(tray) {
     invariant every number: EnvelopeNumber {
       shown.envelopes_without_image.has(number)
@@ -153,49 +152,67 @@ pub fn view(state: State, tray: Str) -> TrayView {
     if available.is_withheld and not set_aside.has(envelope) { shown.withheld.push(envelope) }
   }
 
+  shown.passes = state.passes.all().under(tray).map(row => row.read(pass => PassSummary {
+    pass: row.key().1,
+    opened_at: pass.opened_at,
+    aligned_at: pass.report?.aligned_at,
+  }))
+
+  shown.stretches = stretches_of(state, tray)
+  missing = shown.envelopes_without_image.filter(envelope => not set_aside.has(envelope))
+  shown.needs_another_pass =
+    not state.trays.has(tray) or not missing.is_empty() or not shown.stretches.is_empty()
+  shown.pull = pulling.pull_list(state, tray, missing, shown.stretches)
+  shown
+}
+
+// This is never saved, since a decision or another tray's pass may change it. A list asks it of
+// many trays, so it stops as soon as it knows.
+fn status_of(state: State, tray: Str) -> Status {
+  if not state.trays.has(tray) { return :unaligned }
+
+  standing = state.standing_sign_off(tray)
+  set_aside = Set.of(standing?.set_aside else [])
+  var is_withheld = false
+  for row in state.sightings.all().under(tray) {
+    envelope = row.key().1
+    if set_aside.has(envelope) { continue }
+    available = envelopes.availability(state, envelope)
+    if not available.has_image { return :needs_pass }
+    if available.is_withheld { is_withheld = true }
+  }
+
+  // A sign-off that stands has closed every stretch.
+  if standing is none and not stretches_of(state, tray).is_empty() { return :needs_pass }
+  if is_withheld { :needs_decision } else if standing is none { :ready } else { :signed_off }
+}
+
+// The tray's stretches that are still open.
+fn stretches_of(state: State, tray: Str) -> List<StretchView> {
   checked = find_checks(state, tray)
+  counted_round = state.last_sign_off(tray)?.round
+  var open = List<StretchView>()
   for row in state.passes.all().under(tray) {
     invariant if state.trays_match_logs() {
       every key: (Text, Int) {
         if key.0 == tray
             and not _rest.rows_left().has(key)
             and state.passes.row(key) is some(done) {
-          shows_unresolved(state, tray, key.1, done, shown.stretches)
+          shows_unresolved(state, tray, key.1, done, open)
         }
       }
     }
 
-    (number, pass) = (row.key().1, row.value())
-    shown.passes.push(PassSummary {
-      pass: number,
-      opened_at: pass.opened_at,
-      aligned_at: pass.report?.aligned_at,
-    })
-
-    // A count shows that nothing is hidden, even after the sign-off has ended.
-    if last is some(signed) and pass.report is some(report) and report.round <= signed.round {
+    // A count shows that nothing is hidden, even after its sign-off has ended.
+    pass = row.value()
+    if counted_round is some(round) and pass.report is some(report) and report.round <= round {
       continue
     }
 
-    shown.stretches.append(open_stretches(state, tray, number, pass, checked))
+    open.append(open_stretches(state, tray, row.key().1, pass, checked))
   }
 
-  missing = shown.envelopes_without_image.filter(envelope => not set_aside.has(envelope))
-  shown.status = if not state.trays.has(tray) {
-    :unaligned
-  } else if not missing.is_empty() or not shown.stretches.is_empty() {
-    :needs_pass
-  } else if not shown.withheld.is_empty() {
-    :needs_decision
-  } else if standing is not none {
-    :signed_off
-  } else {
-    :ready
-  }
-
-  shown.needs_another_pass = shown.status is :unaligned | :needs_pass
-  shown.pull = pulling.pull_list(state, tray, missing, shown.stretches)
-  shown
+  open
 }
 
 fn open_stretches(
