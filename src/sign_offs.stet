@@ -11,7 +11,11 @@ import ./state { database, SignOff, State }
 import ./trays
 
 pub fn add_routes(edit router: http.Router<Text>) {
-  router.write("POST /trays/:tray/sign-offs", sign_off)
+  // A tray whose 100 logs are full and all different has 200,000 envelopes. Any of them may be set
+  // aside, and checking them all takes about the one second that a change usually gets.
+  router.with(http.Options { max_body: 16 << 20, cpu: 5s }, group => {
+    group.write("POST /trays/:tray/sign-offs", sign_off)
+  })
 }
 
 type HandCount = Int where it >= 0, "can't be negative"

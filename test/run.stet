@@ -7,6 +7,7 @@ import unix
 import web
 
 const pass_size = 2_000
+const max_passes = 100
 const max_image_bytes = 10 << 20
 
 data Session is Json { token: Text }
@@ -15,6 +16,8 @@ data Image is Json { envelope: Text? }
 data Stretch is Json { problems: List<Text>, envelopes: List<Text> }
 data Report is Json { images: List<Image>, stretches: List<Stretch> }
 data Tray is Json { envelopes_logged: Int, envelopes_without_image: List<Text> }
+data Listed is Json { status: Text }
+data TrayList is Json { trays: List<Listed> }
 
 // Starts the server, and waits until it says that it's ready.
 fn start() -> exec.Child {
@@ -72,6 +75,45 @@ fn scan(api: web.Client, read: [List<Text>]) -> Report {
   report
 }
 
+// Aligns a pass that has no images, whose log has `size` envelopes from the one at `first`.
+fn scan_log(api: web.Client, tray: Str, first: Int, size: Int) {
+  pass = api.post_json<Opened>("/trays/{tray}/passes", "\{}").pass
+  log = json.object().put("envelopes", List.filled_by(size, i => envelope(first + i))).finish()
+  _ = api.request("/trays/{tray}/passes/{pass}/log", web.Request {
+    method: "PUT",
+    body: :json(log),
+  })
+
+  _ = api.post_json<Report>("/trays/{tray}/passes/{pass}/align", `{"image_count":0}`)
+}
+
+// No tray has the status that's asked for, so the server looks at them all. Their envelopes aren't
+// T1's, which have images.
+fn list_many_trays(api: web.Client) {
+  _ = tasks.map_index(250, max_tasks: 8, i => scan_log(api, "many-{i}", pass_size + i * 400, 400))
+  started = Clock.monotonic()
+  listed = api.get_json<TrayList>("/trays?status=ready")
+  elapsed = Clock.monotonic() - started
+  Console.print("searched 250 trays of 400 in {elapsed}")
+  if not listed.trays.is_empty() { panic("a tray with no images is ready") }
+  if elapsed > 1s { panic("the list is slow") }
+}
+
+// The tray has as many envelopes as it can, and all of them are set aside.
+fn sign_off_largest_tray(api: web.Client) {
+  _ = tasks.map_index(max_passes, max_tasks: 8, i => scan_log(api, "T2", i * pass_size, pass_size))
+  body = json.object()
+    .put("revision", max_passes)
+    .put("hand_count", 0)
+    .put("set_aside", List.filled_by(max_passes * pass_size, envelope))
+    .put("note", "Handled by hand.")
+  started = Clock.monotonic()
+  request = web.Request { method: "POST", body: :json(body.finish()), max_body: 64 << 20 }
+  page = json.decode<Listed>(api.request("/trays/T2/sign-offs", request).body)
+  Console.print("signed off the largest tray in {Clock.monotonic() - started}")
+  if page.status != "signed_off" { panic("the largest tray isn't signed off") }
+}
+
 fn main() {
   url = settings.url("URL") else panic("URL isn't set")
   var api = web.Client { site: web.site(url) }, server = start()
@@ -107,6 +149,9 @@ fn main() {
   if api.get("/envelopes/{envelope(1)}/image").body != png("1 1", max_image_bytes) {
     panic("the largest image is lost")
   }
+
+  list_many_trays(api)
+  sign_off_largest_tray(api)
 
   // On Windows, :term is a kill.
   stopped = exec.stop(server, :term, 10s)
