@@ -130,6 +130,13 @@ fn surest_image(state: State, number: EnvelopeNumber) -> Image {
     succeeds
   }
 
+  // What a tray's page and status say of an envelope is what happens here.
+  claim if any key: (Text, EnvelopeNumber) {
+    key.1 == number and state.sightings.row(key) is not none
+  } {
+    succeeds == availability(state, number).can_fetch()
+  }
+
   check_logged(state, number)
   if availability(state, number).is_withheld {
     fail error.conflict("A supervisor has to settle this envelope.", code: "in_conflict")

@@ -35,14 +35,12 @@ fn sign_off(supervisor: Supervisor, request: Request, tray: Str, count: Count) -
   }
 
   name = error.found(TrayName.of(tray))
-  var set_aside = count.set_aside.sorted()
-  set_aside.dedup()
-
   database.write(request, supervisor.caller, (state, tx) => {
     // The route has checked this, but a proof only knows of `tx`.
     if tx.role < Role.supervisor.rank { fail error.forbidden() }
 
     round = check_revision(state, name, count.revision)
+    set_aside = sorted_once_each(count.set_aside)
     check_envelopes(state, name, count.hand_count, set_aside)
     signed = SignOff {
       round,
@@ -59,6 +57,14 @@ fn sign_off(supervisor: Supervisor, request: Request, tray: Str, count: Count) -
   })
 }
 
+fn sorted_once_each(numbers: [EnvelopeNumber]) -> List<EnvelopeNumber> {
+  claim every i in 1..result.size { result[i - 1] < result[i] }
+
+  var sorted = numbers.sorted()
+  sorted.dedup()
+  sorted
+}
+
 // Returns the tray's last round.
 fn check_revision(state: State, tray: Str, revision: Int) -> Int {
   if state.passes.count_under(tray) == 0 { fail error.not_found() }
@@ -73,6 +79,16 @@ fn check_revision(state: State, tray: Str, revision: Int) -> Int {
 
 // What an earlier sign-off set aside is no excuse here, since this one replaces it.
 fn check_envelopes(state: State, tray: Str, hand_count: Int, set_aside: [EnvelopeNumber]) {
+  // Nothing but a wrong count, a stranger's number or a missing image is refused.
+  claim succeeds
+    == (hand_count == state.sightings.count_under(tray) - set_aside.size
+      and (every envelope in set_aside { state.sightings.row((tray, envelope)) is not none })
+      and every envelope: EnvelopeNumber {
+        if state.sightings.row((tray, envelope)) is not none and not set_aside.has(envelope) {
+          envelopes.availability(state, envelope).can_fetch()
+        }
+      })
+
   if not set_aside.all(envelope => state.sightings.has((tray, envelope))) {
     fail error.with_field(
       error.bad_request("has a number that the tray hasn't logged"),

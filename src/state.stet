@@ -428,6 +428,18 @@ pub State is saved_state.Stored {
     kept_counts_match = tx.keeps_rule("a sign-off's count matches its tray", counts_match)
     proved require kept_counts_match
 
+    // So no sign-off covers a pass that's aligned after it.
+    rounds_go_up = trays.all_changes(before.trays, (_, earlier, tray) => {
+      (earlier?.rounds else 0) <= (tray?.rounds else 0)
+    })
+      and passes.all_changes(before.passes, (key, _, pass) => {
+        round = pass?.report?.round else return true
+        round > (before.trays.get(key.0)?.rounds else 0)
+      })
+
+    kept_rounds_go_up = tx.keeps_rule("a pass is aligned in a new round", rounds_go_up)
+    proved require kept_rounds_go_up
+
     // These never run. They're proved for every route, and invariants.stet says what they mean.
     if not tx.skips_proof {
       proved require if before.has_one_envelope_per_file() { after.has_one_envelope_per_file() }

@@ -269,3 +269,12 @@ test rule_broken_by_count {
   2, 1, ["Z"]      => count_rule
   2, 0, ["A", "A"] => count_rule
 }
+
+test "a pass is aligned in a new round" {
+  rule = "a pass is aligned in a new round"
+  report = Report { round: 1, aligned_at: Moment.epoch(), stretches: [] }
+  expect broken_rule(:admin, state => _ =
+      state.passes.update(("T1", 2), it => { it.report = report }))
+    == rule
+  expect broken_rule(:admin, state => state.trays.put("T1", Tray { logged: 1, rounds: 0 })) == rule
+}

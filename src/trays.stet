@@ -90,10 +90,12 @@ pub fn view(state: State, tray: Str) -> TrayView {
     }
   }
 
-  // Nor is a stretch hidden before it's resolved.
+  // Nor is a stretch hidden before it's resolved or the tray is counted.
   claim if succeeds and state.trays_match_logs() {
     every key: (Text, Int) {
-      if key.0 == tray and state.passes.row(key) is some(pass) {
+      if key.0 == tray
+          and state.passes.row(key) is some(pass)
+          and not is_counted(state, tray, pass) {
         shows_unresolved(state, tray, key.1, pass, result.stretches)
       }
     }
@@ -102,7 +104,10 @@ pub fn view(state: State, tray: Str) -> TrayView {
   claim if succeeds {
     result.needs_another_pass
       == (state.trays.row(tray) is none
-        or result.envelopes_without_image.size + result.stretches.size > 0)
+        or result.stretches.size > 0
+        or any envelope in result.envelopes_without_image {
+          not is_set_aside(state, tray, envelope)
+        })
   }
 
   // The count is that of the first aligned log. What only rescans have logged is listed apart.
@@ -169,12 +174,33 @@ pub fn view(state: State, tray: Str) -> TrayView {
 // This is never saved, since a decision or another tray's pass may change it. A list asks it of
 // many trays, so it stops as soon as it knows.
 fn status_of(state: State, tray: Str) -> Status {
+  // A tray is signed off only if no pass was aligned after the count, and a clerk can fetch the
+  // image of each envelope that wasn't set aside.
+  claim if result is :signed_off and state.trays_match_logs() {
+    every key: (Text, Int) {
+      if key.0 == tray and state.passes.row(key) is some(pass) and pass.report is not none {
+        is_counted(state, tray, pass) and every envelope in pass.log {
+          is_set_aside(state, tray, envelope) or envelopes.availability(state, envelope).can_fetch()
+        }
+      }
+    }
+  }
+
+  claim if result is :signed_off { state.standing_sign_off(tray) is not none }
+
   if not state.trays.has(tray) { return :unaligned }
 
   standing = state.standing_sign_off(tray)
   set_aside = Set.of(standing?.set_aside else [])
   var is_withheld = false
   for row in state.sightings.all().under(tray) {
+    invariant every number: EnvelopeNumber {
+      if state.sightings.row((tray, number)) is not none
+          and not _rest.rows_left().has((tray, number)) {
+        is_withheld or set_aside.has(number) or envelopes.availability(state, number).can_fetch()
+      }
+    }
+
     envelope = row.key().1
     if set_aside.has(envelope) { continue }
     available = envelopes.availability(state, envelope)
@@ -189,6 +215,16 @@ fn status_of(state: State, tray: Str) -> Status {
 
 // The tray's stretches that are still open.
 fn stretches_of(state: State, tray: Str) -> List<StretchView> {
+  claim if state.trays_match_logs() {
+    every key: (Text, Int) {
+      if key.0 == tray
+          and state.passes.row(key) is some(pass)
+          and not is_counted(state, tray, pass) {
+        shows_unresolved(state, tray, key.1, pass, result)
+      }
+    }
+  }
+
   checked = find_checks(state, tray)
   counted_round = state.last_sign_off(tray)?.round
   var open = List<StretchView>()
@@ -197,7 +233,8 @@ fn stretches_of(state: State, tray: Str) -> List<StretchView> {
       every key: (Text, Int) {
         if key.0 == tray
             and not _rest.rows_left().has(key)
-            and state.passes.row(key) is some(done) {
+            and state.passes.row(key) is some(done)
+            and not is_counted(state, tray, done) {
           shows_unresolved(state, tray, key.1, done, open)
         }
       }
@@ -324,6 +361,21 @@ spec fn is_logged_after(state: State, tray: Str, round: Int, envelope: EnvelopeN
       and report.round > round
       and pass.log.has(envelope)
   }
+}
+
+// The tray was signed off after this pass was aligned.
+spec fn is_counted(state: State, tray: Text, pass: Pass) -> Bool {
+  report = pass.report else return false
+  any key: (Text, Int) {
+    key.0 == tray and state.sign_offs.row(key) is some(signed) and report.round <= signed.round
+  }
+}
+
+// The tray's newest sign-off sets the envelope aside, and no pass has been aligned since.
+spec fn is_set_aside(state: State, tray: Text, envelope: EnvelopeNumber) -> Bool {
+  state.sign_offs.row((tray, state.sign_offs.count_under(tray))) is some(signed)
+    and state.trays.row(tray)?.rounds == signed.round
+    and signed.set_aside.has(envelope)
 }
 
 // `shown` has each of this pass's stretches that's unresolved.
