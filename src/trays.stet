@@ -110,6 +110,25 @@ pub fn view(state: State, tray: Str) -> TrayView {
         })
   }
 
+  claim if succeeds and state.trays_match_logs() {
+    every envelope: EnvelopeNumber {
+      result.withheld.has(envelope)
+        == (is_logged_after(state, tray, 0, envelope)
+          and envelopes.availability(state, envelope).is_withheld
+          and not is_set_aside(state, tray, envelope))
+    }
+  }
+
+  // The pull list has just what lacks an image and isn't set aside, or is in or beside a stretch.
+  claim if succeeds and state.trays_match_logs() {
+    every envelope: EnvelopeNumber {
+      pulling.lists(result.pull, envelope)
+        == (is_logged_after(state, tray, 0, envelope)
+          and (not state.has_linked_image(envelope) and not is_set_aside(state, tray, envelope)
+            or pulling.is_in_or_beside(result.stretches, envelope)))
+    }
+  }
+
   // The count is that of the first aligned log. What only rescans have logged is listed apart.
   claim if succeeds and state.trays_match_logs() {
     every key: (Text, Int) {
@@ -148,6 +167,14 @@ pub fn view(state: State, tray: Str) -> TrayView {
         == (state.sightings.row((tray, number)) is some(seen)
           and not _rest.rows_left().has((tray, number))
           and seen.first_round > 1)
+    }
+
+    invariant every number: EnvelopeNumber {
+      shown.withheld.has(number)
+        == (state.sightings.row((tray, number)) is not none
+          and not _rest.rows_left().has((tray, number))
+          and envelopes.availability(state, number).is_withheld
+          and not set_aside.has(number))
     }
 
     envelope = row.key().1
