@@ -50,23 +50,13 @@ fn as_first_logged(wanted: Set<EnvelopeNumber>, passes: [Pass]) -> List<Pull> {
 
   var left = copy wanted, pull = List<Pull>()
   for done, pass in passes {
-    invariant has_no_repeats(pull)
     invariant every envelope: EnvelopeNumber {
       left.has(envelope) == (wanted.has(envelope) and not lists(pull, envelope))
-    }
-
-    invariant every envelope: EnvelopeNumber {
-      lists(pull, envelope)
-        == (wanted.has(envelope)
-          and any earlier in passes[..done] { has_logged(earlier, envelope) })
     }
 
     report = pass.report else continue
     for at, envelope in pass.log {
       invariant has_no_repeats(pull)
-      invariant every other: EnvelopeNumber {
-        left.has(other) == (wanted.has(other) and not lists(pull, other))
-      }
 
       invariant every other: EnvelopeNumber {
         lists(pull, other)
