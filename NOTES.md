@@ -52,7 +52,8 @@
 - While a sign-off stands, what it set aside is left out of that tray's `pull` and `withheld`, and needs
   no pass. A newer sign-off has to set those envelopes aside again.
 - A sign-off's note is limited to 2,000 bytes, as a decision's is. One of only spaces isn't empty.
-  Something in `set_aside` that can't be an envelope's number makes the body malformed.
+  Something in `set_aside` that can't be an envelope's number makes the body malformed. The body is limited
+  to 16 MiB, which holds every envelope that a tray can have.
 - A tray's `revision` counts only its aligned passes and sign-offs, so a decision doesn't make it stale.
 - `GET /trays?status=` with an empty value gets 400, as an unknown status does.
 - A number that's logged in two trays is one envelope, and counts in both.

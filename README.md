@@ -26,6 +26,9 @@ api /trays/T1             # Picture 4 may be E4 or E5, so they need another pass
 
 # A supervisor looks at picture 4, and links it by hand.
 api /envelopes/E5/decisions --json '{"revision":0,"keep":[{"tray":"T1","pass":1,"position":4}]}'
+
+# E4 is torn, and is handled by hand. The supervisor counts the other five, and signs the tray off.
+api /trays/T1/sign-offs --json '{"revision":1,"hand_count":5,"set_aside":["E4"],"note":"Torn."}'
 ```
 
 ## Routes
@@ -40,8 +43,9 @@ like `{"error":"no_image","message":"…"}`. A list takes `?limit=` and `?from=`
 | `POST /trays/:tray/passes/:pass/align` | operator | Takes `{image_count}`, aligns the pass, closes it and returns its report |
 | `GET /trays/:tray/passes/:pass` | clerk | The report: the log, each image's envelope, and the stretches |
 | `GET /trays/:tray/passes/:pass/images/:position` | clerk | Any image, linked or not |
-| `GET /trays` | clerk | Lists the trays that have an aligned pass |
-| `GET /trays/:tray` | clerk | Its count, its envelopes without an image, and the stretches that are still open |
+| `GET /trays` | clerk | Lists the trays, each with its `status`. `?status=` keeps only that one |
+| `GET /trays/:tray` | clerk | Its status, its count, its envelopes without an image, the stretches that are still open, what to pull, and its sign-offs |
+| `POST /trays/:tray/sign-offs` | supervisor | Takes `{revision, hand_count, set_aside?, note?}`, signs the tray off, and returns its page |
 | `GET /envelopes/:number` | clerk | Its trays, images, conflict, decisions and `revision` |
 | `GET /envelopes/:number/image` | clerk | Its surest image, or 404 `no_image`, or 409 `in_conflict` |
 | `GET /conflicts` | clerk | Lists the envelopes that passes disagree about |
@@ -75,6 +79,38 @@ A rescan is another pass of the same tray, and may cover any part of it in any o
 leave the counts equal. The unlabeled pictures there may then be linked to the wrong envelopes, and
 nothing in that pass shows it. Such links have `linked_by: "order"`, so treat those as guesses.
 
+## Finishing a tray
+A tray's envelopes are the distinct numbers in all of its aligned logs. Its page has:
+- `pull`: what to feed next, as `{envelope, place}`, in the order first logged. That's each envelope with
+  no image, and those in and beside each open stretch. `place` is its first position in the first aligned
+  log, from 1, or null.
+- `withheld`: the envelopes whose image gets 409, sorted.
+- `revision`: its aligned passes plus its sign-offs.
+- `sign_offs`, oldest first: `{member_id, member_name, signed_at, hand_count, set_aside, note}`.
+- `status`: the first of these that fits.
+
+| Status | When |
+|-|-|
+| `unaligned` | No pass is aligned. `needs_another_pass` is true |
+| `needs_pass` | A stretch is open, or an envelope that isn't set aside has no image. `needs_another_pass` is true |
+| `needs_decision` | Something is in `withheld` |
+| `signed_off` | A sign-off stands |
+| `ready` | Otherwise |
+
+To sign off, a supervisor counts the tray by hand. `set_aside` names those of its envelopes that aren't
+there, such as a torn one or a misread number. NOTES.md says what a sign-off does, and for how long. It
+gets the first of these refusals that fits.
+
+| Refusal | When |
+|-|-|
+| 400 | The body is malformed, the count is negative, or something is set aside with no note |
+| 404 | There's no such tray |
+| 409 `no_aligned_pass` | None of its passes is aligned |
+| 409 `stale_revision` | `revision` isn't the tray's |
+| 400 | `set_aside` has a number that isn't one of its envelopes |
+| 409 `images_missing` | A clerk can't fetch the image of an envelope that isn't set aside |
+| 409 `count_differs` | `hand_count` isn't the number of its envelopes less those set aside |
+
 ## What's proved, and what isn't
 The numbers are those of the rules in NOTES.md. The proofs take the store and server libraries on
 trust, including who the caller is and what a file's hash is.
@@ -95,6 +131,10 @@ trust, including who the caller is and what a file's hash is.
   removes a decision.
 - (7) Every route needs a signed-in caller, but for `POST /login` and `GET /healthz`.
 - (8) No image is linked automatically to a number that its pass's log repeats.
+- (7, 11) Only a supervisor adds a sign-off, and nobody edits or removes one.
+- (9) A new sign-off's count is the number of the tray's envelopes less those set aside, which are all
+  the tray's and all different. It's recorded as coming after each pass that's aligned by then, and
+  before each that's aligned later.
 
 Those about saved data are also checked on every change, but for two that would be too slow: that a
 link is in every best alignment, and that a count matches its log. Nothing rechecks older rows.
@@ -110,14 +150,22 @@ only tested.
   Each of those is saved, unless its file is another envelope's or was rejected for this one, or it's a
   guess at a file that was read with another barcode. Then the image is listed in the envelope's conflict.
 - (6) A tray's page: `envelopes_without_image` is exactly the logged envelopes with no linked image.
-  Each saved stretch is shown for as long as NOTES.md says that it stays open, and `needs_another_pass`
-  is true just when either list has something.
+  Each saved stretch is shown for as long as NOTES.md says that it stays open. `needs_another_pass` is
+  true just when no pass is aligned, a stretch is shown, or an envelope with no image isn't set aside.
+- The same page's `pull` has exactly the logged envelopes that have no image and aren't set aside, or
+  are in or beside a stretch that's shown. Its `withheld` is exactly the logged envelopes that the
+  download's own test withholds, less those set aside.
 - (4) The same page gives the first log's count, and `found_on_rescan` is exactly the envelopes that
   only later logs have.
 - A clerk's image: it's linked to that envelope, and a supervisor's choice comes before a barcode, and
   that before a guess. During a conflict it's never a guess, and there's none while a file is disputed.
   (2) It's never a guess whose file an aligned pass has with another barcode, even in older data. With
   no conflict and no such guess, a logged envelope's image is never withheld.
+- (9) A tray's status, on its page and in the list: it's `signed_off` only if a sign-off came after each
+  aligned pass, and the function that picks a clerk's image finds one for each envelope that the newest
+  sign-off doesn't set aside.
+- Checking a hand count: it's accepted just when it matches, all that's set aside is the tray's, and that
+  same function finds an image for each other envelope.
 
 **Only tested:**
 - Against a plain version that tries every alignment of small passes: that each image that can be
@@ -128,6 +176,10 @@ only tested.
   link, what a decision does, that a resolved stretch is dropped, which of several equally sure images a
   clerk gets, that a revision goes up with each change, and that a kept file opens no conflict when it's
   sent again for its envelope.
+- Over the same histories: (10) that one faultless pass of the `pull` list finishes it, the list's order
+  and places, that a tray has the status that it should, its `revision`, which refusal a sign-off gets,
+  and that a sign-off closes stretches.
 - Which roles may use which route, which admin may remove which, that an outsider's replies don't depend
   on what was scanned, that an image's bytes come back as they were sent, that an upload's unknown
-  parameter is refused, races, crashes and disk faults, and the largest pass.
+  parameter is refused, races, crashes and disk faults, the largest pass and sign-off, and the speed
+  of listing 250 trays of 400.
