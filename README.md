@@ -178,7 +178,7 @@ only tested.
   sent again for its envelope.
 - Over the same histories: (10) that one faultless pass of the `pull` list finishes it, the list's order
   and places, that a tray has the status that it should, its `revision`, which refusal a sign-off gets,
-  and that a sign-off closes stretches.
+  which sign-off is the newest, and that one closes stretches.
 - Which roles may use which route, which admin may remove which, that an outsider's replies don't depend
   on what was scanned, that an image's bytes come back as they were sent, that an upload's unknown
   parameter is refused, races, crashes and disk faults, the largest pass and sign-off, and the speed
