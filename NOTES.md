@@ -1,9 +1,9 @@
 # Notes
 
 ## Open questions
-- **What if the `pull` list doesn't fit in one pass?** Rescans that log new numbers can take it past a
-  pass's 2,000 entries, and a tray that has 100 passes takes no more. The list is given whole, and the
-  limits stay. Feeding it in several passes does what rule 10 promises of one.
+- **Should a deleted pass's images go with it?** The ticket doesn't say, and rule 5 forbids it. So a pass
+  that has images can be deleted, but they stay. The team can still fetch them at their old URLs, even
+  if the tray is gone, and they still count toward its 64 GiB.
 
 ## Rules that must always hold
 1. An image with no barcode is linked automatically only when every best alignment puts it with the
@@ -13,7 +13,7 @@
    whichever upload came first.
 3. Each image belongs to at most one envelope.
 4. Rescanning a tray never increases its count of envelopes already logged.
-5. No image is ever discarded or replaced.
+5. No image is ever discarded or replaced, even if its pass is deleted.
 6. No gap is hidden: each logged envelope gets an image or is listed as having none. It then needs
    another pass, unless a sign-off that stands has set it aside.
 7. Only a supervisor undoes a link, settles a conflict or signs off, and only the team sees any image.
@@ -23,6 +23,9 @@
 10. One new, faultless pass of just the `pull` list, with every barcode read, leaves no stretch open
     and none of those envelopes without an image.
 11. Nobody edits or removes a sign-off.
+12. An aligned pass is never deleted, and a deleted pass is never aligned.
+13. Deleting a pass changes no link, conflict, stretch, count or sign-off.
+14. No two passes of a tray ever have the same number, even if one was deleted.
 
 ## Other rules
 - Envelope numbers and tray names are compared exactly, so `007` isn't `7` and `a` isn't `A`.
@@ -36,6 +39,11 @@
   doesn't log it in that order. Several readings of it in a row count as one.
 - An open pass links, counts and disputes nothing. Its log may be replaced, but an image can't: the same
   file and barcodes get 200, and anything else 409. After a wrong upload, open another pass.
+- Any operator may delete any open pass. It leaves its tray's `passes`, but still counts toward the 100.
+  Reading its report, setting its log, uploading to it, aligning it or deleting it again gets 404.
+- A deleted pass's images link and dispute nothing. A decision that keeps one gets 400.
+- A tray with no pass left isn't listed, and its page and a sign-off get 404. Opening a pass under its
+  name brings it back, with the next number.
 - Aligning is refused unless positions 1 to `image_count` are all uploaded, and no others. Aligning
   again changes nothing.
 - A tray's stretch stays open while one of its envelopes has no image and hasn't been rescanned. If it
@@ -44,6 +52,8 @@
   is a pass that has a higher number and was aligned later. It doesn't count where it has a stretch of
   its own that can't hide one, as when it skips the pictures. The envelopes may be rescanned in separate
   passes, and a barcode that was seen but not logged needn't turn up.
+- The `pull` list is given whole. One that's longer than a pass's 2,000 entries is fed in several, which
+  together do what rule 10 promises of one. A tray that has had 100 passes still takes no more.
 - A sign-off closes every stretch of the passes that are aligned by then, for good. Their reports stay
   as they were, and so do all links, conflicts and `envelopes_logged`.
 - A sign-off stands until another of the tray's passes is aligned, or a newer one replaces it. Open
