@@ -99,6 +99,10 @@ fn reject(edit state: State, id: ImageId, envelope: EnvelopeNumber) {
 
 fn keep(edit state: State, id: ImageId, envelope: EnvelopeNumber) {
   var image = error.check_field("keep", state.images.get(id), "has an image that doesn't exist")
+  if state.passes.read((id.tray, id.pass), pass => pass.is_deleted) == true {
+    fail error.with_field(error.bad_request("has an image whose pass was deleted"), "keep")
+  }
+
   if state.pass(id.tray, id.pass).report is none {
     fail error.conflict("Align that image's pass first.", code: "pass_open")
   }

@@ -8,8 +8,9 @@ import server/two_worlds
 import ./history
 import ./state { ImageId }
 import ./team {
-  align, decide, decide_at, disputed, hire, log_in, open_pass, png, pull_of, put_image, put_log,
-  refusal, scan, scan_file, scan_named, sign_off, sign_off_at, status_of, upload, upload_named,
+  align, decide, decide_at, disputed, hire, log_in, open_pass, passes_of, png, pull_of, put_image,
+  put_log, refusal, scan, scan_file, scan_named, sign_off, sign_off_at, status_of, upload,
+  upload_named,
 }
 
 fn with_server(scenario: fn()) { scenarios.run(main, settings: team.admin_settings, scenario) }
@@ -1065,8 +1066,105 @@ test "whatever fails, an acknowledged sign-off is kept, and a retry doesn't add 
   })
 }
 
-// This passes through a stretch, a conflict and a decision, and leaves one pass open, so that the
-// next two tests can find a working request for each route.
+test "any operator deletes an open pass, and its number isn't given out again" with scenarios {
+  with_server(() => {
+    (olga, otto) = (hire("olga", "operator"), hire("otto", "operator"))
+    pass = if each(false, true) { upload(olga, "T1", "A B", "") } else { open_pass(olga, "T1") }
+    expect anonymous().delete(pass).status() == 401
+    expect hire("cleo", "clerk").delete(pass).status() == 403
+    expect otto.delete(pass).status() == 204
+
+    expect olga.get(pass).status() == 404
+    expect put_log(olga, pass, "A").status() == 404
+    expect put_image(olga, pass, 1, "A", png("a")).status() == 404
+    expect align(olga, pass, 0).status() == 404
+    expect olga.delete(pass).status() == 404
+
+    kill()
+    start([])
+    expect open_pass(olga, "T1") == "/trays/T1/passes/2"
+    page = olga.get("/trays/T1")
+    expect status_of(page) == "unaligned at 0" and passes_of(page) == [2]
+  })
+}
+
+test "an aligned or a missing pass isn't deleted, and the refusal changes nothing" with scenarios {
+  with_server(() => {
+    olga = hire("olga", "operator")
+    report = scan_named(olga, "A B", "a[A] b[B]")
+    expect refusal(olga.delete("/trays/T1/passes/1")) == "409 pass_aligned"
+    expect olga.get("/trays/T1/passes/1").body == report.body
+    expect olga.get("/envelopes/A/image").bytes() == png("a")
+
+    for missing in ["T1/passes/2", "T9/passes/1", "T1/passes/0", "T1/passes/-1", "a.b/passes/1"] {
+      expect olga.delete("/trays/{missing}").status() == 404
+    }
+
+    expect open_pass(olga, "T1") == "/trays/T1/passes/2"
+    expect open_pass(olga, "T9") == "/trays/T9/passes/1"
+  })
+}
+
+test "a tray's other passes keep their numbers when some are deleted" with scenarios {
+  with_server(() => {
+    olga = hire("olga", "operator")
+    first = open_pass(olga, "T1")
+    second = upload_named(olga, "A B C", "a[A] x[] c[C]")
+    third = open_pass(olga, "T1")
+    expect align(olga, second, 3).status() == 200
+    for pass in [first, third] { expect olga.delete(pass).status() == 204 }
+
+    expect passes_of(olga.get("/trays/T1")) == [2]
+    expect olga.get("/trays").json_at("trays")
+      == `[{"tray":"T1","envelopes_logged":3,"status":"ready"}]`
+    expect olga.get("/envelopes/B/image").bytes() == png("x")
+    expect open_pass(olga, "T1") == "/trays/T1/passes/4"
+  })
+}
+
+test "a deleted pass is no rescan" with scenarios {
+  with_server(() => {
+    olga = hire("olga", "operator")
+    _ = scan_named(olga, "A B C", "a[A] x[] b[B] c[C]")
+    expect olga.delete(upload(olga, "T1", "A B", "")).status() == 204
+    page = olga.get("/trays/T1")
+    expect status_of(page) == "needs_pass at 1" and pull_of(page) == "A(1) B(2)"
+
+    expect scan_named(olga, "A B", "a2[A] b2[B]").int_at("pass") == 3
+    expect status_of(olga.get("/trays/T1")) == "ready at 2"
+  })
+}
+
+test "a sign-off still stands after a pass is deleted" with scenarios {
+  with_server(() => {
+    (olga, sue) = (hire("olga", "operator"), hire("sue", "supervisor"))
+    _ = scan_named(olga, "A", "a[A]")
+    signed = sign_off(sue, 1)
+    expect olga.delete(upload(olga, "T1", "Z", "")).status() == 204
+    expect status_of(signed) == "signed_off at 2" and olga.get("/trays/T1").body == signed.body
+  })
+}
+
+test "a deleted pass's images are still stored, but are never linked and dispute nothing"
+    with scenarios {
+  with_server(() => {
+    sue = hire("sue", "supervisor")
+    pass = upload_named(sue, "B", "f[B]")
+    expect sue.delete(pass).status() == 204
+    expect put_image(sue, pass, 1, "B", png("f")).status() == 404
+
+    scenarios.wait(48h)  // By now, the store has cleared away any file that no row has.
+    expect sue.get("{pass}/images/1").bytes() == png("f")
+
+    _ = scan_named(sue, "A", "f[]")
+    expect refusal(decide(sue, "A", [(1, 1)])) == "400 bad_request"
+    expect sue.get("/envelopes/A/image").bytes() == png("f")
+    expect sue.get("/conflicts").json_at("conflicts") == "[]"
+  })
+}
+
+// This passes through a stretch, a conflict, a decision and a deletion, and leaves one pass open,
+// so that the next two tests can find a working request for each route.
 fn set_up_team(name: Str) -> Customer {
   clerk = hire("{name}-clerk", "clerk")
   operator = hire("{name}-operator", "operator")
@@ -1083,6 +1181,7 @@ fn set_up_team(name: Str) -> Customer {
   ruling = json.object().put("revision", revision).put("keep", keep).put("note", "By the postmark.")
   _ = supervisor.post("/envelopes/D/decisions", ruling.finish())
   _ = upload(operator, "T1", "C D", "C ?")
+  _ = operator.delete(upload(operator, "T1", "D", "D"))
   _ = sign_off(supervisor, 2, "C D", "Torn.")
   _ = clerk.get("/envelopes/B/image")
   passwords =

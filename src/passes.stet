@@ -1,4 +1,4 @@
-// The routes by which an operator uploads a pass.
+// The routes by which an operator opens a pass, sets its log or deletes it.
 import error
 import json { Json }
 import server/http { Created, Reply, Request, Response }
@@ -12,6 +12,7 @@ pub const max_passes_per_tray = 100
 
 pub fn add_routes(edit router: http.Router<Text>) {
   router.write("POST /trays/:tray/passes", open)
+  router.write("DELETE /trays/:tray/passes/:pass", delete)
   router.with(http.Options { max_body: 1 << 20 }, group => {
     group.write("PUT /trays/:tray/passes/:pass/log", put_log)
   })
@@ -19,7 +20,7 @@ pub fn add_routes(edit router: http.Router<Text>) {
 
 data Opened is Json { tray: Text, pass: Int }
 
-// A tray exists from its first pass.
+// A tray exists from its first pass. Deleted passes count, toward both the number and the limit.
 fn open(operator: Operator, request: Request, tray: TrayName) -> Response {
   database.write(request, operator.caller, (state, tx) => {
     earlier = state.passes.count_under(tray)
@@ -32,6 +33,15 @@ fn open(operator: Operator, request: Request, tray: TrayName) -> Response {
 
     state.passes.insert((tray, earlier + 1), Pass { opened_by: tx.user_id, opened_at: tx.now })
     Created(Opened { tray, pass: earlier + 1 }).respond()
+  })
+}
+
+// The pass's images stay, since no image is ever discarded.
+fn delete(operator: Operator, request: Request, tray: TrayName, pass: Int) -> Response {
+  database.write(request, operator.caller, (state, _) => {
+    state.check_open(tray, pass)
+    state.passes.put((tray, pass), Pass { ..state.pass(tray, pass), log: [], is_deleted: true })
+    http.empty(204)
   })
 }
 

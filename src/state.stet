@@ -13,12 +13,13 @@ import ./names { EnvelopeNumber }
 import ./review { Stretch }
 
 // One run of a tray through the sorter. Its log is empty until that's uploaded, and it has no
-// report until it's aligned.
+// report until it's aligned. A deleted pass keeps its row, so that its number stays taken.
 pub data Pass {
   opened_by: Text,
   opened_at: Moment,
   log: List<EnvelopeNumber> = [],
   report: Report? = none,
+  is_deleted: Bool = false,
 }
 
 // A tray's rounds number its passes in the order that they were aligned, from 1. That may not be
@@ -164,19 +165,25 @@ pub type State {
 
 pub State is store.Tables
 
-// Fails with 404 if there's no such pass.
-pub fn State.pass(self, tray: Str, number: Int) -> Pass { error.found(@passes.get((tray, number))) }
-
-// Fails with 404 if there's no such pass, and 409 if it's aligned and so takes no more uploads.
-pub fn State.check_open(self, tray: Str, number: Int) {
-  if error.found(@passes.read((tray, number), pass => pass.report is not none)) {
-    fail error.conflict("This pass is already aligned. Open another.", code: "pass_aligned")
-  }
+// Fails with 404 if there's no such pass, or it was deleted.
+pub fn State.pass(self, tray: Str, number: Int) -> Pass {
+  pass = error.found(@passes.get((tray, number)))
+  if pass.is_deleted { fail error.not_found() }
+  pass
 }
 
-// Whether the pass exists, and isn't aligned yet.
+// Fails with 409 if the pass is aligned and so can't change, and 404 if it's missing or deleted.
+pub fn State.check_open(self, tray: Str, number: Int) {
+  if @passes.read((tray, number), pass => pass.report is not none) == true {
+    fail error.conflict("This pass is already aligned. Open another.", code: "pass_aligned")
+  }
+
+  if not @is_open(tray, number) { fail error.not_found() }
+}
+
+// Whether the pass exists, and is neither aligned nor deleted.
 fn State.is_open(self, tray: Str, number: Int) -> Bool {
-  @passes.read((tray, number), pass => pass.report is none) == true
+  @passes.read((tray, number), pass => pass.report is none and not pass.is_deleted) == true
 }
 
 // In the order of their positions.

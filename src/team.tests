@@ -121,6 +121,11 @@ pub fn decide(supervisor: TestClient, envelope: Str, keep: [(Int, Int)]) -> Repl
   decide_at(supervisor, envelope, supervisor.get("/envelopes/{envelope}").int_at("revision"), keep)
 }
 
+// The numbers of the passes on a tray's page.
+pub fn passes_of(page: Reply) -> List<Int> {
+  List.filled_by(page.int_at("passes.size"), i => page.int_at("passes.{i}.pass"))
+}
+
 // The pull list on a tray's page, like "B(2) H(null)".
 pub fn pull_of(page: Reply) -> Text {
   List

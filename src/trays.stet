@@ -45,6 +45,12 @@ fn list(_: Clerk, request: Request, wanted: Paging, filter: Filter) -> TrayList 
 
 pub data PassSummary { pass: Int, opened_at: Moment, aligned_at: Moment? }
 
+// A deleted pass isn't shown.
+fn pass_summary(number: Int, pass: Pass) -> PassSummary? {
+  if pass.is_deleted { return none }
+  PassSummary { pass: number, opened_at: pass.opened_at, aligned_at: pass.report?.aligned_at }
+}
+
 pub data SignOffView is Json {
   member_id: Text,
   member_name: Text,
@@ -184,12 +190,9 @@ pub fn view(state: State, tray: Str) -> TrayView {
     if available.is_withheld and not set_aside.has(envelope) { shown.withheld.push(envelope) }
   }
 
-  shown.passes = state.passes.all().under(tray).map(row => row.read(pass => PassSummary {
-    pass: row.key().1,
-    opened_at: pass.opened_at,
-    aligned_at: pass.report?.aligned_at,
-  }))
-
+  shown.passes = state.passes.all()
+    .under(tray)
+    .filter_map(row => row.read(pass => pass_summary(row.key().1, pass)))
   shown.stretches = stretches_of(state, tray)
   missing = shown.envelopes_without_image.filter(envelope => not set_aside.has(envelope))
   shown.needs_another_pass =
