@@ -1163,6 +1163,51 @@ test "a deleted pass's images are still stored, but are never linked and dispute
   })
 }
 
+test "a tray with no pass left is gone, until another is opened" with scenarios {
+  with_server(() => {
+    (olga, sue) = (hire("olga", "operator"), hire("sue", "supervisor"))
+    expect olga.delete(upload(olga, "T1", "A B", each("", "A"))).status() == 204
+    expect olga.get("/trays/T1").status() == 404
+    expect sign_off_at(sue, "T1", 0, 0).status() == 404
+    for list in ["/trays", "/trays?status=unaligned"] {
+      expect olga.get(list).body == `{"trays":[],"next":null}`
+    }
+
+    _ = open_pass(olga, "T1")
+    expect olga.get("/trays").json_at("trays")
+      == `[{"tray":"T1","envelopes_logged":null,"status":"unaligned"}]`
+    expect refusal(sign_off(sue, 0)) == "409 no_aligned_pass"
+  })
+}
+
+test "the pages of trays skip one that's gone, and repeat none after a deletion" with scenarios {
+  with_server(() => {
+    (olga, list) = (hire("olga", "operator"), "/trays?status=unaligned&limit=1")
+    for tray in ["T1", "T2", "T3"] { _ = open_pass(olga, tray) }
+    expect olga.delete("/trays/T2/passes/1").status() == 204
+    first = olga.get(list)
+    next = "{list}&from={first.text_at("next")}"
+    last = olga.get(next)
+    expect first.text_at("trays.0.tray") == "T1"
+    expect last.text_at("trays.0.tray") == "T3" and last.json_at("next") == "null"
+
+    _ = open_pass(olga, "T1")
+    for pass in 1..=2 {
+      expect olga.delete("/trays/T1/passes/{pass}").status() == 204
+      expect olga.get(next).body == last.body
+    }
+  })
+}
+
+test "deleted passes count toward a tray's 100" with scenarios {
+  with_server(() => {
+    olga = hire("olga", "operator")
+    for _ in 0..100 { expect olga.delete(open_pass(olga, "T1")).status() == 204 }
+    expect refusal(olga.post("/trays/T1/passes", "")) == "409 too_many_passes"
+    expect olga.get("/trays/T1").status() == 404
+  })
+}
+
 // This passes through a stretch, a conflict, a decision and a deletion, and leaves one pass open,
 // so that the next two tests can find a working request for each route.
 fn set_up_team(name: Str) -> Customer {

@@ -20,7 +20,7 @@ pub fn add_routes(edit router: http.Router<Text>) {
 
 data Opened is Json { tray: Text, pass: Int }
 
-// A tray exists from its first pass. Deleted passes count, toward both the number and the limit.
+// This makes the tray, or brings it back. Deleted passes count toward the number and the limit.
 fn open(operator: Operator, request: Request, tray: TrayName) -> Response {
   database.write(request, operator.caller, (state, tx) => {
     earlier = state.passes.count_under(tray)

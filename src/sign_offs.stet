@@ -67,7 +67,7 @@ fn sorted_once_each(numbers: [EnvelopeNumber]) -> List<EnvelopeNumber> {
 
 // Returns the tray's last round.
 fn check_revision(state: State, tray: Str, revision: Int) -> Int {
-  if state.passes.count_under(tray) == 0 { fail error.not_found() }
+  if not state.has_tray(tray) { fail error.not_found() }
   counts = state.trays.get(tray)
     else fail error.conflict("Align one of the tray's passes first.", code: "no_aligned_pass")
   if revision != state.tray_revision(tray) {

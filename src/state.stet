@@ -186,6 +186,11 @@ fn State.is_open(self, tray: Str, number: Int) -> Bool {
   @passes.read((tray, number), pass => pass.report is none and not pass.is_deleted) == true
 }
 
+// A tray exists while it has a pass that isn't deleted.
+pub fn State.has_tray(self, tray: Str) -> Bool {
+  @passes.all().under(tray).any(row => row.read(pass => not pass.is_deleted))
+}
+
 // In the order of their positions.
 pub fn State.images_in(self, tray: Str, pass: Int) -> List<(ImageId, Image)> {
   (first, last) =

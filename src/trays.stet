@@ -32,8 +32,8 @@ Filter is http.Query { null_is_none = false }
 fn list(_: Clerk, request: Request, wanted: Paging, filter: Filter) -> TrayList {
   database.read(request, state => {
     page = state.passes.all().page(wanted.from, wanted.limit, ((tray, number), _) => {
-      // Each tray has a pass 1, whether or not any is aligned.
-      if number != 1 { return none }
+      // Pass 1 keeps its row even if it's deleted, so a tray never moves between pages.
+      if number != 1 or not state.has_tray(tray) { return none }
       status = status_of(state, tray)
       if filter.status is some(only) and status != only { return none }
       some(TraySummary { tray, envelopes_logged: state.trays.get(tray)?.logged, status })
@@ -147,9 +147,11 @@ pub fn view(state: State, tray: Str) -> TrayView {
     }
   }
 
-  claim fails == every key: (Text, Int) { key.0 != tray or state.passes.row(key) is none }
+  claim fails == every key: (Text, Int) {
+    if key.0 == tray and state.passes.row(key) is some(pass) { pass.is_deleted }
+  }
 
-  if state.passes.count_under(tray) == 0 { fail error.not_found() }
+  if not state.has_tray(tray) { fail error.not_found() }
 
   var shown = TrayView {
     tray,
