@@ -188,6 +188,8 @@ fn State.is_open(self, tray: Str, number: Int) -> Bool {
 
 // A tray exists while it has a pass that isn't deleted.
 pub fn State.has_tray(self, tray: Str) -> Bool {
+  claim result == any key: (Text, Int) { key.0 == tray and @passes.row(key)?.is_deleted == false }
+
   @passes.all().under(tray).any(row => row.read(pass => not pass.is_deleted))
 }
 
@@ -319,9 +321,9 @@ pub State is saved_state.Stored {
   // This runs after every change, whichever route made it. If a rule is broken, nothing is saved.
   fn rules(before: State, after: State, edit tx: Tx) {
     // A new table won't compile until it's listed here.
-    State { passes, trays, sightings, images, conflicts, revisions: _, decisions, sign_offs } =
-      after
+    State { passes, trays, sightings, images, conflicts, revisions, decisions, sign_offs } = after
 
+    // Even a deleted pass keeps its row, so no other pass can take its number.
     passes_stay = passes.all_changes(before.passes, (_, _, pass) => pass is not none)
     kept_passes_stay = tx.keeps_rule("a pass is never removed", passes_stay)
     proved require kept_passes_stay
@@ -330,6 +332,26 @@ pub State is saved_state.Stored {
     kept_only_open_passes_change =
       tx.keeps_rule("an aligned pass never changes", only_open_passes_change)
     proved require kept_only_open_passes_change
+
+    deletions_stay = passes.all_old_rows(before.passes, pass => not pass.is_deleted)
+    kept_deletions_stay = tx.keeps_rule("a deleted pass never changes", deletions_stay)
+    proved require kept_deletions_stay
+
+    only_deletes = passes.all_changes(before.passes, (key, _, pass) => {
+      if pass?.is_deleted != true { return true }
+      pass?.report is none
+        and passes.all_changes(before.passes, (other, _, _) => other == key)
+        and trays.all_changes(before.trays, (_, _, _) => false)
+        and sightings.all_changes(before.sightings, (_, _, _) => false)
+        and images.all_changes(before.images, (_, _, _) => false)
+        and conflicts.all_changes(before.conflicts, (_, _, _) => false)
+        and revisions.all_changes(before.revisions, (_, _, _) => false)
+        and decisions.all_changes(before.decisions, (_, _, _) => false)
+        and sign_offs.all_changes(before.sign_offs, (_, _, _) => false)
+    })
+
+    kept_only_deletes = tx.keeps_rule("deleting a pass changes nothing else", only_deletes)
+    proved require kept_only_deletes
 
     counts_stay = trays.all_changes(before.trays, (_, earlier, tray) => {
       earlier is none or earlier?.logged == tray?.logged

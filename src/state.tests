@@ -3,7 +3,7 @@
 
 import ./review { Span }
 
-// In the sample, pass 1 is aligned and pass 2 is open.
+// In the sample, pass 1 is aligned, pass 2 is open and pass 4 is deleted.
 fn image_id(position: Int) -> ImageId { ImageId { tray: "T1", pass: 1, position } }
 fn rescan_id(position: Int) -> ImageId { ImageId { tray: "T1", pass: 2, position } }
 
@@ -66,6 +66,12 @@ fn sample_state() -> State {
   state.images.put(rescan_id(4), image("doubled", ["A", "B"]))
   state.images.put(rescan_id(5), image("in a stretch"))
   state.images.put(rescan_id(6), image("after a stretch"))
+  state.passes.put(("T1", 4), Pass {
+    opened_by: "olga",
+    opened_at: Moment.epoch(),
+    is_deleted: true,
+  })
+
   state.conflicts.put("A", conflict([3]))
   state.decisions.put(("A", 1), decision())
   state.sign_offs.put(("T1", 1), sign_off(1, 1, []))
@@ -102,8 +108,54 @@ test "an aligned pass never changes" {
   ) == "an aligned pass never changes"
 }
 
+fn set_deleted(edit state: State, number: Int, is_deleted: Bool) {
+  expect state.passes.update(("T1", number), pass => { pass.is_deleted = is_deleted })
+}
+
+fn add_report(edit state: State, number: Int) {
+  report = Report { round: 2, aligned_at: Moment.epoch(), stretches: [] }
+  expect state.passes.update(("T1", number), pass => { pass.report = report })
+}
+
+test "only an open pass is deleted" {
+  expect broken_rule(:operator, state => set_deleted(edit state, 2, true)) is none
+  expect broken_rule(:admin, state => set_deleted(edit state, 1, true))
+    == "an aligned pass never changes"
+}
+
+test "a deleted pass never changes" {
+  rule = "a deleted pass never changes"
+  expect broken_rule(:admin, state => set_deleted(edit state, 4, false)) == rule
+  expect broken_rule(:admin, state => add_report(edit state, 4)) == rule
+}
+
+// Deletes pass 2 along with an edit that's allowed by itself.
+fn expect_refused_with_deletion(make_edit: fn(edit State)) {
+  expect broken_rule(:admin, make_edit) is none
+  broken = broken_rule(:admin, state => {
+    make_edit(edit state)
+    set_deleted(edit state, 2, true)
+  })
+
+  expect broken == "deleting a pass changes nothing else"
+}
+
+test "deleting a pass changes nothing else" {
+  pass = Pass { opened_by: "olga", opened_at: Moment.epoch() }
+  sighting = Sighting { first_round: 1, last_round: 1 }
+  expect_refused_with_deletion(state => add_report(edit state, 2))
+  expect_refused_with_deletion(state => state.passes.put(("T1", 3), pass))
+  expect_refused_with_deletion(state => state.trays.put("T1", Tray { logged: 1, rounds: 2 }))
+  expect_refused_with_deletion(state => state.sightings.put(("T1", "B"), sighting))
+  expect_refused_with_deletion(state => state.images.put(image_id(1), image("first")))
+  expect_refused_with_deletion(state => state.conflicts.remove("A"))
+  expect_refused_with_deletion(state => state.revise("A"))
+  expect_refused_with_deletion(state => state.decisions.put(("A", 2), decision()))
+  expect_refused_with_deletion(state => state.sign_offs.put(("T1", 2), sign_off(1, 1, [])))
+}
+
 test "only an open pass takes a new image" {
-  id = each(image_id(9), ImageId { tray: "T1", pass: 3, position: 1 })
+  id = each(image_id(9), ImageId { tray: "T1", pass: each(3, 4), position: 1 })
   expect broken_rule(:admin, state => state.images.put(id, image("late")))
     == "only an open pass takes a new image"
 }
