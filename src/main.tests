@@ -1208,6 +1208,72 @@ test "deleted passes count toward a tray's 100" with scenarios {
   })
 }
 
+test "of a deletion and an alignment of one pass at once, just one succeeds" with scenarios {
+  with_server(() => {
+    olga = hire("olga", "operator")
+    pass = upload(olga, "T1", "A B", "A ?")
+    deleter = each(0, 1)
+    statuses = simulate(only: [], () => tasks.map_index(2, i => {
+      if i == deleter { olga.delete(pass).status() } else { align(olga, pass, 2).status() }
+    }))
+
+    (deleted, aligned) = (statuses[deleter], statuses[1 - deleter])
+    expect (deleted, aligned) is (204, 404) | (409, 200)
+    for path in [pass, "/trays/T1", "/envelopes/B/image"] {
+      expect olga.get(path).status() == aligned
+    }
+  })
+}
+
+test "a pass is deleted once, and those opened meanwhile get new numbers" with scenarios {
+  with_server(() => {
+    olga = hire("olga", "operator")
+    pass = open_pass(olga, "T1")
+    replies = simulate(only: [], () => tasks.map_index(4, i => {
+      if i % 2 == 0 { olga.delete(pass) } else { olga.post("/trays/T1/passes", "") }
+    }))
+
+    expect replies.map(reply => reply.status()).sorted() == [201, 201, 204, 404]
+    expect passes_of(olga.get("/trays/T1")) == [2, 3]
+  })
+}
+
+test "an upload that's still arriving when its pass is deleted lands nowhere" with scenarios {
+  with_server(() => {
+    olga = hire("olga", "operator")
+    pass = open_pass(olga, "T1")
+    statuses = tasks.map_index(2, i => {
+      if i == 0 {
+        return put_image(olga.with_slow_body(4s), pass, 1, "A", png("late")).status()
+      }
+
+      _ = tasks.sleep(2s)
+      expect olga.delete(pass).status() == 204
+      olga.post("/trays/T1/passes", "").status()
+    })
+
+    expect statuses == [404, 201]
+    for number in 1..=2 {
+      expect olga.get("/trays/T1/passes/{number}/images/1").status() == 404
+    }
+  })
+}
+
+test "whatever fails, an acknowledged deletion is kept, and so are the pass's number and images"
+    with scenarios {
+  with_server(() => {
+    olga = hire("olga", "operator")
+    pass = upload_named(olga, "A", "a[A]")
+    deleted = simulate(() => olga.delete(pass))
+    is_gone = olga.get(pass).status() == 404
+    if deleted.end is :status(204) { expect is_gone }
+
+    expect olga.delete(pass).status() == if is_gone { 404 } else { 204 }
+    expect open_pass(olga, "T1") == "/trays/T1/passes/2"
+    expect olga.get("{pass}/images/1").bytes() == png("a")
+  })
+}
+
 // This passes through a stretch, a conflict, a decision and a deletion, and leaves one pass open,
 // so that the next two tests can find a working request for each route.
 fn set_up_team(name: Str) -> Customer {
