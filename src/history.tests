@@ -23,6 +23,7 @@ type History {
   rng: random.Rng,
   model: Model = Model {},
   waiting: List<(Scan, List<Picture>)> = [],   // uploaded, but not yet aligned
+  abandoned: List<Picture> = [],               // of deleted passes
   seen: Map<Text, (Int, Candidates)> = Map(),  // each envelope at the last step, with its revision
   files: Map<Text, List<u8>> = Map(),          // by hash
 }
@@ -36,15 +37,16 @@ pub fn play(seed: Int, steps: Int) {
   }
 
   for _ in 0..steps {
-    match history.rng.below(17) {
+    match history.rng.below(20) {
       0 => {
         kill()
         start([])
       }
-      1 => history.upload()  // This stays open, so passes are aligned out of order.
-      2..=5 => history.decide()
-      6 => history.feed_pull_list(history.any_tray())
-      7..=10 => history.sign_off(history.any_tray())
+      1 | 2 => history.upload()  // This stays open, so passes are aligned out of order.
+      3..=6 => history.decide()
+      7 => history.feed_pull_list(history.any_tray())
+      8..=11 => history.sign_off(history.any_tray())
+      12 | 13 => history.delete()
       else => {
         history.upload()
         history.align_any()
@@ -59,7 +61,7 @@ pub fn play(seed: Int, steps: Int) {
     expect json.decode<PassReply>(history.clerk.get(scan.path()).body) == history.model.pass(scan)
   }
 
-  for picture in history.model.pictures {
+  for picture in history.model.pictures + history.abandoned {
     ImageId { tray, pass, position } = picture.id
     expect history.clerk.get("/trays/{tray}/passes/{pass}/images/{position}").bytes()
       == history.files[picture.sha256]
@@ -109,6 +111,7 @@ fn History.send(
   files: Files,
 ) -> (Scan, List<Picture>) {
   pass = @operator.post("/trays/{tray}/passes", "").int_at("pass")
+  expect pass == @model.open(tray)
   scan = Scan { tray, pass, log: shorthand.log_of(log) }
   expect team.put_log(@operator, scan.path(), log).status() == 204
 
@@ -137,6 +140,27 @@ fn History.align_any(edit self) {
 fn History.align(edit self, scan: Scan, pictures: [Picture]) {
   expect team.align(@operator, scan.path(), pictures.size).status() == 200
   @model.align(scan, pictures)
+}
+
+// The operator mostly deletes an open pass, but may try one that's aligned, deleted or missing.
+fn History.delete(edit self) {
+  (tray, pass) = if @waiting.is_empty() or @rng.below(3) == 0 {
+    (@any_tray(), 1 + @rng.below(6))
+  } else {
+    scan = @waiting[@rng.below(@waiting.size)].0
+    (scan.tray, scan.pass)
+  }
+
+  reply = @operator.delete("/trays/{tray}/passes/{pass}")
+  match @model.delete(tray, pass) {
+    none => {
+      expect reply.status() == 204
+      at = @waiting.find_where(((scan, _)) => scan.tray == tray and scan.pass == pass)
+        else panic("an open pass is waiting")
+      @abandoned.append(@waiting.remove(at).1)
+    }
+    some(error) => expect reply.text_at("error") == error
+  }
 }
 
 // The supervisor mostly settles a conflict among its own images, but may keep any for any envelope.
@@ -230,7 +254,7 @@ fn History.compare_trays(self) {
   var known = List<Listed>()
   for tray in trays {
     reply = @clerk.get("/trays/{tray}")
-    if @model.scans.any(it => it.tray == tray) or @waiting.any(it => it.0.tray == tray) {
+    if not @model.passes_of(tray).is_empty() {
       page = @model.tray(tray)
       expect json.decode<TrayReply>(reply.body) == page
       known.push(Listed { tray, envelopes_logged: page.envelopes_logged, status: page.status })

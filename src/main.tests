@@ -1430,5 +1430,5 @@ test "no history of rescans and decisions loses an image, shares one or hides a 
 
 test "trays, conflicts and each clerk's image agree with a plain model" (seed: u32) with scenarios {
   set_time_limit(5m)
-  with_server(() => history.play(seed, steps: 28))
+  with_server(() => history.play(seed, steps: 33))
 }

@@ -1,5 +1,5 @@
 // A slow, obvious model of the whole service, written from README.md and NOTES.md. It keeps no
-// counts, rounds or indexes, and works each answer out from the list of aligned passes. It shares
+// counts, rounds or indexes, and works each answer out from its lists of passes. It shares
 // no code with the server, and mustn't.
 import json { Json }
 import ./alignment { Barcodes }
@@ -32,6 +32,8 @@ pub data Pulled is Json { envelope: Text, place: Int? }
 
 pub data Signed is Json { member_name: Text, hand_count: Int, set_aside: List<Text>, note: Text }
 
+pub data Numbered is Json { pass: Int }
+
 pub data TrayReply is Json {
   status: Text,
   revision: Int,
@@ -42,6 +44,7 @@ pub data TrayReply is Json {
   stretches: List<Gap>,
   needs_another_pass: Bool,
   pull: List<Pulled>,
+  passes: List<Numbered>,
   sign_offs: List<Signed>,
 }
 
@@ -60,10 +63,32 @@ pub data Scan {
 }
 
 pub data Model {
+  opened: List<(Text, Int)> = [],  // each is a tray and a pass's number
+  deleted: List<(Text, Int)> = [],
   scans: List<Scan> = [],                       // in the order that they were aligned
   pictures: List<Picture> = [],                 // of aligned passes
   rejections: List<(Text, Text)> = [],          // each is a file and an envelope
   conflicts: Map<Text, List<ImageId>> = Map(),  // with their disputed images
+}
+
+// Returns the first number that the tray has never had.
+pub fn Model.open(edit self, tray: Text) -> Int {
+  var pass = 1
+  while @opened.has((tray, pass)) { pass += 1 }
+  @opened.push((tray, pass))
+  pass
+}
+
+// Returns the error that the deletion is refused with, if any.
+pub fn Model.delete(edit self, tray: Text, pass: Int) -> Text? {
+  if not @passes_of(tray).has(pass) { return "not_found" }
+  if @scans.any(scan => scan.tray == tray and scan.pass == pass) { return "pass_aligned" }
+  @deleted.push((tray, pass))
+  none
+}
+
+pub fn Model.passes_of(self, tray: Str) -> List<Int> {
+  @opened.filter(it => it.0 == tray and not @deleted.has(it)).map(it => it.1)
 }
 
 pub fn Model.align(edit self, take scan: Scan, pictures: [Picture]) {
@@ -265,6 +290,7 @@ pub fn Model.tray(self, tray: Str) -> TrayReply {
     stretches: open.sorted_by(gap => gap.pass),
     needs_another_pass,
     pull,
+    passes: @passes_of(tray).map(pass => Numbered { pass }),
     sign_offs,
   }
 }
