@@ -15,7 +15,13 @@ data Opened is Json { pass: Int }
 data Image is Json { envelope: Text? }
 data Stretch is Json { problems: List<Text>, envelopes: List<Text> }
 data Report is Json { images: List<Image>, stretches: List<Stretch> }
-data Tray is Json { envelopes_logged: Int, envelopes_without_image: List<Text> }
+
+data Tray is Json {
+  envelopes_logged: Int,
+  envelopes_without_image: List<Text>,
+  passes: List<Opened>,
+}
+
 data Listed is Json { status: Text }
 data TrayList is Json { trays: List<Listed> }
 
@@ -52,9 +58,9 @@ fn put_image(api: web.Client, pass: Int, position: Int, barcodes: [Text], file: 
   _ = api.request(path, request)
 }
 
-// Uploads and aligns a pass with a full log. `read[i]` has the barcodes on image i, and the second
-// image is as large as allowed.
-fn scan(api: web.Client, read: [List<Text>]) -> Report {
+// Uploads a pass with a full log, and returns its number. `read[i]` has the barcodes on image i,
+// and the second image is as large as allowed.
+fn upload(api: web.Client, read: [List<Text>]) -> Int {
   pass = api.post_json<Opened>("/trays/T1/passes", "\{}").pass
   log = json.object().put("envelopes", List.filled_by(pass_size, envelope)).finish()
   _ = api.request("/trays/T1/passes/{pass}/log", web.Request { method: "PUT", body: :json(log) })
@@ -68,6 +74,11 @@ fn scan(api: web.Client, read: [List<Text>]) -> Report {
     )
   })
 
+  pass
+}
+
+fn scan(api: web.Client, read: [List<Text>]) -> Report {
+  pass = upload(api, read)
   started = Clock.monotonic()
   expected = json.object().put("image_count", read.size).finish()
   report = api.post_json<Report>("/trays/T1/passes/{pass}/align", expected)
@@ -139,15 +150,23 @@ fn main() {
   second = scan(api, List.filled_by(pass_size, i => List.filled_by(8, k => envelope(i + k))))
   if second.images.any(image => image.envelope is not none) { panic("a double feed was linked") }
 
+  mistake = upload(api, List.filled_by(pass_size, i => [envelope(i)]))
+  _ = api.request("/trays/T1/passes/{mistake}", web.Request { method: "DELETE" })
+
   _ = exec.stop(server, :kill, 0s)
   server = start()
+  passes: List<Opened> = [Opened { pass: 1 }, Opened { pass: 2 }]
   if api.get_json<Tray>("/trays/T1")
-      != (Tray { envelopes_logged: pass_size, envelopes_without_image: in_doubt }) {
+      != (Tray { envelopes_logged: pass_size, envelopes_without_image: in_doubt, passes }) {
     panic("the tray has changed")
   }
 
   if api.get("/envelopes/{envelope(1)}/image").body != png("1 1", max_image_bytes) {
     panic("the largest image is lost")
+  }
+
+  if api.get("/trays/T1/passes/{mistake}/images/2").body != png("{mistake} 1", max_image_bytes) {
+    panic("a deleted pass's image is lost")
   }
 
   list_many_trays(api)
