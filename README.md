@@ -41,8 +41,9 @@ like `{"error":"no_image","message":"…"}`. A list takes `?limit=` and `?from=`
 | `PUT /trays/:tray/passes/:pass/log` | operator | Sets its log: `{envelopes}`, in order |
 | `PUT /trays/:tray/passes/:pass/images/:position` | operator | Stores a PNG, JPEG, GIF or WebP. Positions count from 1. Add `?barcode=` for each barcode read. Any other parameter gets 400 |
 | `POST /trays/:tray/passes/:pass/align` | operator | Takes `{image_count}`, aligns the pass, closes it and returns its report |
+| `DELETE /trays/:tray/passes/:pass` | operator | Deletes an open pass, and returns 204. An aligned one gets 409 `pass_aligned`. A tray with no pass left is gone until another is opened |
 | `GET /trays/:tray/passes/:pass` | clerk | The report: the log, each image's envelope, and the stretches |
-| `GET /trays/:tray/passes/:pass/images/:position` | clerk | Any image, linked or not |
+| `GET /trays/:tray/passes/:pass/images/:position` | clerk | Any image, linked or not, even if its pass was deleted |
 | `GET /trays` | clerk | Lists the trays, each with its `status`. `?status=` keeps only that one |
 | `GET /trays/:tray` | clerk | Its status, its count, its envelopes without an image, the stretches that are still open, what to pull, and its sign-offs |
 | `POST /trays/:tray/sign-offs` | supervisor | Takes `{revision, hand_count, set_aside?, note?}`, signs the tray off, and returns its page |
@@ -55,7 +56,8 @@ like `{"error":"no_image","message":"…"}`. A list takes `?limit=` and `?from=`
 | `POST /login`, `GET /healthz` | anyone | The first takes `{name, password}`, and returns a `token` |
 
 A tray's name or an envelope's number is 1 to 64 letters, digits, `-` or `_`. A tray may have 100
-passes and 64 GiB, a pass 2,000 entries and 2,000 images, and an image 10 MiB and 8 barcodes.
+passes and 64 GiB, a pass 2,000 entries and 2,000 images, and an image 10 MiB and 8 barcodes. A deleted
+pass and its images still count toward the tray's limits, and its number is never given out again.
 
 ## How a pass is aligned
 An alignment pairs images with log entries, one to one and in order. An image with a barcode can only
@@ -124,8 +126,8 @@ trust, including who the caller is and what a file's hash is.
   has that file by barcode or by a supervisor.
 - (3) One file is never linked to two envelopes, however often it's uploaded.
 - (4) A tray's count is the number of distinct envelopes in its first aligned log, and never changes.
-- (5) No image's record is removed, or given another file or other barcodes. No pass is removed, and an
-  aligned pass never changes its log or stretches, or takes another image.
+- (5) No image's record is removed, or given another file or other barcodes. An aligned pass never
+  changes its log or stretches, or takes another image.
 - (7) Nobody below a supervisor changes or removes a link, marks one as a supervisor's, adds or erases
   a rejection, ends a conflict, drops one of its disputed images, or adds a decision. Nobody edits or
   removes a decision.
@@ -135,6 +137,11 @@ trust, including who the caller is and what a file's hash is.
 - (9) A new sign-off's count is the number of the tray's envelopes less those set aside, which are all
   the tray's and all different. It's recorded as coming after each pass that's aligned by then, and
   before each that's aligned later.
+- (12) An aligned pass is never deleted. A deleted pass is never aligned, and takes no log or image.
+- (13) Deleting a pass changes no other pass, and no saved image, link, conflict, stretch, count, decision
+  or sign-off.
+- (14) Every pass's record stays under its number, and a deleted one's never changes, so no later pass
+  gets a deleted pass's number.
 
 Those about saved data are also checked on every change, but for two that would be too slow: that a
 link is in every best alignment, and that a count matches its log. Nothing rechecks older rows.
@@ -155,6 +162,7 @@ only tested.
 - The same page's `pull` has exactly the logged envelopes that have no image and aren't set aside, or
   are in or beside a stretch that's shown. Its `withheld` is exactly the logged envelopes that the
   download's own test withholds, less those set aside.
+- The same page is refused just when the tray has no pass, or only deleted ones.
 - (4) The same page gives the first log's count, and `found_on_rescan` is exactly the envelopes that
   only later logs have.
 - A clerk's image: it's linked to that envelope, and a supervisor's choice comes before a barcode, and
@@ -179,6 +187,10 @@ only tested.
 - Over the same histories: (10) that one faultless pass of the `pull` list finishes it, the list's order
   and places, that a tray has the status that it should, its `revision`, which refusal a sign-off gets,
   which sign-off is the newest, and that one closes stretches.
+- Over those histories too: (14) that each new pass gets the next unused number, which refusal a deletion
+  gets, (13) that a tray's page only loses the deleted pass, that a tray with none left isn't listed, and
+  (5) that a deleted pass's images can still be fetched.
+- That a deleted pass's other routes get 404, and that a decision can't keep one of its images.
 - Which roles may use which route, which admin may remove which, that an outsider's replies don't depend
   on what was scanned, that an image's bytes come back as they were sent, that an upload's unknown
   parameter is refused, races, crashes and disk faults, the largest pass and sign-off, and the speed
