@@ -114,16 +114,23 @@ gets the first of these refusals that fits.
 | 409 `count_differs` | `hand_count` isn't the number of its envelopes less those set aside |
 
 ## What's proved, and what isn't
-The numbers are those of the rules in NOTES.md. The proofs take the store and server libraries on
-trust, including who the caller is and what a file's hash is.
+The numbers are those of the rules in NOTES.md. All of the proofs have these limits:
+- They start from what's saved. That the saved log, barcodes, hand count and `set_aside` are the ones
+  that were sent is only tested.
+- They cover an image's record, and not its file on disk. If a file is lost or damaged, a clerk gets 503,
+  and the tray's status doesn't change.
+- What an earlier version saved isn't rechecked, and may break a newer rule.
+- They take the store and server libraries on trust, including who the caller is and what a file's hash is.
 
-**Proved of every route,** for a store that started empty:
+**Proved of every route:**
 - (1) An image is linked automatically only if every best alignment of its pass's saved log and saved
   images puts it with that envelope.
-- (2) It then came with no other barcode, isn't in a reported stretch, and its file isn't rejected for
-  that envelope. Its link says truly whether it rests on a barcode or on order.
+- (2) An image is never linked automatically if it came with another envelope's barcode, is in a reported
+  stretch, or a supervisor has rejected its file for that envelope. Each link records truly whether it
+  rests on a barcode or on order.
 - (2) No link is made by order if an aligned pass has the file with another barcode, unless the envelope
-  has that file by barcode or by a supervisor.
+  has that file by barcode or by a supervisor. A barcode in an open or deleted pass doesn't count, so it
+  won't keep a wrong guess from a clerk.
 - (3) One file is never linked to two envelopes, however often it's uploaded.
 - (4) A tray's count is the number of distinct envelopes in its first aligned log, and never changes.
 - (5) No image's record is removed, or given another file or other barcodes. An aligned pass never
@@ -135,8 +142,7 @@ trust, including who the caller is and what a file's hash is.
 - (8) No image is linked automatically to a number that its pass's log repeats.
 - (7, 11) Only a supervisor adds a sign-off, and nobody edits or removes one.
 - (9) A new sign-off's count is the number of the tray's envelopes less those set aside, which are all
-  the tray's and all different. It's recorded as coming after each pass that's aligned by then, and
-  before each that's aligned later.
+  the tray's and all different. It covers each pass that's aligned by then, and none that's aligned later.
 - (12) An aligned pass is never deleted. A deleted pass is never aligned, and takes no log or image.
 - (13) Deleting a pass changes no other pass, and no saved image, link, conflict, stretch, count, decision
   or sign-off.
@@ -144,36 +150,36 @@ trust, including who the caller is and what a file's hash is.
   gets a deleted pass's number.
 
 Those about saved data are also checked on every change, but for two that would be too slow: that a
-link is in every best alignment, and that a count matches its log. Nothing rechecks older rows.
+link is in every best alignment, and that a count matches its log.
 
 **Checked on every change, but not proved:** no file is both linked to an envelope and rejected for it.
 
 **Proved of one function,** for the calls that return. That its route calls it and sends its answer is
 only tested.
-- Reviewing a pass: its stretches account for the whole difference between the number of pictures and
-  of log entries, and each picture with two barcodes is in a `double_feed`. (8) Each entry of a repeated
-  number is in a `repeated_entry`.
-- Saving a review: its stretches are saved as found, and no link is added but those that it picked.
+- Aligning a pass: outside its stretches there are, in total, as many pictures as log entries. Each
+  picture with two barcodes is in a `double_feed`. (8) Each entry of a repeated number is in a
+  `repeated_entry`. That every other skipped or extra picture gets the right stretch is only tested.
+- Saving an alignment: its stretches are saved as found, and no link is added but those that it found.
   Each of those is saved, unless its file is another envelope's or was rejected for this one, or it's a
   guess at a file that was read with another barcode. Then the image is listed in the envelope's conflict.
 - (6) A tray's page: `envelopes_without_image` is exactly the logged envelopes with no linked image.
   Each saved stretch is shown for as long as NOTES.md says that it stays open. `needs_another_pass` is
   true just when no pass is aligned, a stretch is shown, or an envelope with no image isn't set aside.
 - The same page's `pull` has exactly the logged envelopes that have no image and aren't set aside, or
-  are in or beside a stretch that's shown. Its `withheld` is exactly the logged envelopes that the
-  download's own test withholds, less those set aside.
+  are in or beside a stretch that's shown. Its `withheld` is exactly the logged envelopes whose image is
+  held back for a supervisor, less those set aside.
 - The same page is refused just when the tray has no pass, or only deleted ones.
-- (4) The same page gives the first log's count, and `found_on_rescan` is exactly the envelopes that
-  only later logs have.
+- (4) The same page gives the first aligned log's count, and `found_on_rescan` is exactly the envelopes
+  that only later logs have.
 - A clerk's image: it's linked to that envelope, and a supervisor's choice comes before a barcode, and
   that before a guess. During a conflict it's never a guess, and there's none while a file is disputed.
   (2) It's never a guess whose file an aligned pass has with another barcode, even in older data. With
   no conflict and no such guess, a logged envelope's image is never withheld.
-- (9) A tray's status, on its page and in the list: it's `signed_off` only if a sign-off came after each
-  aligned pass, and the function that picks a clerk's image finds one for each envelope that the newest
-  sign-off doesn't set aside.
-- Checking a hand count: it's accepted just when it matches, all that's set aside is the tray's, and that
-  same function finds an image for each other envelope.
+- (9) Working out a tray's status: it's `signed_off` only if a sign-off came after each aligned pass, and
+  each envelope that the newest sign-off doesn't set aside has an image that a clerk may fetch. That image
+  may be a guess, or come from another tray. That the page and the list show this status is only tested.
+- Checking a hand count: it's accepted just when it matches, all that's set aside is the tray's, and each
+  other envelope has an image that a clerk may fetch.
 
 **Only tested:**
 - Against a plain version that tries every alignment of small passes: that each image that can be
