@@ -47,3 +47,54 @@ forgotten after a clean rescan, and a partial pass that's aligned first fixes th
   a new name, though that admin still works. The build at cc9482e didn't.
 - `GET /members?limit=5` gives all 1,301 members and no `next`, though README.md says that a list takes
   `?limit=`.
+
+## 2027-01-08, a second review, at 5303116
+**One bug found.** Each input starts on a fresh server, and is of one tray unless it says otherwise.
+
+### Bug: after a supervisor rejects a guess and keeps nothing, the next guess opens no conflict
+- **Input.** Align log `A B C` with `a[A] x[] c[C]`. A supervisor sees that x isn't B, and sends
+  `POST /envelopes/B/decisions` with `{"revision":1,"keep":[]}`. The tray now asks for another pass.
+  Align log `A B C` with `a2[A] y[] c2[C]`, where y is a new picture of that same wrong envelope.
+- **Right answer.** B has a conflict, its image gets 409, and the tray is `needs_decision`. NOTES.md says
+  of a decision: "A later guess opens a new conflict, unless it's one of the files that were kept", and y
+  wasn't kept. The same two passes with no decision between them do get 409, and can't be signed off.
+- **What it did.** B's `conflict` is null, and `GET /conflicts` is empty. A clerk gets y for B, the tray is
+  `ready`, and a count of 3 signs it off. So rejecting the first guess let the second one through.
+
+### What I tried, on the built server
+- 300 random histories that ran on through the builds at cc9482e, a9f1eb8, da15d73, 542e265 and this one.
+  No upgrade changed a report or an envelope. On this build, each status, open stretch, `pull`, `withheld`
+  and clerk's image matched what I worked out from the tickets, and `GET /conflicts` paged right.
+- 900 races: two decisions and an alignment over one file, two sign-offs and an alignment, and an
+  alignment against a new log and a late upload. Deleting the pass, or the member, partway through an upload.
+- 25 kills while 8 callers were uploading and aligning. All 12,177 acknowledged images were kept.
+- The store's log cut short, altered or removed, a second server on one folder, and a rollback after a
+  deletion. Each refuses to start, and says why. A data folder that's reached through a link works.
+- Cached and ranged downloads after an envelope's picture changes, a changed password, and restarts with
+  the name of a member or of a removed admin.
+- Numbers of 64 characters in 100 full passes of guesses, of disputed files, and of 1,000 stretches each.
+  The last pass aligns in 0.5 s at most. With 48 callers listing 250 trays, and 16 aligning, none was refused.
+
+### For the owner to decide
+These follow NOTES.md or README.md, but could hurt a user. I saw each one.
+
+8. **A rescan that shows a guess to be doubtful leaves the tray `ready`.** Align log `A B C D` with
+   `a[A] c[] b[] d[D]`, and then with `a2[A] c2[C] b2[B] d2[D]`, which shows that B and C are swapped. Only
+   pass 2's report has the `out_of_order`. The tray shows no stretch or conflict, since both envelopes
+   have an image. It can be signed off, and a clerk gets C's picture for B.
+9. **So does a rescan that sees one barcode on two envelopes.** Align log `A B C` with `a[A] b[B] c[C]`,
+   and then with `a2[A] dup[A] c2[C]`. It may be a duplicate ballot in B's place, but a count of 3 signs it off.
+10. **A barcode never questions a wrong link by hand.** Align log `A B C D` with `a[A] c[] d[D]`, and keep
+    position 2 for B. After a clean rescan with `b2[B]`, a clerk still gets c for B, with no conflict.
+11. **Another tray's pictures clear a double feed.** Tray U has `x[X] y[Y]`. In tray T, align log `A B`
+    with `a[A] q[] b[B]`, and then with `x[] y[]` by mistake. Both are disputed, but the stretch is gone.
+    Once a supervisor keeps a and b, T is `ready`, though nobody has looked for the hidden envelope.
+12. **A clerk isn't told that an envelope was set aside.** Align log `A B C` with `a[A] x[] c[C]`, and
+    set B aside as a misread number. A clerk still gets x for B, and B's page says nothing of it.
+13. **A picture that was cut short before it was sent replaces a good one.** Align log `A` with `a[A]`, and
+    then with a file of just PNG's first 8 bytes, read as A. A clerk gets the 8 bytes, and the tray can
+    be signed off.
+
+### Small things
+- A tray of 200,000 numbers of 64 characters takes four sign-offs that set them all aside. The fifth gets
+  413 `over_memory`, and saves nothing. Its page still opens.
