@@ -272,11 +272,7 @@ fn History.compare_trays(self) {
 fn History.compare(edit self) {
   @compare_trays()
 
-  listed = @clerk.get("/conflicts")
-  expect List.filled_by(
-    listed.int_at("conflicts.size"),
-    i => listed.text_at("conflicts.{i}.envelope"),
-  ) == @model.conflicts.keys().sorted()
+  expect team.in_conflict(@clerk) == @model.conflicts.keys().sorted()
 
   for envelope in envelopes {
     reply = @clerk.get("/envelopes/{envelope}")

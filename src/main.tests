@@ -8,9 +8,9 @@ import server/two_worlds
 import ./history
 import ./state { ImageId }
 import ./team {
-  align, decide, decide_at, disputed, hire, log_in, open_pass, passes_of, png, pull_of, put_image,
-  put_log, refusal, scan, scan_file, scan_named, sign_off, sign_off_at, status_of, upload,
-  upload_named,
+  align, decide, decide_at, disputed, hire, in_conflict, log_in, open_pass, passes_of, png, pull_of,
+  put_image, put_log, refusal, scan, scan_file, scan_named, sign_off, sign_off_at, status_of,
+  upload, upload_named,
 }
 
 fn with_server(scenario: fn()) { scenarios.run(main, settings: team.admin_settings, scenario) }
@@ -749,6 +749,57 @@ test "a file that a supervisor has kept is no guess when it's sent again" with s
 
     _ = scan_file(sue, "A", png("three"))
     expect sue.get("/conflicts").int_at("conflicts.size") == 1
+  })
+}
+
+test "a guess opens a conflict after a decision that kept nothing" with scenarios {
+  with_server(() => {
+    sue = hire("sue", "supervisor")
+    _ = scan_named(sue, "A B C", "a[A] x[] c[C]")
+    expect decide(sue, "B", []).status() == 201
+    report = scan_named(sue, "A B C", "a2[A] y[] c2[C]")
+    expect report.text_at("images.1.envelope") == "B"
+    expect report.text_at("images.1.linked_by") == "order"
+    expect in_conflict(sue) == ["B"] and disputed(sue, "B") == []
+    expect refusal(sue.get("/envelopes/B/image")) == "409 in_conflict"
+    page = sue.get("/trays/T1")
+    expect status_of(page) == "needs_decision at 2" and page.json_at("withheld") == `["B"]`
+    expect refusal(sign_off(sue, 3)) == "409 images_missing"
+
+    expect decide(sue, "B", [(2, 2)]).status() == 201
+    expect sue.get("/envelopes/B/image").bytes() == png("y")
+    expect status_of(sue.get("/trays/T1")) == "ready at 2"
+    _ = scan_named(sue, "B", "y[]")
+    expect in_conflict(sue) == []
+  })
+}
+
+test "a barcode opens no conflict after a decision, but a guess at its file does" with scenarios {
+  with_server(() => {
+    sue = hire("sue", "supervisor")
+    _ = scan_named(sue, "A B C", "a[A] x[] c[C]")
+    expect decide(sue, "B", []).status() == 201
+    _ = scan_named(sue, "B", "b[B]")
+    expect in_conflict(sue) == [] and sue.get("/envelopes/B/image").bytes() == png("b")
+    expect status_of(sue.get("/trays/T1")) == "ready at 2"
+
+    _ = scan_named(sue, "B", "b[]")
+    expect in_conflict(sue) == ["B"] and sue.get("/envelopes/B/image").bytes() == png("b")
+  })
+}
+
+test "a guess that races with a decision is withheld, whichever is first" with scenarios {
+  with_server(() => {
+    sue = hire("sue", "supervisor")
+    _ = scan_named(sue, "A", "x[]")
+    pass = upload_named(sue, "A", "y[]")
+    decider = each(0, 1)
+    statuses = simulate(only: [], () => tasks.map_index(2, i => {
+      if i == decider { decide_at(sue, "A", 1, []).status() } else { align(sue, pass, 1).status() }
+    }))
+
+    expect statuses[1 - decider] == 200 and sue.get("/envelopes/A/image").status() == 409
+    expect (statuses[decider], sue.get("/envelopes/A").int_at("images.size")) is (201, 1) | (409, 2)
   })
 }
 

@@ -96,6 +96,12 @@ pub fn scan_file(operator: TestClient, envelope: Str, file: [u8]) -> Reply {
   align(operator, pass, 1)
 }
 
+// The envelopes that have a conflict.
+pub fn in_conflict(clerk: TestClient) -> List<Text> {
+  listed = clerk.get("/conflicts")
+  List.filled_by(listed.int_at("conflicts.size"), i => listed.text_at("conflicts.{i}.envelope"))
+}
+
 // The pass and the position of each image that the envelope's conflict lists.
 pub fn disputed(clerk: TestClient, envelope: Str) -> List<(Int, Int)> {
   shown = clerk.get("/envelopes/{envelope}")
