@@ -120,6 +120,13 @@ fn surest_image(state: State, number: EnvelopeNumber) -> Image {
     not state.is_read_as_other(number, result.upload.file.sha256)
   }
 
+  // So what invariants.stet says of the guesses on offer covers each one that a clerk gets.
+  claim if succeeds and result.link?.basis == :order {
+    any id: ImageId {
+      identical(state.images.row(id), some(result)) and state.offers_guess(id, number)
+    }
+  }
+
   // Otherwise a logged envelope's image is never withheld.
   claim if state.conflicts.row(number) is none
       and state.has_linked_image(number)

@@ -186,7 +186,11 @@ fn History.decide(edit self) {
   match @model.decide(envelope, keep) {
     none => {
       expect reply.status() == 201
-      if @rng.below(2) == 0 { @resend_kept(envelope) }
+      match @rng.below(4) {
+        0 | 1 => @resend_kept(envelope)
+        2 => @guess_again(envelope)
+        else => {}
+      }
     }
     some(error) => expect reply.text_at("error") == error
   }
@@ -201,6 +205,14 @@ fn History.resend_kept(edit self, envelope: Text) {
     @align(scan, pictures)
     expect @clerk.get("/envelopes/{envelope}").json_at("conflict") == "null"
   }
+}
+
+// Whatever the model says, clerks don't get a new guess for an envelope that has had a decision.
+fn History.guess_again(edit self, envelope: Text) {
+  tray = @any_tray()
+  (scan, pictures) = @send(tray, envelope, ["?"], :all_new)
+  @align(scan, pictures)
+  expect @clerk.get("/envelopes/{envelope}/image").bytes() != @files[pictures[0].sha256]
 }
 
 // Whatever the model says, one faultless pass of the pull list leaves none of it to do again.

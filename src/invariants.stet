@@ -61,6 +61,17 @@ pub spec fn State.adds_no_contradicted_guess(self, before: State) -> Bool {
   }
 }
 
+// No guess comes to be on offer for an envelope that has had a decision. Older data may have one.
+pub spec fn State.holds_guesses_after_decisions(self, before: State) -> Bool {
+  every id: ImageId {
+    every envelope: EnvelopeNumber {
+      if @offers_guess(id, envelope) and @is_decided(envelope) {
+        before.offers_guess(id, envelope) and before.is_decided(envelope)
+      }
+    }
+  }
+}
+
 // The tables `trays` and `sightings` say just what the aligned passes' logs do.
 pub spec fn State.trays_match_logs(self) -> Bool {
   @has_ordered_rounds()
@@ -156,6 +167,15 @@ pub spec fn State.has_sure_link(self, envelope: Str) -> Bool {
   any id: ImageId {
     @is_linked(id, envelope) and @images.row(id)?.link?.basis != :order
   }
+}
+
+// The image is linked by order, and neither a conflict nor a surer image keeps it from a clerk.
+pub spec fn State.offers_guess(self, id: ImageId, envelope: EnvelopeNumber) -> Bool {
+  @is_linked(id, envelope) and not @has_sure_link(envelope) and @conflicts.row(envelope) is none
+}
+
+pub spec fn State.is_decided(self, envelope: EnvelopeNumber) -> Bool {
+  any key: (EnvelopeNumber, Int) { key.0 == envelope and @decisions.row(key) is not none }
 }
 
 pub spec fn State.has_file(self, id: ImageId, file: Str) -> Bool {

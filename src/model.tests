@@ -69,6 +69,7 @@ pub data Model {
   pictures: List<Picture> = [],                 // of aligned passes
   rejections: List<(Text, Text)> = [],          // each is a file and an envelope
   conflicts: Map<Text, List<ImageId>> = Map(),  // with their disputed images
+  last_kept: Map<Text, List<Text>> = Map(),     // the files in each envelope's newest decision
 }
 
 // Returns the first number that the tray has never had.
@@ -140,7 +141,9 @@ fn Model.add(edit self, take picture: Picture, found: Text?) {
       and (@is_guess(added) or @is_guess(other))
   })
 
-  if disagrees and not @conflicts.has(envelope) { @conflicts[envelope] = [] }
+  is_unapproved =
+    basis is :order and @last_kept.get(envelope) is some(files) and not files.has(picture.sha256)
+  if (disagrees or is_unapproved) and not @conflicts.has(envelope) { @conflicts[envelope] = [] }
   @pictures.push(added)
 }
 
@@ -164,6 +167,7 @@ pub fn Model.decide(edit self, envelope: Text, keep: [ImageId]) -> Text? {
   if @envelope(envelope) is none { return "not_found" }
   if keep.any(id => @rival(@picture(id), envelope) is not none) { return "image_taken" }
 
+  @last_kept[envelope] = keep.map(id => @picture(id).sha256)
   disputed = @conflicts.swap_remove(envelope) else []
   for edit picture in @pictures {
     if keep.has(picture.id) {

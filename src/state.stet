@@ -483,6 +483,10 @@ pub State is saved_state.Stored {
         after.adds_no_contradicted_guess(before)
       }
 
+      proved require if before.links_only_aligned_passes() and before.has_one_envelope_per_file() {
+        after.holds_guesses_after_decisions(before)
+      }
+
       proved require after.adds_only_certain_links(before)
       proved require if before.trays_match_logs() { after.trays_match_logs() }
     }
