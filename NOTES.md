@@ -26,6 +26,7 @@
 12. An aligned pass is never deleted, and a deleted pass is never aligned.
 13. Deleting a pass changes no link, conflict, stretch, count or sign-off.
 14. No two passes of a tray ever have the same number, even if one was deleted.
+15. After a decision on an envelope, a new guess alone never gives clerks its picture.
 
 ## Other rules
 - Envelope numbers and tray names are compared exactly, so `007` isn't `7` and `a` isn't `A`.
@@ -83,8 +84,10 @@
   from a stretch, and the link stays until a supervisor decides. Neither applies if the envelope has
   the file by barcode or by a supervisor, so sending it with the right barcode corrects a wrong one.
 - A decision is refused if the envelope has changed since its `revision` was read. It may keep any image
-  of an aligned pass, whatever its barcode, unless another envelope has that file. A later guess opens a
-  new conflict, unless it's one of the files that were kept. Its body is limited to 64 KiB.
+  of an aligned pass, whatever its barcode, unless another envelope has that file. Its body is limited
+  to 64 KiB.
+- After any decision on an envelope, even one that keeps nothing, a new link by order opens a conflict,
+  unless the newest decision kept that file. The link is still made.
 - A password that the admin chose works until the member changes it.
   To change someone's role or reset their password, remove them and add them again.
 - An account that `ADMIN_NAME` creates may remove any admin who was added through `POST /members`, or

@@ -92,7 +92,7 @@ fn save_review(edit state: State, tray: Str, number: Int, reviewed: Reviewed, no
   claim if succeeds and (old state).trays_match_logs() { state.trays_match_logs() }
   claim if succeeds { state.adds_only_certain_links(old state) }
   claim if succeeds and (old state).links_only_aligned_passes() {
-    state.adds_no_contradicted_guess(old state)
+    state.adds_no_contradicted_guess(old state) and state.holds_guesses_after_decisions(old state)
   }
 
   claim if succeeds {

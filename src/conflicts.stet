@@ -78,15 +78,30 @@ fn candidates(state: State, envelope: EnvelopeNumber) -> List<ImageId> {
 }
 
 fn relink(edit state: State, envelope: EnvelopeNumber, kept: Set<ImageId>, rejected: [ImageId]) {
-  // A decision adds no automatic link. The proof of `State.rules` needs this.
-  claim every id: ImageId {
-    if state.images.row(id)?.link is some(link) and link.basis is not :supervisor {
-      (old state).images.row(id)?.link == link
+  // The proof of `State.rules` needs this.
+  claim if succeeds {
+    every id: ImageId {
+      is_relinked(old state, state, id, envelope, kept.has(id), rejected.has(id))
     }
   }
 
-  for id in rejected { reject(edit state, id, envelope) }
-  for id in kept { keep(edit state, id, envelope) }
+  for done, id in rejected {
+    invariant every other: ImageId {
+      is_relinked(old state, state, other, envelope, false, rejected[..done].has(other))
+    }
+
+    reject(edit state, id, envelope)
+  }
+
+  for id in kept {
+    invariant if (old state).has_one_envelope_per_file() { state.has_one_envelope_per_file() }
+    invariant every other: ImageId {
+      is_kept = kept.has(other) and not _rest.has(other)
+      is_relinked(old state, state, other, envelope, is_kept, rejected.has(other))
+    }
+
+    keep(edit state, id, envelope)
+  }
 }
 
 // A disputed image may have gone to another envelope by now, and then it stays there.
@@ -121,7 +136,35 @@ fn keep(edit state: State, id: ImageId, envelope: EnvelopeNumber) {
 
 // A rejection is of a file, so keeping one upload overrules it on all of them.
 fn withdraw_rejections(edit state: State, file: Text, envelope: EnvelopeNumber) {
+  claim every id: ImageId {
+    state.images.row(id)?.link == (old state).images.row(id)?.link
+      and state.images.row(id)?.upload == (old state).images.row(id)?.upload
+  }
+
   for id in state.images.all_with_key(it => it.file_and_rejection, (file, envelope)).keys() {
     _ = state.images.update(id, image => image.rejected_for.retain(other => other != envelope))
+  }
+}
+
+// ## Terms for claims
+
+// A kept image is the envelope's by a supervisor, and a rejected one isn't the envelope's. No other
+// link changes, and no other envelope loses one.
+spec fn is_relinked(
+  before: State,
+  after: State,
+  id: ImageId,
+  envelope: EnvelopeNumber,
+  is_kept: Bool,
+  is_rejected: Bool,
+) -> Bool {
+  (was, link) = (before.images.row(id)?.link, after.images.row(id)?.link)
+  if is_kept {
+    link == (Link { envelope, basis: :supervisor })
+      and if before.has_one_envelope_per_file() { was is none or was?.envelope == envelope }
+  } else if is_rejected and was?.envelope == envelope {
+    link is none
+  } else {
+    link == was
   }
 }

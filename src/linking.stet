@@ -8,9 +8,14 @@ pub fn add_links(edit state: State, tray: Str, pass: Int, links: [EnvelopeNumber
   claim if has_no_links(old state, tray, pass) { state.adds_no_contradicted_guess(old state) }
   claim adds_only(old state, state, tray, pass, links)
   claim if has_no_links(old state, tray, pass) { saves_all(state, tray, pass, links) }
+  claim if has_no_links(old state, tray, pass) { state.holds_guesses_after_decisions(old state) }
 
   for i, link in links {
     invariant state.keeps_conflicts(old state)
+    invariant if has_no_links(old state, tray, pass) {
+      state.holds_guesses_after_decisions(old state)
+    }
+
     invariant if has_no_links(old state, tray, pass) { state.adds_no_contradicted_guess(old state) }
     invariant if has_no_links(old state, tray, pass) {
       every later: ImageId {
@@ -62,7 +67,11 @@ fn add_link(edit state: State, id: ImageId, envelope: EnvelopeNumber, now: Momen
 
   image.link = Link { envelope, basis }
   state.images.put(id, image)
-  state.revise(envelope)
+  if basis is :order and state.is_decided_without(image, envelope) {
+    open_conflict(edit state, envelope, none, now)
+  } else {
+    state.revise(envelope)
+  }
 }
 
 // An image in a stretch isn't linked, but its barcodes may show that a guess at its file was wrong.

@@ -269,6 +269,18 @@ pub fn State.is_confirmed(self, image: Image, envelope: Str) -> Bool {
   @images.count_by(it => it.file_and_sure_envelope, (image.upload.file.sha256, envelope)) > 0
 }
 
+// Whether the envelope has had a decision, and the newest one didn't keep this image's file. A
+// decision unlinks all that it doesn't keep, so only the newest one's links are a supervisor's.
+pub fn State.is_decided_without(self, image: Image, envelope: EnvelopeNumber) -> Bool {
+  claim if @is_decided(envelope) { result or @confirms_file(envelope, image.upload.file.sha256) }
+
+  if @decisions.count_under(envelope) == 0 { return false }
+  @images
+    .all_with_key(it => it.file_and_sure_envelope, (image.upload.file.sha256, envelope))
+    .values()
+    .all(sure => sure.link?.basis != :supervisor)
+}
+
 // Whether an aligned pass has this image's file with a barcode that isn't the envelope's.
 pub fn State.has_other_barcode(self, image: Image, envelope: Str) -> Bool {
   claim result == @is_read_as_other(envelope, image.upload.file.sha256)
