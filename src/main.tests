@@ -653,6 +653,61 @@ test "a wrong barcode casts no doubt on a file that has had the right one" with 
   })
 }
 
+test "a rescan that shows a swap withholds the earlier guesses" with scenarios {
+  with_server(() => {
+    sue = hire("sue", "supervisor")
+    first = scan_named(sue, "A B C D", "a[A] c[] b[] d[D]")
+    _ = scan_named(sue, "A B C D", "a2[A] c2[C] b2[B] d2[D]")
+    if each(false, true) { start([]) }
+    expect in_conflict(sue) == ["B", "C"] and sue.get("/trays/T1/passes/1").body == first.body
+    for envelope in ["B", "C"] {
+      expect disputed(sue, envelope) == []
+      expect refusal(sue.get("/envelopes/{envelope}/image")) == "409 in_conflict"
+    }
+
+    page = sue.get("/trays/T1")
+    expect status_of(page) == "needs_decision at 2" and page.json_at("withheld") == `["B","C"]`
+    expect page.json_at("stretches") == "[]" and pull_of(page) == ""
+    expect refusal(sign_off(sue, 4)) == "409 images_missing"
+
+    _ = scan_named(sue, "B C", "b3[B] c3[C]")
+    expect sue.get("/envelopes/B/image").bytes() == png("b3")
+    expect sue.get("/envelopes/C/image").bytes() == png("c3")
+    expect status_of(sue.get("/trays/T1")) == "ready at 3" and in_conflict(sue) == ["B", "C"]
+  })
+}
+
+test "a skipped picture casts no doubt on a guess, nor a swap on a barcode" with scenarios {
+  with_server(() => {
+    sue = hire("sue", "supervisor")
+    _ = scan_named(sue, "A B C D", "a[A] b[B] x[] d[D]")
+    skipped = scan_named(sue, "A B C D", "a2[A] d2[D]")
+    expect skipped.json_at("stretches.0.problems") == `["skipped_picture"]`
+    expect in_conflict(sue) == [] and sue.get("/envelopes/C/image").bytes() == png("x")
+    expect status_of(sue.get("/trays/T1")) == "ready at 2"
+
+    _ = scan_named(sue, "A B C D", "a3[A] c3[C] b3[B] d3[D]")
+    expect in_conflict(sue) == ["C"] and sue.get("/envelopes/B/image").bytes() == png("b")
+    expect refusal(sue.get("/envelopes/C/image")) == "409 in_conflict"
+
+    expect decide(sue, "C", [(1, 3)]).status() == 201
+    expect sue.get("/envelopes/C/image").bytes() == png("x")
+    expect status_of(sue.get("/trays/T1")) == "ready at 3"
+  })
+}
+
+test "a swap in any tray casts doubt on an earlier guess, but not on a later one" with scenarios {
+  with_server(() => {
+    olga = hire("olga", "operator")
+    _ = scan_named(olga, "A", "x[]")
+    swapped = upload(olga, each("T1", "T2"), "A B", "B A")
+    expect align(olga, swapped, 2).status() == 200
+    _ = scan_named(olga, "B", "y[]")
+    expect align(olga, swapped, 2).status() == 200
+    expect in_conflict(olga) == ["A"] and olga.get("/envelopes/B/image").bytes() == png("y")
+  })
+}
+
 test "two passes that are aligned at once count each envelope once, and conflict" with scenarios {
   with_server(() => {
     olga = hire("olga", "operator")
