@@ -37,7 +37,7 @@ pub fn play(seed: Int, steps: Int) {
   }
 
   for _ in 0..steps {
-    match history.rng.below(20) {
+    match history.rng.below(21) {
       0 => {
         kill()
         start([])
@@ -47,6 +47,7 @@ pub fn play(seed: Int, steps: Int) {
       7 => history.feed_pull_list(history.any_tray())
       8..=11 => history.sign_off(history.any_tray())
       12 | 13 => history.delete()
+      14 => history.feed_backward(history.any_tray())
       else => {
         history.upload()
         history.align_any()
@@ -132,14 +133,35 @@ fn History.send(
   (scan, pictures)
 }
 
+// The tray's envelopes are all read, but not in the log's order.
+fn History.feed_backward(edit self, tray: Text) {
+  log = @model.envelopes_of(tray)
+  if log.is_empty() { return }
+  (scan, pictures) = @send(tray, log.join(" "), log.reversed(), :all_new)
+  @align(scan, pictures)
+}
+
 fn History.align_any(edit self) {
   (scan, pictures) = @waiting.remove(@rng.below(@waiting.size))
   @align(scan, pictures)
 }
 
 fn History.align(edit self, scan: Scan, pictures: [Picture]) {
-  expect team.align(@operator, scan.path(), pictures.size).status() == 200
+  report = team.align(@operator, scan.path(), pictures.size)
+  expect report.status() == 200
   @model.align(scan, pictures)
+  for gap in json.decode<PassReply>(report.body).stretches {
+    if not gap.problems.has(:out_of_order) { continue }
+    for envelope in gap.envelopes { @expect_no_guess(envelope) }
+  }
+}
+
+// Whatever the model says, a clerk only gets a file that a barcode or a supervisor has confirmed.
+fn History.expect_no_guess(self, envelope: Text) {
+  image = @clerk.get("/envelopes/{envelope}/image")
+  if image.status() != 200 { return }
+  linked = json.decode<EnvelopeReply>(@clerk.get("/envelopes/{envelope}").body).images
+  expect linked.any(it => it.linked_by != :order and @files[it.sha256] == image.bytes())
 }
 
 // The operator mostly deletes an open pass, but may try one that's aligned, deleted or missing.

@@ -72,6 +72,34 @@ pub spec fn State.holds_guesses_after_decisions(self, before: State) -> Bool {
   }
 }
 
+// No earlier guess is on offer for an envelope that a newly aligned pass reports as out of order.
+pub spec fn State.holds_guesses_out_of_order(self, before: State) -> Bool {
+  every key: (Text, Int) {
+    if before.passes.row(key)?.report is none
+        and @passes.row(key) is some(pass)
+        and pass.report is some(report) {
+      every id: ImageId {
+        every envelope: EnvelopeNumber {
+          if before.is_linked(id, envelope) and @offers_guess(id, envelope) {
+            not is_out_of_order(pass.log, report.stretches, envelope)
+          }
+        }
+      }
+    }
+  }
+}
+
+// A guess that's been held back never comes to be on offer.
+pub spec fn State.releases_no_guess(self, before: State) -> Bool {
+  every id: ImageId {
+    every envelope: EnvelopeNumber {
+      if before.is_linked(id, envelope) and @offers_guess(id, envelope) {
+        before.offers_guess(id, envelope)
+      }
+    }
+  }
+}
+
 // The tables `trays` and `sightings` say just what the aligned passes' logs do.
 pub spec fn State.trays_match_logs(self) -> Bool {
   @has_ordered_rounds()
@@ -133,6 +161,18 @@ pub spec fn distinct(log: [EnvelopeNumber]) -> Int {
   last = log.last() else return 0
   earlier = log[..log.size - 1]
   distinct(earlier) + if earlier.has(last) { 0 } else { 1 }
+}
+
+pub spec fn is_out_of_order(
+  log: [EnvelopeNumber],
+  stretches: [Stretch],
+  envelope: EnvelopeNumber,
+) -> Bool {
+  any stretch in stretches {
+    stretch.problems.has(:out_of_order) and any j in 0..log.size {
+      stretch.entries.start <= j < stretch.entries.end and log[j] == envelope
+    }
+  }
 }
 
 pub spec fn State.is_logged_in(self, tray: Text, round: Int, envelope: EnvelopeNumber) -> Bool {

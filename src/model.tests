@@ -108,6 +108,14 @@ pub fn Model.align(edit self, take scan: Scan, pictures: [Picture]) {
   })
 
   @scans.push(Scan { ..scan, gaps })
+  for envelope in log {
+    is_misplaced = gaps.any(gap => gap.problems.has(:out_of_order) and gap.envelopes.has(envelope))
+    linked = @linked(envelope)
+    if is_misplaced and linked.size > 0 and linked.all(it => it.linked_by == :order) {
+      if not @conflicts.has(envelope) { @conflicts[envelope] = [] }
+    }
+  }
+
   for i, picture in pictures { @add(picture, found.links[i].map(envelope => "{envelope}")) }
 }
 

@@ -497,6 +497,8 @@ pub State is saved_state.Stored {
 
       proved require if before.links_only_aligned_passes() and before.has_one_envelope_per_file() {
         after.holds_guesses_after_decisions(before)
+          and after.holds_guesses_out_of_order(before)
+          and after.releases_no_guess(before)
       }
 
       proved require after.adds_only_certain_links(before)
