@@ -27,6 +27,8 @@
 13. Deleting a pass changes no link, conflict, stretch, count or sign-off.
 14. No two passes of a tray ever have the same number, even if one was deleted.
 15. After a decision on an envelope, a new guess alone never gives clerks its picture.
+16. Once a newly aligned pass reports an envelope as out of order, no earlier guess for it reaches a
+    clerk unless a barcode or a supervisor confirms it.
 
 ## Other rules
 - Envelope numbers and tray names are compared exactly, so `007` isn't `7` and `a` isn't `A`.
@@ -76,6 +78,8 @@
   that were linked to a repeated number are still served.
 - Two passes conflict if they give an envelope different pictures and one was linked by its order alone,
   or if they put the very same file with different envelopes.
+- Aligning a pass opens a conflict for each of an `out_of_order` stretch's envelopes that has images, all
+  linked by order. That disputes no image and undoes no link, and casts no doubt on a later guess.
 - A file isn't linked automatically if another envelope has it, or if a supervisor has rejected it for
   this one. It's listed as `disputed` in a conflict instead. Keeping any upload of the file for this
   envelope ends that rejection.

@@ -115,6 +115,7 @@ fn save_review(edit state: State, tray: Str, number: Int, reviewed: Reviewed, no
   state.passes.put((tray, number), pass)
 
   linking.add_links(edit state, tray, number, reviewed.found.links, now)
+  linking.doubt_guesses(edit state, reviewed.log, reviewed.found.stretches, now)
 }
 
 // Records that one more of the tray's passes has logged these envelopes, and returns its round.

@@ -1,6 +1,7 @@
 // Adds a pass's links to those of the earlier passes, and opens a conflict where they disagree.
 import ./names { EnvelopeNumber }
-import ./state { Basis, Conflict, Image, ImageId, Link, State }
+import ./review { Stretch }
+import ./state { Basis, Conflict, Image, ImageId, is_out_of_order, Link, State }
 
 // `links[i]` is the envelope that the pass found for the image at position i + 1.
 pub fn add_links(edit state: State, tray: Str, pass: Int, links: [EnvelopeNumber?], now: Moment) {
@@ -83,6 +84,44 @@ fn dispute_guess(edit state: State, id: ImageId, now: Moment) {
   }
 }
 
+// A guess rests on the log's order, so it's in doubt once a pass finds its envelope out of order.
+pub fn doubt_guesses(edit state: State, log: [EnvelopeNumber], stretches: [Stretch], now: Moment) {
+  claim state.keeps_conflicts(old state)
+  claim every envelope: EnvelopeNumber {
+    doubts_guess_if(is_out_of_order(log, stretches, envelope), old state, state, envelope)
+  }
+
+  misplaced = out_of_order(log, stretches)
+  for done, envelope in misplaced {
+    invariant every other: EnvelopeNumber {
+      doubts_guess_if(misplaced[..done].has(other), old state, state, other)
+    }
+
+    if state.has_image(envelope) and not state.has_sure_image(envelope) {
+      open_conflict(edit state, envelope, none, now)
+    }
+  }
+}
+
+fn out_of_order(log: [EnvelopeNumber], stretches: [Stretch]) -> List<EnvelopeNumber> {
+  claim every envelope: EnvelopeNumber {
+    result.has(envelope) == is_out_of_order(log, stretches, envelope)
+  }
+
+  var found = List<EnvelopeNumber>()
+  for done, stretch in stretches {
+    invariant every envelope: EnvelopeNumber {
+      found.has(envelope) == is_out_of_order(log, stretches[..done], envelope)
+    }
+
+    if stretch.problems.has(:out_of_order) {
+      found.extend(log[stretch.entries.start..stretch.entries.end])
+    }
+  }
+
+  found
+}
+
 // Two pictures that both show the envelope's barcode agree. If one is a guess, only a person can
 // tell whether they show the same envelope. A file that a supervisor has kept is no longer a guess.
 fn passes_disagree(linked: [(ImageId, Image)]) -> Bool {
@@ -152,6 +191,18 @@ spec fn is_saved(state: State, id: ImageId, envelope: EnvelopeNumber) -> Bool {
           and state.images.row(other)?.link is some(link)
           and link.envelope != envelope
       }))
+}
+
+// The envelope gets a conflict just if it's misplaced, and has images that are all linked by order.
+spec fn doubts_guess_if(
+  is_misplaced: Bool,
+  before: State,
+  after: State,
+  envelope: EnvelopeNumber,
+) -> Bool {
+  (after.conflicts.row(envelope) is not none)
+    == (before.conflicts.row(envelope) is not none
+      or is_misplaced and before.has_linked_image(envelope) and not before.has_sure_link(envelope))
 }
 
 spec fn has_no_links(state: State, tray: Str, pass: Int) -> Bool {
