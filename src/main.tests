@@ -10,7 +10,7 @@ import ./state { ImageId }
 import ./team {
   align, decide, decide_at, disputed, hire, in_conflict, log_in, open_pass, passes_of, png, pull_of,
   put_image, put_log, refusal, scan, scan_file, scan_named, sign_off, sign_off_at, status_of,
-  upload, upload_named,
+  stretches_of, upload, upload_named,
 }
 
 fn with_server(scenario: fn()) { scenarios.run(main, settings: team.admin_settings, scenario) }
@@ -466,6 +466,96 @@ test "a newer pass and another that's aligned later don't add up to a rescan" wi
     _ = scan(olga, "T1", "L M", "L M")
     expect align(olga, doubled, 3).status() == 200 and align(olga, older, 2).status() == 200
     expect olga.get("/trays/T1").int_at("stretches.size") == 1
+  })
+}
+
+test "sending the same files again doesn't clear a double feed" with scenarios {
+  with_server(() => {
+    olga = hire("olga", "operator")
+    _ = scan_named(olga, "C D", "c[C] q[] d[D]")
+    for images in ["c[C] d[D]", "c2[C] d[D]"] {
+      report = scan_named(olga, "C D", images)
+      expect report.text_at("images.0.envelope") == "C"
+      expect report.text_at("images.1.envelope") == "D"
+      page = olga.get("/trays/T1")
+      expect page.text_at("status") == "needs_pass" and stretches_of(page) == "1:double_feed"
+      expect pull_of(page) == "C(1) D(2)"
+      start([])
+      expect olga.get("/trays/T1").body == page.body
+    }
+
+    _ = scan_named(olga, "D", "d2[D]")
+    expect status_of(olga.get("/trays/T1")) == "ready at 4"
+  })
+}
+
+test "another tray's files don't clear a double feed" with scenarios {
+  with_server(() => {
+    sue = hire("sue", "supervisor")
+    _ = scan_named(sue, "X Y", "x[X] y[Y]", "T2")
+    _ = scan_named(sue, "A B", "a[A] q[] b[B]")
+    _ = scan_named(sue, "A B", "x[] y[]")
+    expect disputed(sue, "A") == [(2, 1)] and disputed(sue, "B") == [(2, 2)]
+    expect decide(sue, "A", [(1, 1)]).status() == 201 and decide(sue, "B", [(1, 3)]).status() == 201
+    page = sue.get("/trays/T1")
+    expect status_of(page) == "needs_pass at 2" and stretches_of(page) == "1:double_feed"
+    expect pull_of(page) == "A(1) B(2)" and page.json_at("withheld") == "[]"
+
+    _ = scan_named(sue, "A B", "a2[A] b2[B]")
+    expect status_of(sue.get("/trays/T1")) == "ready at 3"
+  })
+}
+
+test "correcting a file's barcode doesn't clear its stretch, but a count does" with scenarios {
+  with_server(() => {
+    sue = hire("sue", "supervisor")
+    for image in ["f[X]", "f[A]"] { _ = scan_named(sue, "A", image) }
+    expect sue.get("/envelopes/A/image").bytes() == png("f") and in_conflict(sue) == []
+    page = sue.get("/trays/T1")
+    expect status_of(page) == "needs_pass at 2" and stretches_of(page) == "1:unlogged_barcode"
+
+    signed = sign_off(sue, 1)
+    expect signed.status() == 201 and status_of(signed) == "signed_off at 3"
+    expect stretches_of(signed) == ""
+  })
+}
+
+test "files clear a double feed unless a pass that had them was aligned first" with scenarios {
+  with_server(() => {
+    olga = hire("olga", "operator")
+    _ = scan_named(olga, "C D", "c[C] q[] d[D]")
+    rescan = upload_named(olga, "C D", "c2[C] d2[D]")
+
+    // Here the file has no barcode, and is never linked.
+    other = upload_named(olga, "X Y", "d2[]", "T2")
+    fate = each("open", "deleted", "aligned first", "aligned last")
+    if fate == "deleted" { expect olga.delete(other).status() == 204 }
+    if fate == "aligned first" { expect align(olga, other, 1).status() == 200 }
+    expect align(olga, rescan, 2).status() == 200
+    if fate == "aligned last" { expect align(olga, other, 1).status() == 200 }
+    expect stretches_of(olga.get("/trays/T1"))
+      == if fate == "aligned first" { "1:double_feed" } else { "" }
+  })
+}
+
+test "old files that double feed again clear the first stretch, and take its place" with scenarios {
+  with_server(() => {
+    olga = hire("olga", "operator")
+    for _ in 0..2 { _ = scan_named(olga, "C D", "c[] q[] d[]") }
+    expect stretches_of(olga.get("/trays/T1")) == "2:double_feed"
+  })
+}
+
+test "files that are aligned in two trays at once clear just one's double feed" with scenarios {
+  with_server(() => {
+    olga = hire("olga", "operator")
+    both: List<Text> = each(["T1", "T2"], ["T2", "T1"])
+    for tray in both { _ = scan(olga, tray, "C D", "C ? D") }
+    uploaded = both.map(tray => upload_named(olga, "C D", "c[C] d[D]", tray))
+    statuses = simulate(only: [], () => tasks.map(uploaded, pass => align(olga, pass, 2).status()))
+    expect statuses == [200, 200]
+    expect both.map(tray => status_of(olga.get("/trays/{tray}"))).sorted()
+      == ["needs_pass at 2", "ready at 2"]
   })
 }
 

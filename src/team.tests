@@ -132,6 +132,16 @@ pub fn passes_of(page: Reply) -> List<Int> {
   List.filled_by(page.int_at("passes.size"), i => page.int_at("passes.{i}.pass"))
 }
 
+// The pass and the problems of each stretch on a tray's page, like "1:double_feed 2:out_of_order".
+pub fn stretches_of(page: Reply) -> Text {
+  List
+    .filled_by(page.int_at("stretches.size"), i => {
+      problems = json.decode<List<Text>>(page.json_at("stretches.{i}.problems"))
+      "{page.int_at("stretches.{i}.pass")}:{problems.join("+")}"
+    })
+    .join(" ")
+}
+
 // The pull list on a tray's page, like "B(2) H(null)".
 pub fn pull_of(page: Reply) -> Text {
   List
