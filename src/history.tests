@@ -37,7 +37,7 @@ pub fn play(seed: Int, steps: Int) {
   }
 
   for _ in 0..steps {
-    match history.rng.below(21) {
+    match history.rng.below(22) {
       0 => {
         kill()
         start([])
@@ -48,6 +48,7 @@ pub fn play(seed: Int, steps: Int) {
       8..=11 => history.sign_off(history.any_tray())
       12 | 13 => history.delete()
       14 => history.feed_backward(history.any_tray())
+      15 => history.resend_old_files(history.any_tray())
       else => {
         history.upload()
         history.align_any()
@@ -57,7 +58,11 @@ pub fn play(seed: Int, steps: Int) {
     history.compare()
   }
 
-  for tray in trays { history.feed_pull_list(tray) }
+  for tray in trays {
+    history.resend_old_files(tray)
+    history.feed_pull_list(tray)
+  }
+
   for scan in history.model.scans {
     expect json.decode<PassReply>(history.clerk.get(scan.path()).body) == history.model.pass(scan)
   }
@@ -101,7 +106,7 @@ fn History.upload(edit self) {
   @waiting.push(@send(tray, log, images, :mostly_new))
 }
 
-type Files = all_new | mostly_new | given(List<u8>)
+type Files = all_new | mostly_new | all_old | given(List<u8>)
 
 // Uploads a pass.
 fn History.send(
@@ -120,6 +125,7 @@ fn History.send(
   for i, image in images {
     file = match files {
       :given(bytes) => bytes
+      :all_old => @files[@model.pictures[@rng.below(@model.pictures.size)].sha256]
       :mostly_new if @rng.below(3) == 0 => team.png("{@rng.below(3)}")
       :mostly_new | :all_new => team.png("{scan.path()} {i}")
     }
@@ -235,6 +241,21 @@ fn History.guess_again(edit self, envelope: Text) {
   (scan, pictures) = @send(tray, envelope, ["?"], :all_new)
   @align(scan, pictures)
   expect @clerk.get("/envelopes/{envelope}/image").bytes() != @files[pictures[0].sha256]
+}
+
+// Whatever the model says, files that were aligned before never rule out a hidden envelope.
+fn History.resend_old_files(edit self, tray: Text) {
+  reply = @clerk.get("/trays/{tray}")
+  if reply.status() == 404 or @model.pictures.is_empty() { return }
+  earlier = json.decode<TrayReply>(reply.body)
+  if not earlier.stretches.any(gap => gap.may_hide()) { return }
+
+  pull = earlier.pull.map(it => it.envelope)
+  read: List<Text> = pull.map(envelope => if @rng.below(3) == 0 { "?" } else { envelope })
+  (scan, pictures) = @send(tray, pull.join(" "), read, :all_old)
+  @align(scan, pictures)
+  page = json.decode<TrayReply>(@clerk.get("/trays/{tray}").body)
+  expect page.status == "needs_pass" and page.stretches.any(gap => gap.may_hide())
 }
 
 // Whatever the model says, one faultless pass of the pull list leaves none of it to do again.

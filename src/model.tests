@@ -59,6 +59,7 @@ pub data Scan {
   pass: Int,
   log: List<EnvelopeNumber>,
   gaps: List<Gap> = [],
+  with_old_picture: List<EnvelopeNumber> = [],
   sign_offs: List<Signed> = [],  // of its tray, while this was the last pass to be aligned
 }
 
@@ -107,7 +108,12 @@ pub fn Model.align(edit self, take scan: Scan, pictures: [Picture]) {
     image_positions: pictures[stretch.images.start..stretch.images.end].map(it => it.id.position),
   })
 
-  @scans.push(Scan { ..scan, gaps })
+  with_old_picture = scan.log.filter(envelope => {
+    i = found.links.find(envelope) else return false
+    @pictures.any(earlier => earlier.sha256 == pictures[i].sha256)
+  })
+
+  @scans.push(Scan { ..scan, gaps, with_old_picture })
   for envelope in log {
     is_misplaced = gaps.any(gap => gap.problems.has(:out_of_order) and gap.envelopes.has(envelope))
     linked = @linked(envelope)
@@ -208,6 +214,7 @@ fn Model.linked(self, envelope: Str) -> List<Picture> {
 fn Scan.lists(self, envelope: Str) -> Bool { @log.any(entry => entry == envelope) }
 
 fn Scan.checks(self, envelope: Text) -> Bool {
+  if @with_old_picture.any(entry => entry == envelope) { return false }
   @lists(envelope) and not @gaps.any(gap => gap.envelopes.has(envelope) and not gap.may_hide())
 }
 
@@ -215,7 +222,7 @@ fn Gap.touches(self, envelope: Text) -> Bool {
   @envelopes.has(envelope) or @after == envelope or @before == envelope
 }
 
-fn Gap.may_hide(self) -> Bool {
+pub fn Gap.may_hide(self) -> Bool {
   @problems.any(it => it is :double_feed | :unlogged_barcode | :repeated_entry)
 }
 
