@@ -20,8 +20,8 @@
 8. A pass never links a picture to a number that its log repeats, and always reports the repeat.
 9. A tray reads `signed_off` only if a supervisor's count matched after the tray's last alignment, and
    a clerk can fetch the image of each of its envelopes that isn't set aside.
-10. One new, faultless pass of just the `pull` list, with every barcode read, leaves no stretch open
-    and none of those envelopes without an image.
+10. One new, faultless pass of just the `pull` list, with new files and every barcode read, leaves no
+    stretch open and none of those envelopes without an image.
 11. Nobody edits or removes a sign-off.
 12. An aligned pass is never deleted, and a deleted pass is never aligned.
 13. Deleting a pass changes no link, conflict, stretch, count or sign-off.
@@ -29,6 +29,7 @@
 15. After a decision on an envelope, a new guess alone never gives clerks its picture.
 16. Once a newly aligned pass reports an envelope as out of order, no earlier guess for it reaches a
     clerk unless a barcode or a supervisor confirms it.
+17. A tray that may hide an envelope still needs another pass after one made only of files aligned before.
 
 ## Other rules
 - Envelope numbers and tray names are compared exactly, so `007` isn't `7` and `a` isn't `A`.
@@ -55,6 +56,9 @@
   is a pass that has a higher number and was aligned later. It doesn't count where it has a stretch of
   its own that can't hide one, as when it skips the pictures. The envelopes may be rescanned in separate
   passes, and a barcode that was seen but not logged needn't turn up.
+- For a stretch that may hide an envelope, a pass also isn't a rescan of an envelope if its picture for it,
+  linked or disputed, is a file that any pass aligned earlier has, in any tray. That doesn't apply to the
+  envelopes inside the pass's own stretches.
 - The `pull` list is given whole. One that's longer than a pass's 2,000 entries is fed in several, which
   together do what rule 10 promises of one. A tray that has had 100 passes still takes no more.
 - A sign-off closes every stretch of the passes that are aligned by then, for good. Their reports stay
@@ -76,6 +80,8 @@
 - Links in older data stay as they were saved, and no conflict is opened for them. A guess there that a
   barcode contradicts gets 409 and is in its trays' `withheld`, but not in `GET /conflicts`. Pictures
   that were linked to a repeated number are still served.
+- A pass that was aligned before rules 15 to 17 keeps the effect that it had. Its guesses aren't withheld
+  for an earlier decision, its swaps question no guess, and it's a rescan even if its files were old.
 - Two passes conflict if they give an envelope different pictures and one was linked by its order alone,
   or if they put the very same file with different envelopes.
 - Aligning a pass opens a conflict for each of an `out_of_order` stretch's envelopes that has images, all

@@ -88,6 +88,13 @@ fn save_review(edit state: State, tray: Str, number: Int, reviewed: Reviewed, no
     linking.saves_all(state, tray, number, reviewed.found.links)
   }
 
+  claim if succeeds {
+    state.passes.row((tray, number))?.report is some(report) and every envelope: EnvelopeNumber {
+      report.resent.has(envelope)
+        == has_old_picture(old state, tray, number, reviewed.found.links, envelope)
+    }
+  }
+
   // The proof of `State.rules` needs these.
   claim if succeeds and (old state).trays_match_logs() { state.trays_match_logs() }
   claim if succeeds { state.adds_only_certain_links(old state) }
@@ -110,12 +117,39 @@ fn save_review(edit state: State, tray: Str, number: Int, reviewed: Reviewed, no
   }
 
   var pass = state.pass(tray, number)
+  resent = find_resent(state, tray, number, reviewed.found.links)
   round = count_envelopes(edit state, tray, pass.log)
-  pass.report = Report { round, aligned_at: now, stretches: reviewed.found.stretches }
+  pass.report = Report { round, aligned_at: now, stretches: reviewed.found.stretches, resent }
   state.passes.put((tray, number), pass)
 
   linking.add_links(edit state, tray, number, reviewed.found.links, now)
   linking.doubt_guesses(edit state, reviewed.log, reviewed.found.stretches, now)
+}
+
+// Call this before the pass has its report, or all of its files would count as aligned.
+fn find_resent(
+  state: State,
+  tray: Str,
+  pass: Int,
+  links: [EnvelopeNumber?],
+) -> List<EnvelopeNumber> {
+  claim every envelope: EnvelopeNumber {
+    result.has(envelope) == has_old_picture(state, tray, pass, links, envelope)
+  }
+
+  var resent = List<EnvelopeNumber>()
+  for i, link in links {
+    invariant every other: EnvelopeNumber {
+      resent.has(other) == has_old_picture(state, tray, pass, links[..i], other)
+    }
+
+    envelope = link else continue
+    image =
+      state.images.get(ImageId { tray, pass, position: i + 1 }) else panic("the pass was complete")
+    if state.has_aligned_copy(image) { resent.push(envelope) }
+  }
+
+  resent
 }
 
 // Records that one more of the tray's passes has logged these envelopes, and returns its round.
@@ -151,6 +185,21 @@ fn count_distinct(log: [EnvelopeNumber]) -> Int {
   }
 
   seen.size
+}
+
+// The picture that the pass found for the envelope is a file that an aligned pass has.
+spec fn has_old_picture(
+  state: State,
+  tray: Text,
+  pass: Int,
+  links: [EnvelopeNumber?],
+  envelope: EnvelopeNumber,
+) -> Bool {
+  any i in 0..links.size {
+    links[i] == envelope
+      and state.images.row(ImageId { tray, pass, position: i + 1 }) is some(image)
+      and state.is_aligned_file(image.upload.file.sha256)
+  }
 }
 
 // Each of these envelopes is now sighted in this round, and no other sighting has changed.

@@ -234,6 +234,13 @@ pub spec fn State.confirms_file(self, envelope: Str, file: Str) -> Bool {
   }
 }
 
+// Some upload of the file is in an aligned pass.
+pub spec fn State.is_aligned_file(self, file: Str) -> Bool {
+  any id: ImageId {
+    @has_file(id, file) and @passes.row((id.tray, id.pass))?.report is not none
+  }
+}
+
 // Some upload of the file, in an aligned pass, came with a barcode that isn't the envelope's.
 pub spec fn State.is_read_as_other(self, envelope: Str, file: Str) -> Bool {
   any id: ImageId {

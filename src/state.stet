@@ -23,8 +23,14 @@ pub data Pass {
 }
 
 // A tray's rounds number its passes in the order that they were aligned, from 1. That may not be
-// the order that they were opened in.
-pub data Report { round: Int, aligned_at: Moment, stretches: List<Stretch> }
+// the order that they were opened in. `resent` has each envelope whose picture, linked or disputed,
+// is a file that had already been aligned. It's empty in older data, which so keeps its effect.
+pub data Report {
+  round: Int,
+  aligned_at: Moment,
+  stretches: List<Stretch>,
+  resent: List<EnvelopeNumber> = [],
+}
 
 // A tray that has an aligned pass. `logged` counts the distinct envelopes in the first one's log.
 pub data Tray { logged: Int, rounds: Int }
@@ -69,6 +75,7 @@ pub data ImageIndexes {
   file_and_sure_envelope: store.Index<(Text, Text)>,
   file_and_rejection: store.Index<(Text, Text)>,
   labeled_file: store.Index<Text>,
+  uploaded_file: store.Index<Text>,
 }
 
 pub ImageIndexes is store.Indexes<ImageId, Image> {
@@ -109,7 +116,12 @@ pub ImageIndexes is store.Indexes<ImageId, Image> {
           or image.upload.barcodes.size > 0 and image.upload.file.sha256 == key)
     }
 
+    claim every key: Text {
+      @uploaded_file.has(key) == ((old @uploaded_file).has(key) or image.upload.file.sha256 == key)
+    }
+
     file = image.upload.file.sha256
+    @uploaded_file.add(file)
     for envelope in image.rejected_for { @file_and_rejection.add((file, envelope)) }
     if not image.upload.barcodes.is_empty() { @labeled_file.add(file) }
     link = image.link else return
@@ -287,8 +299,21 @@ pub fn State.has_other_barcode(self, image: Image, envelope: Str) -> Bool {
 
   @images.all_with_key(it => it.labeled_file, image.upload.file.sha256).keys().any(id => {
     @images.read(id, labeled => labeled.shows_other_than(envelope)) == true
-      and @passes.read((id.tray, id.pass), pass => pass.report is not none) == true
+      and @is_in_aligned_pass(id)
   })
+}
+
+// Whether an aligned pass of any tray has this image's file, linked or not.
+pub fn State.has_aligned_copy(self, image: Image) -> Bool {
+  claim result == @is_aligned_file(image.upload.file.sha256)
+
+  @images
+    .all_with_key(it => it.uploaded_file, image.upload.file.sha256)
+    .any(row => @is_in_aligned_pass(row.key()))
+}
+
+fn State.is_in_aligned_pass(self, id: ImageId) -> Bool {
+  @passes.read((id.tray, id.pass), pass => pass.report is not none) == true
 }
 
 // This goes up whenever the envelope's images or its conflict change, so that a supervisor can't

@@ -10,7 +10,7 @@ import ./paging { Paging }
 import ./pulling { Pull }
 import ./reports { StretchView }
 import ./review { Stretch }
-import ./state { database, distinct, Pass, SignOff, State }
+import ./state { database, distinct, Pass, Report, SignOff, State }
 
 pub fn add_routes(edit router: http.Router<Text>) {
   router.read("GET /trays", list)
@@ -344,7 +344,7 @@ fn find_checks(state: State, tray: Str) -> Checks {
     pass = row.value()
     report = pass.report else continue
     turn = Turn { number: row.key().1, round: report.round }
-    for envelope in checked_envelopes(pass.log, report.stretches) {
+    for envelope in checked_envelopes(pass.log, report) {
       checked.get_or_insert(envelope, []).push(turn)
     }
   }
@@ -352,15 +352,15 @@ fn find_checks(state: State, tray: Str) -> Checks {
   checked
 }
 
-// Only pictures show a hidden envelope, so a pass rules none out where they're missing, repeated or
-// misplaced. A stretch that may hide one does count, since it stays open in the earlier one's
-// place.
-fn checked_envelopes(log: [EnvelopeNumber], stretches: [Stretch]) -> List<EnvelopeNumber> {
-  claim every envelope in result { checks(log, stretches, envelope) }
+// Only new pictures show a hidden envelope, so a pass rules none out where they're old, missing,
+// repeated or misplaced. A stretch that may hide one does count, since it stays open in the earlier
+// one's place.
+fn checked_envelopes(log: [EnvelopeNumber], report: Report) -> List<EnvelopeNumber> {
+  claim every envelope in result { checks(log, report, envelope) }
 
   var missed = Set<Int>()
-  for done, stretch in stretches {
-    invariant every earlier in stretches[..done] {
+  for done, stretch in report.stretches {
+    invariant every earlier in report.stretches[..done] {
       every j in earlier.entries.start..earlier.entries.end { may_hide(earlier) or missed.has(j) }
     }
 
@@ -368,9 +368,10 @@ fn checked_envelopes(log: [EnvelopeNumber], stretches: [Stretch]) -> List<Envelo
     for j in stretch.entries.start..stretch.entries.end { missed.add(j) }
   }
 
+  resent = Set.of(report.resent)
   var found = List<EnvelopeNumber>()
   for j, envelope in log {
-    if not missed.has(j) { found.push(envelope) }
+    if not missed.has(j) and not resent.has(envelope) { found.push(envelope) }
   }
 
   found
@@ -461,7 +462,7 @@ spec fn is_checked_after(state: State, tray: Str, turn: Turn, envelope: Envelope
       and pass.report is some(report)
       and key.1 > turn.number
       and report.round > turn.round
-      and checks(pass.log, report.stretches, envelope)
+      and checks(pass.log, report, envelope)
   }
 }
 
@@ -472,17 +473,17 @@ spec fn has_only_checks(state: State, tray: Text, checked: Checks) -> Bool {
         state.passes.row((tray, turn.number)) is some(pass)
           and pass.report is some(report)
           and report.round == turn.round
-          and checks(pass.log, report.stretches, envelope)
+          and checks(pass.log, report, envelope)
       }
     }
   }
 }
 
-// The pass logged the envelope, and either found nothing wrong there, or itself reports that an
-// envelope may be hidden there.
-spec fn checks(log: [EnvelopeNumber], stretches: [Stretch], envelope: EnvelopeNumber) -> Bool {
-  any j in 0..log.size {
-    log[j] == envelope and every stretch in stretches {
+// The pass logged the envelope, and has no old picture for it. It either found nothing wrong there,
+// or itself reports that an envelope may be hidden there.
+spec fn checks(log: [EnvelopeNumber], report: Report, envelope: EnvelopeNumber) -> Bool {
+  not report.resent.has(envelope) and any j in 0..log.size {
+    log[j] == envelope and every stretch in report.stretches {
       if stretch.entries.start <= j < stretch.entries.end { may_hide(stretch) }
     }
   }
