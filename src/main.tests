@@ -10,7 +10,7 @@ import ./state { ImageId }
 import ./team {
   align, decide, decide_at, disputed, hire, in_conflict, log_in, open_pass, passes_of, png, pull_of,
   put_image, put_log, refusal, scan, scan_file, scan_named, sign_off, sign_off_at, status_of,
-  stretches_of, upload, upload_named,
+  stretches_of, upload, upload_named, warns_of_admin,
 }
 
 fn with_server(scenario: fn()) { scenarios.run(main, settings: team.admin_settings, scenario) }
@@ -108,6 +108,19 @@ test "however the admins came, each removes just those that they may" (
         admins[target].is_removed = expected == 204
       }
     }
+  })
+}
+
+test "a restart warns about the admin's name only if no working admin has it" with scenarios {
+  with_server(() => {
+    (ada, _) = (log_in("ada"), hire("cy", "clerk"))
+    for name in ["ada", "cy", "dee", "ada"] { expect warns_of_admin(name) == (name == "cy") }
+    expect team.members_of(ada) == "ada(admin) cy(clerk) dee(admin)"
+
+    dee = log_in("dee")
+    expect ada.delete(team.member_path("dee")).status() == 403
+    expect dee.delete(team.member_path("ada")).status() == 204
+    expect warns_of_admin("ada") and team.members_of(dee) == "cy(clerk) dee(admin)"
   })
 }
 

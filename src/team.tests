@@ -1,6 +1,6 @@
 // Helpers for the tests that run the real server, on a simulated network, disk and clock.
 import json
-import server/scenarios { Reply, TestClient, anonymous, as_user, start }
+import server/scenarios { Reply, TestClient, anonymous, as_user, checkpoint, start }
 import ./shorthand
 import ./state { ImageId }
 
@@ -25,6 +25,23 @@ pub fn member_path(name: Str) -> Text {
 
 pub fn restart_with_admin(name: Str) {
   start(["ADMIN_NAME={name}", "ADMIN_PASSWORD={name} password"])
+}
+
+// Restarts the server, and returns whether it warned about ADMIN_NAME.
+pub fn warns_of_admin(name: Str) -> Bool {
+  since = checkpoint()
+  restart_with_admin(name)
+  since.was_logged("no working admin has the admin's name")
+}
+
+// The members, like "ada(admin) cy(clerk)".
+pub fn members_of(admin: TestClient) -> Text {
+  listed = admin.get("/members")
+  List
+    .filled_by(listed.int_at("members.size"), i => {
+      "{listed.text_at("members.{i}.name")}({listed.text_at("members.{i}.role")})"
+    })
+    .join(" ")
 }
 
 // A file that passes for a PNG, and is different for each `label`.
