@@ -124,6 +124,32 @@ test "a restart warns about the admin's name only if no working admin has it" wi
   })
 }
 
+test "however a member came, their name gets a warning unless they're a working admin"
+    with scenarios {
+  set_time_limit(120s)
+  with_server(() => {
+    role = each(Role.all)
+    if role is :admin and each(false, true) {
+      expect not warns_of_admin("cy")
+    } else {
+      _ = hire("cy", role.name)
+    }
+
+    spelling = each("cy", "CY", " cy ")
+    expect warns_of_admin(spelling) == (role is not :admin)
+
+    // Now another admin outranks them.
+    expect not warns_of_admin("dee")
+    expect warns_of_admin(spelling) == (role is not :admin)
+
+    expect log_in("dee").delete(team.member_path("cy")).status() == 204
+    expect warns_of_admin(spelling)
+
+    _ = hire("cy", "admin")
+    expect not warns_of_admin(spelling)
+  })
+}
+
 test "a member replaces the password that the admin chose" with scenarios {
   with_server(() => {
     cleo = hire("cleo", "clerk")
