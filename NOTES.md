@@ -104,3 +104,5 @@
   whom an earlier `ADMIN_NAME` created. Any other attempt to remove an admin gets 403, even on oneself.
   One that was created before this rule has no such right, so restart with a new name to get it.
 - `ADMIN_NAME` never promotes a member who has that name, and creates an account of a name only once.
+  The log warns that no working admin has it only if it's a member's who isn't an admin, or a removed
+  account's. A removed account whose name was never in `ADMIN_NAME` is a new name.

@@ -1,5 +1,6 @@
 // Logging in, and the admin's routes for accounts. Nobody can sign themselves up.
 import json { Json }
+import settings
 import server/account
 import server/http { Anyone, Created, NoLimit, Reply, Request, Response }
 import server/members
@@ -20,12 +21,21 @@ pub fn add_routes(edit router: http.Router<Text>) {
   })
 }
 
-// Adds the admin in ADMIN_NAME, if that name is new. A member can only be removed by one of a
-// higher rank, so this one outranks all who are here, and any admin who's later added by a route.
+// Adds the admin in ADMIN_NAME if that name is new, and otherwise warns unless an admin has it.
 pub fn add_named_admin() {
+  // The library warns if the member who has the name ranks below `role`.
+  named = settings.text("ADMIN_NAME")
+  is_member = named is some(name) and database.members().by_name(name) is not none
+  role = if is_member { Role.admin.rank } else { new_admin_rank() }
+  members.add_admin_from_env("ADMIN_NAME", "ADMIN_PASSWORD", database, role)
+}
+
+// A member can only be removed by one of a higher rank, so a new admin from ADMIN_NAME outranks all
+// who are here, and any admin who's later added by a route.
+fn new_admin_rank() -> Int {
   var highest = Role.admin.rank
   for member in database.members().list().items { highest = max(highest, member.role) }
-  members.add_admin_from_env("ADMIN_NAME", "ADMIN_PASSWORD", database, role: highest + 1)
+  highest + 1
 }
 
 data MemberView is Json { id: Text, name: Text, role: Role }
