@@ -22,6 +22,7 @@ data Tray is Json {
   passes: List<Opened>,
 }
 
+data Doubts is Json { stretches: List<Stretch>, withheld: List<Text> }
 data Listed is Json { status: Text }
 data TrayList is Json { trays: List<Listed> }
 
@@ -59,8 +60,8 @@ fn put_image(api: web.Client, pass: Int, position: Int, barcodes: [Text], file: 
 }
 
 // Uploads a pass with a full log, and returns its number. `read[i]` has the barcodes on image i,
-// and the second image is as large as allowed.
-fn upload(api: web.Client, read: [List<Text>]) -> Int {
+// and the second image is as large as allowed. Its files are new, or are those of pass `files_of`.
+fn upload(api: web.Client, read: [List<Text>], files_of: Int? = none) -> Int {
   pass = api.post_json<Opened>("/trays/T1/passes", "\{}").pass
   log = json.object().put("envelopes", List.filled_by(pass_size, envelope)).finish()
   _ = api.request("/trays/T1/passes/{pass}/log", web.Request { method: "PUT", body: :json(log) })
@@ -70,15 +71,15 @@ fn upload(api: web.Client, read: [List<Text>]) -> Int {
       pass,
       i + 1,
       read[i],
-      png("{pass} {i}", if i == 1 { max_image_bytes } else { 100 }),
+      png("{files_of else pass} {i}", if i == 1 { max_image_bytes } else { 100 }),
     )
   })
 
   pass
 }
 
-fn scan(api: web.Client, read: [List<Text>]) -> Report {
-  pass = upload(api, read)
+fn scan(api: web.Client, read: [List<Text>], files_of: Int? = none) -> Report {
+  pass = upload(api, read, files_of)
   started = Clock.monotonic()
   expected = json.object().put("image_count", read.size).finish()
   report = api.post_json<Report>("/trays/T1/passes/{pass}/align", expected)
@@ -167,6 +168,18 @@ fn main() {
 
   if api.get("/trays/T1/passes/{mistake}/images/2").body != png("{mistake} 1", max_image_bytes) {
     panic("a deleted pass's image is lost")
+  }
+
+  // Fed backward, every envelope is out of order.
+  _ = scan(api, List.filled_by(pass_size, i => [envelope(pass_size - 1 - i)]))
+  guessed = pictured.filter(i => i % 10 != 0).map(envelope).filter(it => not in_doubt.has(it))
+  if api.get_json<Doubts>("/trays/T1").withheld != guessed {
+    panic("the wrong images are withheld")
+  }
+
+  _ = scan(api, List.filled_by(pass_size, i => [envelope(i)]), files_of: 2)
+  if api.get_json<Doubts>("/trays/T1").stretches != second.stretches {
+    panic("old files cleared a double feed")
   }
 
   list_many_trays(api)
