@@ -1,16 +1,15 @@
 # Notes
 
 ## Open questions
-- **Should a deleted pass's images go with it?** The ticket doesn't say, and rule 5 forbids it. So a pass
-  that has images can be deleted, but they stay. The team can still fetch them at their old URLs, even
-  if the tray is gone, and they still count toward its 64 GiB.
+None.
 
 ## Rules that must always hold
 1. An image with no barcode is linked automatically only when every best alignment puts it with the
    same envelope.
 2. An image is never linked automatically to an envelope other than the one whose barcode it shows.
    A picture that was read with another envelope's barcode never reaches a clerk on a guess alone,
-   whichever upload came first.
+   whichever upload came first. A barcode counts only once its pass is aligned, since a pass may be
+   abandoned for its wrong barcodes.
 3. Each image belongs to at most one envelope.
 4. Rescanning a tray never increases its count of envelopes already logged.
 5. No image is ever discarded or replaced, even if its pass is deleted.
@@ -45,7 +44,8 @@
   file and barcodes get 200, and anything else 409. After a wrong upload, open another pass.
 - Any operator may delete any open pass. It leaves its tray's `passes`, but still counts toward the 100.
   Reading its report, setting its log, uploading to it, aligning it or deleting it again gets 404.
-- A deleted pass's images link and dispute nothing. A decision that keeps one gets 400.
+- A deleted pass's images link and dispute nothing. A decision that keeps one gets 400. They can still be
+  fetched, even if the tray is gone, and count toward its 64 GiB.
 - A tray with no pass left isn't listed, and its page and a sign-off get 404. Opening a pass under its
   name brings it back, with the next number.
 - Aligning is refused unless positions 1 to `image_count` are all uploaded, and no others. Aligning
@@ -104,5 +104,5 @@
   whom an earlier `ADMIN_NAME` created. Any other attempt to remove an admin gets 403, even on oneself.
   One that was created before this rule has no such right, so restart with a new name to get it.
 - `ADMIN_NAME` never promotes a member who has that name, and creates an account of a name only once.
-  The log warns that no working admin has it only if it's a member's who isn't an admin, or a removed
-  account's. A removed account whose name was never in `ADMIN_NAME` is a new name.
+  The log warns that no working admin has the name only if it's that of a member who isn't an admin, or
+  of a removed account. But a removed account's name that was never in `ADMIN_NAME` makes a new admin.

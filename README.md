@@ -75,11 +75,24 @@ linked.
 | `repeated_entry` | An envelope that the log lists more than once, wherever, and whatever was read |
 | `repeated_file` | A file that the pass has more than once |
 
-A rescan is another pass of the same tray, and may cover any part of it in any order.
+A rescan is another pass of the same tray, and may cover any part of it in any order. Only new pictures
+rule out a hidden envelope, so sending files that were aligned before, in any tray, won't clear a double
+feed. A rescan that finds a guessed envelope `out_of_order` opens a conflict, and so does a new guess after
+a supervisor's decision. NOTES.md has the exact rules.
 
+## What it won't catch
 **Two faults can cancel out.** A skipped picture and an extra one between the same two readable barcodes
 leave the counts equal. The unlabeled pictures there may then be linked to the wrong envelopes, and
 nothing in that pass shows it. Such links have `linked_by: "order"`, so treat those as guesses.
+
+**A rescan can make things worse.** A misread barcode or a spoiled picture on a rescan can take a good
+picture's place for clerks.
+
+**A later picture's barcode never questions a supervisor's choice.** If they linked the wrong picture,
+clerks get it until another decision.
+
+**This is no check for duplicate ballots.** A number in two trays shows only on the envelope's page, and a
+barcode read twice on a rescan may show only in that pass's report.
 
 ## Finishing a tray
 A tray's envelopes are the distinct numbers in all of its aligned logs. Its page has:
@@ -148,9 +161,14 @@ The numbers are those of the rules in NOTES.md. All of the proofs have these lim
   or sign-off.
 - (14) Every pass's record stays under its number, and a deleted one's never changes, so no later pass
   gets a deleted pass's number.
+- (15) Once an envelope has had a decision, each new guess for it is held back, by a conflict or by a
+  surer image.
+- (16) When a pass is aligned, each earlier guess for an envelope in one of its `out_of_order` stretches is
+  held back in the same way.
+- (15, 16) A guess that's held back stays so, until a supervisor keeps or rejects it.
 
-Those about saved data are also checked on every change, but for two that would be too slow: that a
-link is in every best alignment, and that a count matches its log.
+Those about saved data are also checked on every change, but for the last three, and for two that would be
+too slow: that a link is in every best alignment, and that a count matches its log.
 
 **Checked on every change, but not proved:** no file is both linked to an envelope and rejected for it.
 
@@ -162,9 +180,11 @@ only tested.
 - Saving an alignment: its stretches are saved as found, and no link is added but those that it found.
   Each of those is saved, unless its file is another envelope's or was rejected for this one, or it's a
   guess at a file that was read with another barcode. Then the image is listed in the envelope's conflict.
+  (17) It records exactly which envelopes' pictures are files that an aligned pass already had.
 - (6) A tray's page: `envelopes_without_image` is exactly the logged envelopes with no linked image.
-  Each saved stretch is shown for as long as NOTES.md says that it stays open. `needs_another_pass` is
-  true just when no pass is aligned, a stretch is shown, or an envelope with no image isn't set aside.
+  Each saved stretch is shown for as long as NOTES.md says that it stays open, (17) taking no picture that's
+  recorded as old for a rescan. `needs_another_pass` is true just when no pass is aligned, a stretch is
+  shown, or an envelope with no image isn't set aside.
 - The same page's `pull` has exactly the logged envelopes that have no image and aren't set aside, or
   are in or beside a stretch that's shown. Its `withheld` is exactly the logged envelopes whose image is
   held back for a supervisor, less those set aside.
@@ -190,12 +210,16 @@ only tested.
   link, what a decision does, that a resolved stretch is dropped, which of several equally sure images a
   clerk gets, that a revision goes up with each change, and that a kept file opens no conflict when it's
   sent again for its envelope.
-- Over the same histories: (10) that one faultless pass of the `pull` list finishes it, the list's order
+- Over the same histories: that a guess after a decision opens a conflict even beside a surer image, that
+  no conflict opens without a reason, and (17) that a whole pass of old files leaves a tray that may hide an
+  envelope needing another.
+- Also over them: (10) that one faultless pass of the `pull` list finishes it, the list's order
   and places, that a tray has the status that it should, its `revision`, which refusal a sign-off gets,
   which sign-off is the newest, and that one closes stretches.
 - Over those histories too: (14) that each new pass gets the next unused number, which refusal a deletion
   gets, (13) that a tray's page only loses the deleted pass, that a tray with none left isn't listed, and
   (5) that a deleted pass's images can still be fetched.
+- Which restarts warn about `ADMIN_NAME`.
 - That a deleted pass's other routes get 404, and that a decision can't keep one of its images.
 - Which roles may use which route, which admin may remove which, that an outsider's replies don't depend
   on what was scanned, that an image's bytes come back as they were sent, that an upload's unknown
