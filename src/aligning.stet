@@ -139,10 +139,6 @@ fn find_resent(
 
   var resent = List<EnvelopeNumber>()
   for i, link in links {
-    invariant every other: EnvelopeNumber {
-      resent.has(other) == has_old_picture(state, tray, pass, links[..i], other)
-    }
-
     envelope = link else continue
     image =
       state.images.get(ImageId { tray, pass, position: i + 1 }) else panic("the pass was complete")

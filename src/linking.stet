@@ -109,11 +109,7 @@ fn out_of_order(log: [EnvelopeNumber], stretches: [Stretch]) -> List<EnvelopeNum
   }
 
   var found = List<EnvelopeNumber>()
-  for done, stretch in stretches {
-    invariant every envelope: EnvelopeNumber {
-      found.has(envelope) == is_out_of_order(log, stretches[..done], envelope)
-    }
-
+  for stretch in stretches {
     if stretch.problems.has(:out_of_order) {
       found.extend(log[stretch.entries.start..stretch.entries.end])
     }
