@@ -165,7 +165,7 @@ The numbers are those of the rules in NOTES.md. All of the proofs have these lim
   surer image.
 - (16) When a pass is aligned, each earlier guess for an envelope in one of its `out_of_order` stretches is
   held back in the same way.
-- (15, 16) A guess that's held back stays so, until a supervisor keeps or rejects it.
+- (15, 16) A guess that's held back in that way stays so, until a supervisor keeps or rejects it.
 
 Those about saved data are also checked on every change, but for the last three, and for two that would be
 too slow: that a link is in every best alignment, and that a count matches its log.

@@ -74,11 +74,29 @@ fn decide(
 
 // The images that a pass or a supervisor has put with this envelope.
 fn candidates(state: State, envelope: EnvelopeNumber) -> List<ImageId> {
+  // Each of the envelope's images is ruled on, so ending its conflict lets out no guess.
+  claim every id: ImageId {
+    if state.is_linked(id, envelope) { result.has(id) }
+  }
+
   state.images_of(envelope).map(((id, _)) => id) + (state.conflicts.get(envelope)?.disputed else [])
 }
 
 fn relink(edit state: State, envelope: EnvelopeNumber, kept: Set<ImageId>, rejected: [ImageId]) {
-  // The proof of `State.rules` needs this.
+  // A decision adds no automatic link.
+  claim every id: ImageId {
+    if state.images.row(id)?.link is some(link) and link.basis is not :supervisor {
+      (old state).images.row(id)?.link == link
+    }
+  }
+
+  // The proof of `State.rules` needs these.
+  claim if succeeds and (old state).has_one_envelope_per_file() {
+    every other: EnvelopeNumber {
+      if other != envelope and (old state).has_sure_link(other) { state.has_sure_link(other) }
+    }
+  }
+
   claim if succeeds {
     every id: ImageId {
       is_relinked(old state, state, id, envelope, kept.has(id), rejected.has(id))
