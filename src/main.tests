@@ -10,294 +10,10 @@ import ./state { ImageId }
 import ./team {
   align, decide, decide_at, disputed, hire, in_conflict, log_in, open_pass, passes_of, png, pull_of,
   put_image, put_log, refusal, scan, scan_file, scan_named, sign_off, sign_off_at, status_of,
-  stretches_of, upload, upload_named, warns_of_admin,
+  stretches_of, upload, upload_named,
 }
 
-fn with_server(scenario: fn()) { scenarios.run(main, settings: team.admin_settings, scenario) }
-
-test "the admin adds and removes members, and nobody else does" with scenarios {
-  with_server(() => {
-    (ada, sue) = (log_in("ada"), hire("sue", "supervisor"))
-    new = `{"name":"mal","password":"mal password","role":"clerk"}`
-    expect anonymous().post("/members", new).status() == 401
-    expect sue.post("/members", new).status() == 403
-
-    listed = ada.get("/members")
-    expect listed.int_at("members.size") == 2 and listed.text_at("members.1.role") == "supervisor"
-    expect sue.delete("/members/{listed.text_at("members.0.id")}").status() == 403
-    expect ada.delete("/members/{listed.text_at("members.0.id")}").status() == 403
-    expect ada.delete("/members/{listed.text_at("members.1.id")}").status() == 204
-    expect sue.post("/trays/T1/passes", "").status() == 401
-  })
-}
-
-test "an admin from ADMIN_NAME removes those who were added, or named earlier" with scenarios {
-  with_server(() => {
-    (ada, bob, _) = (log_in("ada"), hire("bob", "admin"), hire("cy", "admin"))
-    for (caller, name) in [(bob, "cy"), (bob, "ada"), (ada, "ada")] {
-      expect caller.delete(team.member_path(name)).status() == 403
-    }
-
-    expect ada.delete(team.member_path("bob")).status() == 204
-    expect bob.get("/trays").status() == 401
-
-    team.restart_with_admin("dee")
-    dee = log_in("dee")
-    listed = dee.get("/members")
-    for i, name in ["ada", "cy", "dee"] {
-      expect listed.text_at("members.{i}.name") == name
-      expect listed.text_at("members.{i}.role") == "admin"
-    }
-
-    expect ada.delete(team.member_path("dee")).status() == 403
-    expect dee.delete(team.member_path("ada")).status() == 204
-    expect ada.get("/trays").status() == 401
-  })
-}
-
-// A new admin is added by the one before or named at a restart. Or a restart names an old one.
-type Arrival = added | named | named_again(u8)
-type FewArrivals = List<Arrival> where it.size <= 5
-
-data SomeAdmin {
-  name: Text,
-  client: TestClient,
-  path: Text,
-  is_named: Bool,
-  is_removed: Bool = false,
-}
-
-fn some_admin(name: Str, is_named: Bool) -> SomeAdmin {
-  SomeAdmin { name, client: log_in(name), path: team.member_path(name), is_named }
-}
-
-test "however the admins came, each removes just those that they may" (
-  arrivals: FewArrivals,
-  newest_first: Bool,
-) with scenarios {
-  set_time_limit(120s)
-  with_server(() => {
-    var admins: List<SomeAdmin> = [some_admin("ada", is_named: true)]
-    for arrival in arrivals {
-      name = "admin{admins.size}"
-      match arrival {
-        :added => {
-          new = json.object()
-            .put("name", name)
-            .put("password", "{name} password")
-            .put("role", "admin")
-          expect admins[admins.size - 1].client.post("/members", new.finish()).status() == 201
-        }
-        :named => team.restart_with_admin(name)
-        :named_again(choice) => {
-          team.restart_with_admin(admins[Int(choice) % admins.size].name)
-          continue
-        }
-      }
-
-      admins.push(some_admin(name, is_named: arrival is :named))
-    }
-
-    for turn in 0..admins.size {
-      caller = if newest_first { admins.size - 1 - turn } else { turn }
-      for target in 0..admins.size {
-        if admins[target].is_removed { continue }
-        may_remove = admins[caller].is_named and (target < caller or not admins[target].is_named)
-        expected = if admins[caller].is_removed { 401 } else if may_remove { 204 } else { 403 }
-        expect admins[caller].client.delete(admins[target].path).status() == expected
-        admins[target].is_removed = expected == 204
-      }
-    }
-  })
-}
-
-test "a restart warns about the admin's name only if no working admin has it" with scenarios {
-  with_server(() => {
-    (ada, _) = (log_in("ada"), hire("cy", "clerk"))
-    for name in ["ada", "cy", "dee", "ada"] { expect warns_of_admin(name) == (name == "cy") }
-    expect team.members_of(ada) == "ada(admin) cy(clerk) dee(admin)"
-
-    dee = log_in("dee")
-    expect ada.delete(team.member_path("dee")).status() == 403
-    expect dee.delete(team.member_path("ada")).status() == 204
-    expect warns_of_admin("ada") and team.members_of(dee) == "cy(clerk) dee(admin)"
-  })
-}
-
-test "however a member came, their name gets a warning unless they're a working admin"
-    with scenarios {
-  set_time_limit(120s)
-  with_server(() => {
-    role = each(Role.all)
-    if role is :admin and each(false, true) {
-      expect not warns_of_admin("cy")
-    } else {
-      _ = hire("cy", role.name)
-    }
-
-    spelling = each("cy", "CY", " cy ")
-    expect warns_of_admin(spelling) == (role is not :admin)
-
-    // Now another admin outranks them.
-    expect not warns_of_admin("dee")
-    expect warns_of_admin(spelling) == (role is not :admin)
-
-    expect log_in("dee").delete(team.member_path("cy")).status() == 204
-    expect warns_of_admin(spelling)
-
-    _ = hire("cy", "admin")
-    expect not warns_of_admin(spelling)
-  })
-}
-
-test "a member replaces the password that the admin chose" with scenarios {
-  with_server(() => {
-    cleo = hire("cleo", "clerk")
-    passwords = `{"old_password":"cleo password","new_password":"only mine now"}`
-    expect cleo.post("/password", passwords).status() == 200
-    expect anonymous().post("/login", `{"name":"cleo","password":"cleo password"}`).status() == 401
-    login = anonymous().post("/login", `{"name":"cleo","password":"only mine now"}`)
-    expect login.text_at("role") == "clerk"
-    expect as_user("cleo").with_login(login).post("/trays/T1/passes", "").status() == 403
-  })
-}
-
-test "each tray numbers its passes, even across a crash" with scenarios {
-  with_server(() => {
-    olga = hire("olga", "operator")
-    expect olga.post("/trays/T1/passes", "").int_at("pass") == 1
-    kill()
-    start([])
-    expect olga.post("/trays/T1/passes", "").int_at("pass") == 2
-    expect olga.post("/trays/T2/passes", "").int_at("pass") == 1
-    expect olga.post("/trays/a%20b/passes", "").status() == 404
-  })
-}
-
-test "passes that are opened at once get different numbers" with scenarios {
-  with_server(() => {
-    olga = hire("olga", "operator")
-    replies = simulate(only: [], () => tasks.map_index(3, _ => olga.post("/trays/T1/passes", "")))
-    expect replies.map(reply => reply.int_at("pass")).sorted() == [1, 2, 3]
-  })
-}
-
-test "a tray has at most 100 passes" with scenarios {
-  with_server(() => {
-    olga = hire("olga", "operator")
-    for _ in 0..100 { expect olga.post("/trays/T1/passes", "").status() == 201 }
-    expect olga.post("/trays/T1/passes", "").text_at("error") == "too_many_passes"
-  })
-}
-
-test "a log has 1 to 2,000 valid envelope numbers" with scenarios {
-  with_server(() => {
-    olga = hire("olga", "operator")
-    pass = open_pass(olga, "T1")
-    expect put_log(olga, pass, "A ".repeat(2_000)).status() == 204
-    expect put_log(olga, pass, "A ".repeat(2_001)).status() == 400
-    expect put_log(olga, pass, "").status() == 400
-    expect olga.put("{pass}/log", `{"envelopes":["a/b"]}`).status() == 400
-    expect put_log(olga, "/trays/T1/passes/2", "A").status() == 404
-  })
-}
-
-test "an image can be sent again, but never replaced" with scenarios {
-  with_server(() => {
-    (olga, cleo) = (hire("olga", "operator"), hire("cleo", "clerk"))
-    pass = open_pass(olga, "T1")
-    expect put_image(olga, pass, 1, "B+A+B", png("one")).status() == 201
-    expect put_image(olga, pass, 1, "A+B", png("one")).json_at("barcodes") == `["A","B"]`
-    expect put_image(olga, pass, 1, "A+B", png("two")).text_at("error") == "position_taken"
-    expect put_image(olga, pass, 1, "A", png("one")).text_at("error") == "position_taken"
-
-    fetched = cleo.get("{pass}/images/1")
-    expect fetched.bytes() == png("one") and fetched.header("content-type") == "image/png"
-    expect cleo.get("{pass}/images/2").status() == 404
-    expect anonymous().get("{pass}/images/1").status() == 401
-  })
-}
-
-test "a bad upload is refused" with scenarios {
-  with_server(() => {
-    olga = hire("olga", "operator")
-    pass = open_pass(olga, "T1")
-    expect put_image(olga, pass, 1, "?", "<script>alert(1)</script>").status() == 415
-    expect put_image(olga, pass, 0, "?", png("one")).status() == 404
-    expect put_image(olga, pass, 2_001, "?", png("one")).status() == 404
-    expect put_image(olga, "/trays/T1/passes/2", 1, "?", png("one")).status() == 404
-    expect put_image(olga, pass, 1, "A+B+C+D+E+F+G+H+I", png("one")).status() == 400
-    expect olga.call_with_bytes("PUT", "{pass}/images/1?barcode=a.b", png("one")).status() == 400
-  })
-}
-
-test "an upload with a misspelled parameter is refused, and can be sent again" with scenarios {
-  with_server(() => {
-    olga = hire("olga", "operator")
-    image = "{open_pass(olga, "T1")}/images/1"
-    for query in ["barcodes=A", "barcode=A&x=1"] {
-      expect olga.call_with_bytes("PUT", "{image}?{query}", png("one")).status() == 400
-    }
-
-    expect olga.get(image).status() == 404
-    expect olga.call_with_bytes("PUT", "{image}?barcode=A", png("one")).status() == 201
-    expect olga.get("{image}?x=1").status() == 200 and olga.get("/trays?x=1").status() == 200
-  })
-}
-
-// A barcode's name may be sent with an escape. Any other parameter may have no value.
-type Parameter = barcode(Name, is_escaped: Bool) | other(Text, has_value: Bool) | near_miss(Char)
-type FewParameters = List<Parameter> where it.size <= 4
-
-test "each parameter of an upload is saved as a barcode, or the upload is refused" (
-  parameters: FewParameters,
-) with scenarios {
-  var sent = List<Text>(), barcodes = Set<Text>(), unknown = List<Text>()
-  for parameter in parameters {
-    match parameter {
-      :barcode(envelope, is_escaped) => {
-        sent.push("{if is_escaped { "%62" } else { "b" }}arcode={envelope.name}")
-        barcodes.add(envelope.name)
-      }
-      :other("barcode", _) => {}
-      :other(name, has_value) => {
-        sent.push("{name.percent_encode()}{if has_value or name.is_empty() { "=A" } else { "" }}")
-        unknown.push(name)
-      }
-      :near_miss(extra) => {
-        sent.push("{"barcode{extra}".percent_encode()}=A")
-        unknown.push("barcode{extra}")
-      }
-    }
-  }
-
-  with_server(() => {
-    olga = hire("olga", "operator")
-    image = "{open_pass(olga, "T1")}/images/1"
-    reply = olga.call_with_bytes("PUT", "{image}?{sent.join("&")}", png("one"))
-    if unknown.first() is some(name) {
-      expect reply.status() == 400 and reply.text_at("error") == "bad_request"
-      expect reply.text_at("message").contains(name) and olga.get(image).status() == 404
-    } else {
-      expect reply.status() == 201
-        and reply.json_at("barcodes") == json.encode(barcodes.keys().sorted())
-    }
-  })
-}
-
-test "of two images that are sent to one position at once, one is kept" with scenarios {
-  with_server(() => {
-    olga = hire("olga", "operator")
-    pass = open_pass(olga, "T1")
-    statuses = simulate(only: [], () => {
-      tasks.map_index(2, i => put_image(olga, pass, 1, "?", png("{i}")).status())
-    })
-
-    expect statuses.sorted() == [201, 409]
-    expect statuses.find(201) is some(winner)
-      and olga.get("{pass}/images/1").bytes() == png("{winner}")
-  })
-}
+pub fn with_server(scenario: fn()) { scenarios.run(main, settings: team.admin_settings, scenario) }
 
 test "aligning a pass links its images and reports its stretches" with scenarios {
   with_server(() => {
