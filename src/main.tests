@@ -10,369 +10,10 @@ import ./state { ImageId }
 import ./team {
   align, decide, decide_at, disputed, hire, in_conflict, log_in, open_pass, passes_of, png, pull_of,
   put_image, put_log, refusal, scan, scan_file, scan_named, sign_off, sign_off_at, status_of,
-  stretches_of, upload, upload_named,
+  upload, upload_named,
 }
 
 pub fn with_server(scenario: fn()) { scenarios.run(main, settings: team.admin_settings, scenario) }
-
-test "aligning a pass links its images and reports its stretches" with scenarios {
-  with_server(() => {
-    report = scan(hire("olga", "operator"), "T1", "A B C D E F", "A ? C ? F")
-    expect report.text_at("images.0.linked_by") == "barcode"
-    expect report.text_at("images.1.envelope") == "B"
-      and report.text_at("images.1.linked_by") == "order"
-    expect report.json_at("images.3.envelope") == "null"
-    expect report.json_at("stretches")
-      == `[{"pass":1,"problems":["skipped_picture"],"after":"C","before":"F",`
-        + `"envelopes":["D","E"],"image_positions":[4]}]`
-    expect hire("cleo", "clerk").get("/trays/T1/passes/1").body == report.body
-  })
-}
-
-test "a lost upload isn't taken for a skipped picture" with scenarios {
-  with_server(() => {
-    olga = hire("olga", "operator")
-    pass = open_pass(olga, "T1")
-    _ = put_image(olga, pass, 1, "A", png("one"))
-    expect align(olga, pass, 1).text_at("error") == "no_log"
-
-    _ = put_log(olga, pass, "A B C")
-    _ = put_image(olga, pass, 3, "?", png("three"))
-    for count in 0..=3 {
-      expect align(olga, pass, count).text_at("error") == "wrong_image_count"
-    }
-
-    _ = put_image(olga, pass, 2, "?", png("two"))
-    expect align(olga, pass, 3).text_at("images.2.envelope") == "C"
-  })
-}
-
-test "an aligned pass takes no more uploads, and aligning it again changes nothing" with scenarios {
-  with_server(() => {
-    (olga, pass) = (hire("olga", "operator"), "/trays/T1/passes/1")
-    report = scan(olga, "T1", "A B", "A")
-    expect put_log(olga, pass, "A").text_at("error") == "pass_aligned"
-    expect put_image(olga, pass, 2, "B", png("late")).text_at("error") == "pass_aligned"
-    expect align(olga, pass, 1).body == report.body
-    expect align(olga, pass, 2).text_at("error") == "wrong_image_count"
-  })
-}
-
-test "an upload that races with aligning is either part of the result or refused" with scenarios {
-  with_server(() => {
-    olga = hire("olga", "operator")
-    pass = upload(olga, "T1", "A B", "? ?")
-    [aligned, new_log, new_image] = simulate(only: [], () => tasks.map_index(3, i => match i {
-      0 => align(olga, pass, 2).status()
-      1 => put_log(olga, pass, "C D").status()
-      else => put_image(olga, pass, 3, "?", png("late")).status()
-    })) else panic("there are three calls")
-
-    report = olga.get(pass)
-    if aligned == 200 {
-      expect new_image == 409
-      expect report.text_at("images.0.envelope") == if new_log == 204 { "C" } else { "A" }
-    } else {
-      expect aligned == 409 and report.json_at("aligned_at") == "null"
-    }
-  })
-}
-
-test "an upload that's still arriving when its pass is aligned is refused" with scenarios {
-  with_server(() => {
-    olga = hire("olga", "operator")
-    pass = upload(olga, "T1", "A B", "A")
-    [late, aligned] = tasks.map_index(2, i => {
-      if i == 0 {
-        return put_image(olga.with_slow_body(4s), pass, 2, "B", png("late"))
-      }
-
-      _ = tasks.sleep(2s)
-      align(olga, pass, 1)
-    }) else panic("there are two calls")
-
-    expect aligned.status() == 200 and late.text_at("error") == "pass_aligned"
-    expect olga.get("{pass}/images/2").status() == 404
-  })
-}
-
-test "a file that comes twice in a pass isn't linked" with scenarios {
-  with_server(() => {
-    olga = hire("olga", "operator")
-    pass = upload(olga, "T1", "A B C", "A ?")
-    _ = put_image(olga, pass, 3, "?", png("{pass}/images/2"))
-    report = align(olga, pass, 3)
-    expect report.json_at("stretches.0.problems") == `["repeated_file"]`
-    expect report.json_at("stretches.0.image_positions") == "[2,3]"
-  })
-}
-
-test "a clerk fetches an image by its envelope's number" with scenarios {
-  with_server(() => {
-    (olga, cleo) = (hire("olga", "operator"), hire("cleo", "clerk"))
-    _ = scan(olga, "T1", "A B C D E", "A ? C ?")
-    expect cleo.get("/envelopes/B/image").bytes() == png("/trays/T1/passes/1/images/2")
-    expect cleo.get("/envelopes/B").text_at("images.0.linked_by") == "order"
-    expect cleo.get("/envelopes/D/image").text_at("error") == "no_image"
-    expect cleo.get("/envelopes/D").json_at("images") == "[]"
-    expect cleo.get("/envelopes/X").status() == 404
-    expect cleo.get("/envelopes/X/image").text_at("error") == "not_found"
-    expect anonymous().get("/envelopes/B/image").status() == 401
-  })
-}
-
-test "a rescan adds to an envelope's images, and a barcode outranks a guess" with scenarios {
-  with_server(() => {
-    olga = hire("olga", "operator")
-    _ = scan(olga, "T1", "A B C", "A ? C")
-    _ = scan(olga, "T1", "C B A", "C B ?")
-    _ = scan(olga, "T2", "C", "C")
-    expect olga.get("/envelopes/A/image").bytes() == png("/trays/T1/passes/1/images/1")
-    expect olga.get("/envelopes/B/image").bytes() == png("/trays/T1/passes/2/images/2")
-    expect olga.get("/envelopes/C").int_at("images.size") == 3
-    expect olga.get("/envelopes/C").json_at("trays") == `["T1","T2"]`
-  })
-}
-
-test "rescanning a stretch clears it, counts nobody twice and keeps the old images" with scenarios {
-  with_server(() => {
-    olga = hire("olga", "operator")
-    _ = scan(olga, "T1", "A B C D", "A ? D")
-    tray = olga.get("/trays/T1")
-    expect tray.int_at("envelopes_logged") == 4 and tray.json_at("needs_another_pass") == "true"
-    expect tray.json_at("envelopes_without_image") == `["B","C"]`
-    expect tray.json_at("stretches.0.envelopes") == `["B","C"]`
-
-    // This fails in the same way, and the tray then has only the newer stretch.
-    _ = scan(olga, "T1", "B C", "?")
-    again = olga.get("/trays/T1")
-    expect again.int_at("stretches.size") == 1 and again.int_at("stretches.0.pass") == 2
-
-    _ = scan(olga, "T1", "B C", "B ?")
-    done = olga.get("/trays/T1")
-    expect done.int_at("envelopes_logged") == 4 and done.json_at("needs_another_pass") == "false"
-    expect olga.get("/trays/T1/passes/1/images/2").bytes() == png("/trays/T1/passes/1/images/2")
-  })
-}
-
-test "a double feed stays open until its neighbors are rescanned" with scenarios {
-  with_server(() => {
-    olga = hire("olga", "operator")
-    _ = scan(olga, "T1", "A B C", "A ? B C")
-    _ = scan(olga, "T1", "B C", "B C")
-    tray = olga.get("/trays/T1")
-    expect tray.json_at("envelopes_without_image") == "[]"
-    expect tray.json_at("stretches.0.problems") == `["double_feed"]`
-
-    // The envelope that was hidden is indexed, but doesn't move the count.
-    _ = scan(olga, "T1", "A X B", "A X B")
-    done = olga.get("/trays/T1")
-    expect done.int_at("envelopes_logged") == 3 and done.json_at("found_on_rescan") == `["X"]`
-    expect done.json_at("stretches") == "[]" and olga.get("/envelopes/X/image").status() == 200
-  })
-}
-
-test "a double feed stays open after a rescan that missed its pictures" with scenarios {
-  with_server(() => {
-    olga = hire("olga", "operator")
-    _ = scan(olga, "T1", "A B C", "A ? B C")
-    _ = scan(olga, "T1", "A B", each("", "A", "?"))
-    tray = olga.get("/trays/T1")
-    expect tray.json_at("needs_another_pass") == "true"
-    expect tray.json_at("stretches.0.problems") == `["double_feed"]`
-
-    // A rescan that double feeds too takes its place, and a clean one ends it.
-    _ = scan(olga, "T1", "A B", "A+B")
-    again = olga.get("/trays/T1")
-    expect again.int_at("stretches.size") == 1 and again.int_at("stretches.0.pass") == 3
-    _ = scan(olga, "T1", "A B", "A B")
-    expect olga.get("/trays/T1").json_at("needs_another_pass") == "false"
-  })
-}
-
-test "only a newer pass that's aligned later clears a double feed" with scenarios {
-  with_server(() => {
-    olga = hire("olga", "operator")
-    (clean, doubled) = each((1, 2), (2, 1))
-    for pass in 1..=2 {
-      _ = upload(olga, "T1", "L M", if pass == clean { "L M" } else { "L ? M" })
-    }
-
-    for pass in [2, 1] {
-      expect align(olga, "/trays/T1/passes/{pass}", if pass == clean { 2 } else { 3 }).status()
-        == 200
-    }
-
-    tray = olga.get("/trays/T1")
-    expect tray.json_at("needs_another_pass") == "true"
-    expect tray.int_at("stretches.0.pass") == doubled
-    expect tray.json_at("stretches.0.problems") == `["double_feed"]`
-
-    _ = scan(olga, "T1", "L M", "L M")
-    done = olga.get("/trays/T1")
-    expect done.json_at("stretches") == "[]" and done.json_at("needs_another_pass") == "false"
-  })
-}
-
-test "a newer pass and another that's aligned later don't add up to a rescan" with scenarios {
-  with_server(() => {
-    olga = hire("olga", "operator")
-    (older, doubled) = (upload(olga, "T1", "L M", "L M"), upload(olga, "T1", "L M", "L ? M"))
-    _ = scan(olga, "T1", "L M", "L M")
-    expect align(olga, doubled, 3).status() == 200 and align(olga, older, 2).status() == 200
-    expect olga.get("/trays/T1").int_at("stretches.size") == 1
-  })
-}
-
-test "sending the same files again doesn't clear a double feed" with scenarios {
-  with_server(() => {
-    olga = hire("olga", "operator")
-    _ = scan_named(olga, "C D", "c[C] q[] d[D]")
-    for images in ["c[C] d[D]", "c2[C] d[D]"] {
-      report = scan_named(olga, "C D", images)
-      expect report.text_at("images.0.envelope") == "C"
-      expect report.text_at("images.1.envelope") == "D"
-      page = olga.get("/trays/T1")
-      expect page.text_at("status") == "needs_pass" and stretches_of(page) == "1:double_feed"
-      expect pull_of(page) == "C(1) D(2)"
-      start([])
-      expect olga.get("/trays/T1").body == page.body
-    }
-
-    _ = scan_named(olga, "D", "d2[D]")
-    expect status_of(olga.get("/trays/T1")) == "ready at 4"
-  })
-}
-
-test "another tray's files don't clear a double feed" with scenarios {
-  with_server(() => {
-    sue = hire("sue", "supervisor")
-    _ = scan_named(sue, "X Y", "x[X] y[Y]", "T2")
-    _ = scan_named(sue, "A B", "a[A] q[] b[B]")
-    _ = scan_named(sue, "A B", "x[] y[]")
-    expect disputed(sue, "A") == [(2, 1)] and disputed(sue, "B") == [(2, 2)]
-    expect decide(sue, "A", [(1, 1)]).status() == 201 and decide(sue, "B", [(1, 3)]).status() == 201
-    page = sue.get("/trays/T1")
-    expect status_of(page) == "needs_pass at 2" and stretches_of(page) == "1:double_feed"
-    expect pull_of(page) == "A(1) B(2)" and page.json_at("withheld") == "[]"
-
-    _ = scan_named(sue, "A B", "a2[A] b2[B]")
-    expect status_of(sue.get("/trays/T1")) == "ready at 3"
-  })
-}
-
-test "correcting a file's barcode doesn't clear its stretch, but a count does" with scenarios {
-  with_server(() => {
-    sue = hire("sue", "supervisor")
-    for image in ["f[X]", "f[A]"] { _ = scan_named(sue, "A", image) }
-    expect sue.get("/envelopes/A/image").bytes() == png("f") and in_conflict(sue) == []
-    page = sue.get("/trays/T1")
-    expect status_of(page) == "needs_pass at 2" and stretches_of(page) == "1:unlogged_barcode"
-
-    signed = sign_off(sue, 1)
-    expect signed.status() == 201 and status_of(signed) == "signed_off at 3"
-    expect stretches_of(signed) == ""
-  })
-}
-
-test "files clear a double feed unless a pass that had them was aligned first" with scenarios {
-  with_server(() => {
-    olga = hire("olga", "operator")
-    _ = scan_named(olga, "C D", "c[C] q[] d[D]")
-    rescan = upload_named(olga, "C D", "c2[C] d2[D]")
-
-    // Here the file has no barcode, and is never linked.
-    other = upload_named(olga, "X Y", "d2[]", "T2")
-    fate = each("open", "deleted", "aligned first", "aligned last")
-    if fate == "deleted" { expect olga.delete(other).status() == 204 }
-    if fate == "aligned first" { expect align(olga, other, 1).status() == 200 }
-    expect align(olga, rescan, 2).status() == 200
-    if fate == "aligned last" { expect align(olga, other, 1).status() == 200 }
-    expect stretches_of(olga.get("/trays/T1"))
-      == if fate == "aligned first" { "1:double_feed" } else { "" }
-  })
-}
-
-test "old files that double feed again clear the first stretch, and take its place" with scenarios {
-  with_server(() => {
-    olga = hire("olga", "operator")
-    for _ in 0..2 { _ = scan_named(olga, "C D", "c[] q[] d[]") }
-    expect stretches_of(olga.get("/trays/T1")) == "2:double_feed"
-  })
-}
-
-test "files that are aligned in two trays at once clear just one's double feed" with scenarios {
-  with_server(() => {
-    olga = hire("olga", "operator")
-    both: List<Text> = each(["T1", "T2"], ["T2", "T1"])
-    for tray in both { _ = scan(olga, tray, "C D", "C ? D") }
-    uploaded = both.map(tray => upload_named(olga, "C D", "c[C] d[D]", tray))
-    statuses = simulate(only: [], () => tasks.map(uploaded, pass => align(olga, pass, 2).status()))
-    expect statuses == [200, 200]
-    expect both.map(tray => status_of(olga.get("/trays/{tray}"))).sorted()
-      == ["needs_pass at 2", "ready at 2"]
-  })
-}
-
-test "a stretch whose log is in doubt stays open, though each logged envelope has an image"
-    with scenarios {
-  with_server(() => {
-    olga = hire("olga", "operator")
-    _ = scan(olga, "T1", "A B", "A B")
-    (log, images) = each(("A B B", "A B ?"), ("A B", "A B X"))
-    _ = scan(olga, "T1", log, images)
-    tray = olga.get("/trays/T1")
-    expect tray.json_at("envelopes_without_image") == "[]"
-    expect tray.json_at("needs_another_pass") == "true"
-  })
-}
-
-test "a stuck reader is reported, and its number gets no picture until a rescan" with scenarios {
-  with_server(() => {
-    olga = hire("olga", "operator")
-    report = scan_named(olga, "F G G G H", "f[F] g1[G] g2[G] g3[G] h[H]")
-    expect report.json_at("stretches")
-      == `[{"pass":1,"problems":["repeated_entry"],"after":"F","before":"H",`
-        + `"envelopes":["G","G","G"],"image_positions":[2,3,4]}]`
-    expect report.text_at("images.0.envelope") == "F" and report.text_at("images.4.envelope") == "H"
-    missing = olga.get("/envelopes/G/image")
-    expect missing.status() == 404 and missing.text_at("error") == "no_image"
-    tray = olga.get("/trays/T1")
-    expect tray.int_at("envelopes_logged") == 3 and tray.json_at("needs_another_pass") == "true"
-
-    _ = scan_named(olga, "F G H", "f2[F] g4[G] h2[H]")
-    expect olga.get("/envelopes/G/image").bytes() == png("g4")
-    done = olga.get("/trays/T1")
-    expect done.int_at("envelopes_logged") == 3 and done.json_at("needs_another_pass") == "false"
-  })
-}
-
-test "an open pass counts for nothing, and passes may be aligned in any order" with scenarios {
-  with_server(() => {
-    olga = hire("olga", "operator")
-    expect olga.get("/trays/T1").status() == 404
-    first = upload(olga, "T1", "A B C", "A C")
-    expect olga.get("/trays/T1").json_at("envelopes_logged") == "null"
-    expect olga.get("/envelopes/A").status() == 404
-
-    _ = scan(olga, "T1", "A B", "A")
-    _ = align(olga, first, 2)
-    tray = olga.get("/trays/T1")
-    expect tray.int_at("envelopes_logged") == 2 and tray.json_at("found_on_rescan") == `["C"]`
-    expect tray.int_at("stretches.size") == 1 and tray.int_at("stretches.0.pass") == 1
-  })
-}
-
-test "the aligned trays are listed in pages" with scenarios {
-  with_server(() => {
-    olga = hire("olga", "operator")
-    for tray in ["T2", "T1", "T3"] { _ = scan(olga, tray, "{tray}-1", "?") }
-    first = olga.get("/trays?limit=2")
-    expect first.text_at("trays.1.tray") == "T2" and first.int_at("trays.1.envelopes_logged") == 1
-    last = olga.get("/trays?limit=2&from={first.text_at("next")}")
-    expect last.text_at("trays.0.tray") == "T3" and last.json_at("next") == "null"
-  })
-}
 
 test "passes conflict when they differ and one of them is a guess" with scenarios {
   with_server(() => {
@@ -723,63 +364,6 @@ test "of two decisions that clash, one is saved" with scenarios {
     }))
 
     expect statuses.sorted() == [201, 409]
-  })
-}
-
-test "a tray lists the envelopes whose image is withheld, with an image or without" with scenarios {
-  with_server(() => {
-    olga = hire("olga", "operator")
-    _ = scan_named(olga, "D C B A", "d[] c[] b[] a[A]")
-    _ = scan_named(olga, "D C", "d2[] c2[C]")
-    _ = scan_named(olga, "Z", "b[Z]", "T2")
-
-    // C has a conflict too, but clerks get the picture that shows its barcode.
-    expect olga.get("/trays/T1").json_at("withheld") == `["B","D"]`
-    expect olga.get("/trays/T2").json_at("withheld") == `["Z"]`
-    expect olga.get("/trays/T2").json_at("envelopes_without_image") == `["Z"]`
-  })
-}
-
-test "trays are listed with their statuses, and a filtered list still pages" with scenarios {
-  with_server(() => {
-    olga = hire("olga", "operator")
-    _ = scan_named(olga, "A", "a[A]")
-    for (tray, log) in [("T2", "B"), ("T2", "B"), ("T4", "C")] { _ = scan(olga, tray, log, "") }
-    expect sign_off(hire("sue", "supervisor"), 1).status() == 201
-    _ = open_pass(olga, "T3")
-    expect olga.get("/trays").json_at("trays")
-      == `[{"tray":"T1","envelopes_logged":1,"status":"signed_off"},`
-        + `{"tray":"T2","envelopes_logged":1,"status":"needs_pass"},`
-        + `{"tray":"T3","envelopes_logged":null,"status":"unaligned"},`
-        + `{"tray":"T4","envelopes_logged":1,"status":"needs_pass"}]`
-    expect olga.get("/trays/T3").json_at("needs_another_pass") == "true"
-
-    first = olga.get("/trays?status=needs_pass&limit=1")
-    expect first.int_at("trays.size") == 1 and first.text_at("trays.0.tray") == "T2"
-    last = olga.get("/trays?status=needs_pass&limit=1&from={first.text_at("next")}")
-    expect last.text_at("trays.0.tray") == "T4" and last.json_at("next") == "null"
-    expect olga.get("/trays?status=ready").body == `{"trays":[],"next":null}`
-    for status in ["done", "Ready", ""] {
-      expect olga.get("/trays?status={status}").status() == 400
-    }
-  })
-}
-
-test "the pull list goes by the order of aligning, and has each envelope once" with scenarios {
-  with_server(() => {
-    olga = hire("olga", "operator")
-    late = upload(olga, "T1", "Y B X", "")
-    expect pull_of(olga.get("/trays/T1")) == ""
-
-    _ = scan(olga, "T1", "F E D C D B A", "F E D C D B A")
-    expect pull_of(olga.get("/trays/T1")) == "E(2) D(3) C(4) B(6)"
-    _ = scan(olga, "T1", "Z", "")
-    expect align(olga, late, 0).status() == 200
-    expect pull_of(olga.get("/trays/T1")) == "E(2) D(3) C(4) B(6) Z(null) Y(null) X(null)"
-
-    _ = scan(olga, "T1", "E D C B Z Y X", "E D C B Z Y X")
-    done = olga.get("/trays/T1")
-    expect done.text_at("status") == "ready" and pull_of(done) == ""
   })
 }
 
@@ -1287,31 +871,6 @@ test "a stranger or a removed member can't tell that a tray was scanned" with sc
 test "no sequence of requests breaks a rule" (seed: request_search.Seed) with scenarios {
   set_time_limit(5m)
   request_search.run(with_server, seed, set_up_team)
-}
-
-test "whatever fails, an acknowledged image is kept, and a retry saves nothing twice"
-    with scenarios {
-  with_server(() => {
-    olga = hire("olga", "operator")
-    pass = upload(olga, "T1", "A B", "A")
-    (uploaded, aligned) =
-      simulate(() => (put_image(olga, pass, 2, "?", png("two")), align(olga, pass, 2)))
-    if uploaded.end is :status(201) { expect olga.get("{pass}/images/2").bytes() == png("two") }
-    if aligned.end is :status(200) { expect olga.get(pass).body == aligned.body }
-
-    // The pass is aligned whole or not at all.
-    is_aligned = olga.get(pass).json_at("aligned_at") != "null"
-    expect olga.get("/envelopes/B/image").status() == if is_aligned { 200 } else { 404 }
-
-    if not is_aligned {
-      expect put_image(olga, pass, 2, "?", png("two")).status() is 200 | 201
-    }
-
-    expect align(olga, pass, 2).status() == 200
-    expect olga.get("/envelopes/B/image").bytes() == png("two")
-    expect olga.get("/envelopes/B").int_at("revision") == 1
-    expect olga.get("/trays/T1").int_at("envelopes_logged") == 2
-  })
 }
 
 type Name = a | b | c

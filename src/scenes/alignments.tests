@@ -1,0 +1,175 @@
+// Aligning an uploaded pass, and the images that clerks then get. review.tests has the small cases
+// of which images are linked, and of each stretch's problems.
+import tasks
+import server/scenarios { anonymous }
+import ../main { with_server }
+import ../team { align, hire, open_pass, png, put_image, put_log, scan, upload }
+
+with scenarios
+
+// ## Links and stretches (rules 1 and 3)
+
+test "aligning a pass links its images and reports its stretches" {
+  with_server(() => {
+    report = scan(hire("olga", "operator"), "T1", "A B C D E F", "A ? C ? F")
+    expect report.text_at("images.0.linked_by") == "barcode"
+    expect report.text_at("images.1.envelope") == "B"
+      and report.text_at("images.1.linked_by") == "order"
+    expect report.json_at("images.3.envelope") == "null"
+    expect report.json_at("stretches")
+      == `[{"pass":1,"problems":["skipped_picture"],"after":"C","before":"F",`
+        + `"envelopes":["D","E"],"image_positions":[4]}]`
+    expect hire("cleo", "clerk").get("/trays/T1/passes/1").body == report.body
+  })
+}
+
+test "a lost upload isn't taken for a skipped picture" {
+  with_server(() => {
+    olga = hire("olga", "operator")
+    pass = open_pass(olga, "T1")
+    _ = put_image(olga, pass, 1, "A", png("one"))
+    expect align(olga, pass, 1).text_at("error") == "no_log"
+
+    _ = put_log(olga, pass, "A B C")
+    _ = put_image(olga, pass, 3, "?", png("three"))
+    for count in 0..=3 {
+      expect align(olga, pass, count).text_at("error") == "wrong_image_count"
+    }
+
+    _ = put_image(olga, pass, 2, "?", png("two"))
+    expect align(olga, pass, 3).text_at("images.2.envelope") == "C"
+  })
+}
+
+test "a file that comes twice in a pass isn't linked" {
+  with_server(() => {
+    olga = hire("olga", "operator")
+    pass = upload(olga, "T1", "A B C", "A ?")
+    _ = put_image(olga, pass, 3, "?", png("{pass}/images/2"))
+    report = align(olga, pass, 3)
+    expect report.json_at("stretches.0.problems") == `["repeated_file"]`
+    expect report.json_at("stretches.0.image_positions") == "[2,3]"
+  })
+}
+
+// ## Open and aligned passes
+
+test "an open pass counts for nothing, and passes may be aligned in any order" {
+  with_server(() => {
+    olga = hire("olga", "operator")
+    expect olga.get("/trays/T1").status() == 404
+    first = upload(olga, "T1", "A B C", "A C")
+    expect olga.get("/trays/T1").json_at("envelopes_logged") == "null"
+    expect olga.get("/envelopes/A").status() == 404
+
+    _ = scan(olga, "T1", "A B", "A")
+    _ = align(olga, first, 2)
+    tray = olga.get("/trays/T1")
+    expect tray.int_at("envelopes_logged") == 2 and tray.json_at("found_on_rescan") == `["C"]`
+    expect tray.int_at("stretches.size") == 1 and tray.int_at("stretches.0.pass") == 1
+  })
+}
+
+test "an aligned pass takes no more uploads, and aligning it again changes nothing" {
+  with_server(() => {
+    (olga, pass) = (hire("olga", "operator"), "/trays/T1/passes/1")
+    report = scan(olga, "T1", "A B", "A")
+    expect put_log(olga, pass, "A").text_at("error") == "pass_aligned"
+    expect put_image(olga, pass, 2, "B", png("late")).text_at("error") == "pass_aligned"
+    expect align(olga, pass, 1).body == report.body
+    expect align(olga, pass, 2).text_at("error") == "wrong_image_count"
+  })
+}
+
+// ## Races and faults (rule 5)
+
+test "an upload that races with aligning is either part of the result or refused" {
+  with_server(() => {
+    olga = hire("olga", "operator")
+    pass = upload(olga, "T1", "A B", "? ?")
+    [aligned, new_log, new_image] = simulate(only: [], () => tasks.map_index(3, i => match i {
+      0 => align(olga, pass, 2).status()
+      1 => put_log(olga, pass, "C D").status()
+      else => put_image(olga, pass, 3, "?", png("late")).status()
+    })) else panic("there are three calls")
+
+    report = olga.get(pass)
+    if aligned == 200 {
+      expect new_image == 409
+      expect report.text_at("images.0.envelope") == if new_log == 204 { "C" } else { "A" }
+    } else {
+      expect aligned == 409 and report.json_at("aligned_at") == "null"
+    }
+  })
+}
+
+test "an upload that's still arriving when its pass is aligned is refused" {
+  with_server(() => {
+    olga = hire("olga", "operator")
+    pass = upload(olga, "T1", "A B", "A")
+    [late, aligned] = tasks.map_index(2, i => {
+      if i == 0 {
+        return put_image(olga.with_slow_body(4s), pass, 2, "B", png("late"))
+      }
+
+      _ = tasks.sleep(2s)
+      align(olga, pass, 1)
+    }) else panic("there are two calls")
+
+    expect aligned.status() == 200 and late.text_at("error") == "pass_aligned"
+    expect olga.get("{pass}/images/2").status() == 404
+  })
+}
+
+test "whatever fails, an acknowledged image is kept, and a retry saves nothing twice" {
+  with_server(() => {
+    olga = hire("olga", "operator")
+    pass = upload(olga, "T1", "A B", "A")
+    (uploaded, aligned) =
+      simulate(() => (put_image(olga, pass, 2, "?", png("two")), align(olga, pass, 2)))
+    if uploaded.end is :status(201) { expect olga.get("{pass}/images/2").bytes() == png("two") }
+    if aligned.end is :status(200) { expect olga.get(pass).body == aligned.body }
+
+    // The pass is aligned whole or not at all.
+    is_aligned = olga.get(pass).json_at("aligned_at") != "null"
+    expect olga.get("/envelopes/B/image").status() == if is_aligned { 200 } else { 404 }
+
+    if not is_aligned {
+      expect put_image(olga, pass, 2, "?", png("two")).status() is 200 | 201
+    }
+
+    expect align(olga, pass, 2).status() == 200
+    expect olga.get("/envelopes/B/image").bytes() == png("two")
+    expect olga.get("/envelopes/B").int_at("revision") == 1
+    expect olga.get("/trays/T1").int_at("envelopes_logged") == 2
+  })
+}
+
+// ## A clerk's image
+
+test "a clerk fetches an image by its envelope's number" {
+  with_server(() => {
+    (olga, cleo) = (hire("olga", "operator"), hire("cleo", "clerk"))
+    _ = scan(olga, "T1", "A B C D E", "A ? C ?")
+    expect cleo.get("/envelopes/B/image").bytes() == png("/trays/T1/passes/1/images/2")
+    expect cleo.get("/envelopes/B").text_at("images.0.linked_by") == "order"
+    expect cleo.get("/envelopes/D/image").text_at("error") == "no_image"
+    expect cleo.get("/envelopes/D").json_at("images") == "[]"
+    expect cleo.get("/envelopes/X").status() == 404
+    expect cleo.get("/envelopes/X/image").text_at("error") == "not_found"
+    expect anonymous().get("/envelopes/B/image").status() == 401
+  })
+}
+
+test "a rescan adds to an envelope's images, and a barcode outranks a guess" {
+  with_server(() => {
+    olga = hire("olga", "operator")
+    _ = scan(olga, "T1", "A B C", "A ? C")
+    _ = scan(olga, "T1", "C B A", "C B ?")
+    _ = scan(olga, "T2", "C", "C")
+    expect olga.get("/envelopes/A/image").bytes() == png("/trays/T1/passes/1/images/1")
+    expect olga.get("/envelopes/B/image").bytes() == png("/trays/T1/passes/2/images/2")
+    expect olga.get("/envelopes/C").int_at("images.size") == 3
+    expect olga.get("/envelopes/C").json_at("trays") == `["T1","T2"]`
+  })
+}
