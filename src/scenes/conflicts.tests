@@ -1,0 +1,206 @@
+// When aligning a pass opens a conflict. decisions.tests has those that follow a decision.
+import tasks
+import server/scenarios { start }
+import ../main { with_server }
+import ../team {
+  align, decide, disputed, hire, in_conflict, png, pull_of, put_image, refusal, scan, scan_file,
+  scan_named, sign_off, status_of, upload,
+}
+
+with scenarios
+
+// ## Passes that disagree (rule 3)
+
+test "passes conflict when they differ and one of them is a guess" {
+  with_server(() => {
+    olga = hire("olga", "operator")
+    _ = scan(olga, "T1", "A B C D", "A ? ? ?")
+    _ = scan(olga, "T1", "A B C", "A ? C")
+    listed = olga.get("/conflicts")
+    expect listed.int_at("conflicts.size") == 2
+    expect listed.text_at("conflicts.0.envelope") == "B"
+      and listed.text_at("conflicts.1.envelope") == "C"
+    expect olga.get("/envelopes/A").json_at("conflict") == "null"
+    expect olga.get("/envelopes/B/image").text_at("error") == "in_conflict"
+    expect olga.get("/envelopes/C/image").bytes() == png("/trays/T1/passes/2/images/3")
+  })
+}
+
+test "a file that's sent again is no conflict, unless it's put with another envelope" {
+  with_server(() => {
+    olga = hire("olga", "operator")
+    for _ in 0..2 {
+      expect scan_file(olga, "A", png("one")).text_at("images.0.envelope") == "A"
+    }
+
+    expect olga.get("/conflicts").json_at("conflicts") == "[]"
+
+    expect scan_file(olga, "B", png("one")).json_at("images.0.envelope") == "null"
+    for envelope in ["A", "B"] {
+      expect olga.get("/envelopes/{envelope}").int_at("conflict.disputed.0.id.pass") == 3
+      expect olga.get("/envelopes/{envelope}/image").text_at("error") == "in_conflict"
+    }
+
+    expect olga.get("/trays/T1").json_at("envelopes_without_image") == `["B"]`
+  })
+}
+
+test "two passes that are aligned at once count each envelope once, and conflict" {
+  with_server(() => {
+    olga = hire("olga", "operator")
+    uploaded = [upload(olga, "T1", "A B", "A ?"), upload(olga, "T1", "B A", "? A")]
+    sent: List<Int> = each([0, 1, 0], [1, 0, 1], [0, 0, 1], [1, 1, 0], [0, 1], [1, 0])
+    statuses = simulate(only: [], () => tasks.map(sent, i => align(olga, uploaded[i], 2).status()))
+    expect statuses == sent.map(_ => 200)
+    expect olga.get("/trays/T1").int_at("envelopes_logged") == 2
+    expect olga.get("/conflicts").int_at("conflicts.size") == 1
+    expect olga.get("/envelopes/B").int_at("images.size") == 2
+  })
+}
+
+// ## A barcode against a guess (rule 2)
+
+test "only the right barcode corrects a wrong one, and it settles no conflict" {
+  with_server(() => {
+    olga = hire("olga", "operator")
+    for image in ["f[X]", "f[]"] {
+      expect scan_named(olga, "A", image).json_at("images.0.envelope") == "null"
+    }
+
+    expect scan_named(olga, "A", "f[A]").text_at("images.0.envelope") == "A"
+    expect disputed(olga, "A") == [(2, 1)]
+  })
+}
+
+test "a barcode in an open pass disputes a guess once that pass is aligned" {
+  with_server(() => {
+    olga = hire("olga", "operator")
+    pass = upload(olga, each("T1", "T2"), "B", "")
+    _ = put_image(olga, pass, 1, each("B", "X", "A+B"), png("f"))
+    _ = scan_named(olga, "A", "f[]")
+    expect olga.get("/envelopes/A/image").bytes() == png("f")
+
+    expect align(olga, pass, 1).status() == 200
+    expect disputed(olga, "A") == [(1, 1)] and olga.get("/envelopes/A/image").status() == 409
+  })
+}
+
+test "a guess and a barcode that are aligned at once are disputed, whichever is first" {
+  with_server(() => {
+    olga = hire("olga", "operator")
+    var uploaded = List<Text>()
+    for image in each(["?", "X"], ["X", "?"]) {
+      pass = upload(olga, "T1", "A", "")
+      _ = put_image(olga, pass, 1, image, png("f"))
+      uploaded.push(pass)
+    }
+
+    statuses = simulate(only: [], () => tasks.map(uploaded, pass => align(olga, pass, 1).status()))
+    expect statuses == [200, 200]
+    expect disputed(olga, "A").size == 1 and olga.get("/envelopes/A/image").status() == 409
+  })
+}
+
+test "a file that was read with another barcode isn't linked by order" {
+  with_server(() => {
+    sue = hire("sue", "supervisor")
+    _ = scan_named(sue, "A B", "fb[B] fa[A]")
+    report = scan_named(sue, "A B", "fb[] fa[]")
+    for i, envelope in ["A", "B"] {
+      expect sue.get("/envelopes/{envelope}/image").status() == 409
+      expect sue.get("/envelopes/{envelope}/image").text_at("error") == "in_conflict"
+      expect report.json_at("images.{i}.envelope") == "null"
+      expect disputed(sue, envelope) == [(2, i + 1)]
+    }
+
+    expect sue.get("/trays/T1").json_at("envelopes_without_image") == `["A","B"]`
+    expect decide(sue, "A", [(2, 2)]).status() == 201
+    expect sue.get("/envelopes/A/image").bytes() == png("fa")
+  })
+}
+
+test "a guess is disputed when its file is read with another barcode" {
+  with_server(() => {
+    (olga, sue) = (hire("olga", "operator"), hire("sue", "supervisor"))
+    _ = scan_named(olga, "C D E", "fc[C] x[] fe[E]")
+    expect scan_named(olga, "D", "x[Z]").json_at("stretches.0.problems") == `["unlogged_barcode"]`
+    expect sue.get("/envelopes/D/image").status() == 409
+    expect disputed(sue, "D") == [(2, 1)] and sue.get("/conflicts").int_at("conflicts.size") == 1
+    first = sue.get("/trays/T1/passes/1")
+    expect first.text_at("images.1.envelope") == "D"
+    expect first.text_at("images.1.linked_by") == "order"
+
+    expect decide(sue, "D", [(1, 2)]).status() == 201
+    expect sue.get("/envelopes/D/image").bytes() == png("x")
+    expect sue.get("/conflicts").json_at("conflicts") == "[]"
+  })
+}
+
+test "a wrong barcode casts no doubt on a file that has had the right one" {
+  with_server(() => {
+    olga = hire("olga", "operator")
+    _ = scan_named(olga, "A", "f[X]")
+    for (image, basis) in [("f[A]", `"barcode"`), ("f[]", `"order"`), ("f[X]", "null")] {
+      expect scan_named(olga, "A", image).json_at("images.0.linked_by") == basis
+      expect olga.get("/conflicts").json_at("conflicts") == "[]"
+      expect olga.get("/envelopes/A/image").bytes() == png("f")
+    }
+  })
+}
+
+// ## Envelopes that are out of order (rule 16)
+
+test "a rescan that shows a swap withholds the earlier guesses" {
+  with_server(() => {
+    sue = hire("sue", "supervisor")
+    first = scan_named(sue, "A B C D", "a[A] c[] b[] d[D]")
+    _ = scan_named(sue, "A B C D", "a2[A] c2[C] b2[B] d2[D]")
+    if each(false, true) { start([]) }
+    expect in_conflict(sue) == ["B", "C"] and sue.get("/trays/T1/passes/1").body == first.body
+    for envelope in ["B", "C"] {
+      expect disputed(sue, envelope) == []
+      expect refusal(sue.get("/envelopes/{envelope}/image")) == "409 in_conflict"
+    }
+
+    page = sue.get("/trays/T1")
+    expect status_of(page) == "needs_decision at 2" and page.json_at("withheld") == `["B","C"]`
+    expect page.json_at("stretches") == "[]" and pull_of(page) == ""
+    expect refusal(sign_off(sue, 4)) == "409 images_missing"
+
+    _ = scan_named(sue, "B C", "b3[B] c3[C]")
+    expect sue.get("/envelopes/B/image").bytes() == png("b3")
+    expect sue.get("/envelopes/C/image").bytes() == png("c3")
+    expect status_of(sue.get("/trays/T1")) == "ready at 3" and in_conflict(sue) == ["B", "C"]
+  })
+}
+
+test "a skipped picture casts no doubt on a guess, nor a swap on a barcode" {
+  with_server(() => {
+    sue = hire("sue", "supervisor")
+    _ = scan_named(sue, "A B C D", "a[A] b[B] x[] d[D]")
+    skipped = scan_named(sue, "A B C D", "a2[A] d2[D]")
+    expect skipped.json_at("stretches.0.problems") == `["skipped_picture"]`
+    expect in_conflict(sue) == [] and sue.get("/envelopes/C/image").bytes() == png("x")
+    expect status_of(sue.get("/trays/T1")) == "ready at 2"
+
+    _ = scan_named(sue, "A B C D", "a3[A] c3[C] b3[B] d3[D]")
+    expect in_conflict(sue) == ["C"] and sue.get("/envelopes/B/image").bytes() == png("b")
+    expect refusal(sue.get("/envelopes/C/image")) == "409 in_conflict"
+
+    expect decide(sue, "C", [(1, 3)]).status() == 201
+    expect sue.get("/envelopes/C/image").bytes() == png("x")
+    expect status_of(sue.get("/trays/T1")) == "ready at 3"
+  })
+}
+
+test "a swap in any tray casts doubt on an earlier guess, but not on a later one" {
+  with_server(() => {
+    olga = hire("olga", "operator")
+    _ = scan_named(olga, "A", "x[]")
+    swapped = upload(olga, each("T1", "T2"), "A B", "B A")
+    expect align(olga, swapped, 2).status() == 200
+    _ = scan_named(olga, "B", "y[]")
+    expect align(olga, swapped, 2).status() == 200
+    expect in_conflict(olga) == ["A"] and olga.get("/envelopes/B/image").bytes() == png("y")
+  })
+}
