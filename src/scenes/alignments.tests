@@ -3,7 +3,9 @@
 import tasks
 import server/scenarios { anonymous }
 import ../main { with_server }
-import ../team { align, hire, open_pass, png, put_image, put_log, scan, upload }
+import ../team {
+  align, hire, open_pass, png, put_image, put_log, refusal, scan, stretches_of, upload,
+}
 
 with scenarios
 
@@ -28,12 +30,12 @@ test "a lost upload isn't taken for a skipped picture" {
     olga = hire("olga", "operator")
     pass = open_pass(olga, "T1")
     _ = put_image(olga, pass, 1, "A", png("one"))
-    expect align(olga, pass, 1).text_at("error") == "no_log"
+    expect refusal(align(olga, pass, 1)) == "409 no_log"
 
     _ = put_log(olga, pass, "A B C")
     _ = put_image(olga, pass, 3, "?", png("three"))
     for count in 0..=3 {
-      expect align(olga, pass, count).text_at("error") == "wrong_image_count"
+      expect refusal(align(olga, pass, count)) == "409 wrong_image_count"
     }
 
     _ = put_image(olga, pass, 2, "?", png("two"))
@@ -47,7 +49,7 @@ test "a file that comes twice in a pass isn't linked" {
     pass = upload(olga, "T1", "A B C", "A ?")
     _ = put_image(olga, pass, 3, "?", png("{pass}/images/2"))
     report = align(olga, pass, 3)
-    expect report.json_at("stretches.0.problems") == `["repeated_file"]`
+    expect stretches_of(report) == "1:repeated_file"
     expect report.json_at("stretches.0.image_positions") == "[2,3]"
   })
 }
@@ -66,7 +68,7 @@ test "an open pass counts for nothing, and passes may be aligned in any order" {
     _ = align(olga, first, 2)
     tray = olga.get("/trays/T1")
     expect tray.int_at("envelopes_logged") == 2 and tray.json_at("found_on_rescan") == `["C"]`
-    expect tray.int_at("stretches.size") == 1 and tray.int_at("stretches.0.pass") == 1
+    expect stretches_of(tray) == "1:skipped_picture"
   })
 }
 
@@ -74,10 +76,10 @@ test "an aligned pass takes no more uploads, and aligning it again changes nothi
   with_server(() => {
     (olga, pass) = (hire("olga", "operator"), "/trays/T1/passes/1")
     report = scan(olga, "T1", "A B", "A")
-    expect put_log(olga, pass, "A").text_at("error") == "pass_aligned"
-    expect put_image(olga, pass, 2, "B", png("late")).text_at("error") == "pass_aligned"
+    expect refusal(put_log(olga, pass, "A")) == "409 pass_aligned"
+    expect refusal(put_image(olga, pass, 2, "B", png("late"))) == "409 pass_aligned"
     expect align(olga, pass, 1).body == report.body
-    expect align(olga, pass, 2).text_at("error") == "wrong_image_count"
+    expect refusal(align(olga, pass, 2)) == "409 wrong_image_count"
   })
 }
 
@@ -116,7 +118,7 @@ test "an upload that's still arriving when its pass is aligned is refused" {
       align(olga, pass, 1)
     }) else panic("there are two calls")
 
-    expect aligned.status() == 200 and late.text_at("error") == "pass_aligned"
+    expect aligned.status() == 200 and refusal(late) == "409 pass_aligned"
     expect olga.get("{pass}/images/2").status() == 404
   })
 }
@@ -153,10 +155,10 @@ test "a clerk fetches an image by its envelope's number" {
     _ = scan(olga, "T1", "A B C D E", "A ? C ?")
     expect cleo.get("/envelopes/B/image").bytes() == png("/trays/T1/passes/1/images/2")
     expect cleo.get("/envelopes/B").text_at("images.0.linked_by") == "order"
-    expect cleo.get("/envelopes/D/image").text_at("error") == "no_image"
+    expect refusal(cleo.get("/envelopes/D/image")) == "404 no_image"
     expect cleo.get("/envelopes/D").json_at("images") == "[]"
     expect cleo.get("/envelopes/X").status() == 404
-    expect cleo.get("/envelopes/X/image").text_at("error") == "not_found"
+    expect refusal(cleo.get("/envelopes/X/image")) == "404 not_found"
     expect anonymous().get("/envelopes/B/image").status() == 401
   })
 }

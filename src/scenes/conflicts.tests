@@ -4,7 +4,7 @@ import server/scenarios { start }
 import ../main { with_server }
 import ../team {
   align, decide, disputed, hire, in_conflict, png, pull_of, put_image, refusal, scan, scan_file,
-  scan_named, sign_off, status_of, upload,
+  scan_named, sign_off, status_of, stretches_of, upload,
 }
 
 with scenarios
@@ -16,12 +16,9 @@ test "passes conflict when they differ and one of them is a guess" {
     olga = hire("olga", "operator")
     _ = scan(olga, "T1", "A B C D", "A ? ? ?")
     _ = scan(olga, "T1", "A B C", "A ? C")
-    listed = olga.get("/conflicts")
-    expect listed.int_at("conflicts.size") == 2
-    expect listed.text_at("conflicts.0.envelope") == "B"
-      and listed.text_at("conflicts.1.envelope") == "C"
+    expect in_conflict(olga) == ["B", "C"]
     expect olga.get("/envelopes/A").json_at("conflict") == "null"
-    expect olga.get("/envelopes/B/image").text_at("error") == "in_conflict"
+    expect refusal(olga.get("/envelopes/B/image")) == "409 in_conflict"
     expect olga.get("/envelopes/C/image").bytes() == png("/trays/T1/passes/2/images/3")
   })
 }
@@ -33,12 +30,12 @@ test "a file that's sent again is no conflict, unless it's put with another enve
       expect scan_file(olga, "A", png("one")).text_at("images.0.envelope") == "A"
     }
 
-    expect olga.get("/conflicts").json_at("conflicts") == "[]"
+    expect in_conflict(olga) == []
 
     expect scan_file(olga, "B", png("one")).json_at("images.0.envelope") == "null"
     for envelope in ["A", "B"] {
       expect olga.get("/envelopes/{envelope}").int_at("conflict.disputed.0.id.pass") == 3
-      expect olga.get("/envelopes/{envelope}/image").text_at("error") == "in_conflict"
+      expect refusal(olga.get("/envelopes/{envelope}/image")) == "409 in_conflict"
     }
 
     expect olga.get("/trays/T1").json_at("envelopes_without_image") == `["B"]`
@@ -53,7 +50,7 @@ test "two passes that are aligned at once count each envelope once, and conflict
     statuses = simulate(only: [], () => tasks.map(sent, i => align(olga, uploaded[i], 2).status()))
     expect statuses == sent.map(_ => 200)
     expect olga.get("/trays/T1").int_at("envelopes_logged") == 2
-    expect olga.get("/conflicts").int_at("conflicts.size") == 1
+    expect in_conflict(olga) == ["B"]
     expect olga.get("/envelopes/B").int_at("images.size") == 2
   })
 }
@@ -81,7 +78,8 @@ test "a barcode in an open pass disputes a guess once that pass is aligned" {
     expect olga.get("/envelopes/A/image").bytes() == png("f")
 
     expect align(olga, pass, 1).status() == 200
-    expect disputed(olga, "A") == [(1, 1)] and olga.get("/envelopes/A/image").status() == 409
+    expect disputed(olga, "A") == [(1, 1)]
+    expect refusal(olga.get("/envelopes/A/image")) == "409 in_conflict"
   })
 }
 
@@ -97,7 +95,8 @@ test "a guess and a barcode that are aligned at once are disputed, whichever is 
 
     statuses = simulate(only: [], () => tasks.map(uploaded, pass => align(olga, pass, 1).status()))
     expect statuses == [200, 200]
-    expect disputed(olga, "A").size == 1 and olga.get("/envelopes/A/image").status() == 409
+    expect disputed(olga, "A").size == 1
+    expect refusal(olga.get("/envelopes/A/image")) == "409 in_conflict"
   })
 }
 
@@ -107,8 +106,7 @@ test "a file that was read with another barcode isn't linked by order" {
     _ = scan_named(sue, "A B", "fb[B] fa[A]")
     report = scan_named(sue, "A B", "fb[] fa[]")
     for i, envelope in ["A", "B"] {
-      expect sue.get("/envelopes/{envelope}/image").status() == 409
-      expect sue.get("/envelopes/{envelope}/image").text_at("error") == "in_conflict"
+      expect refusal(sue.get("/envelopes/{envelope}/image")) == "409 in_conflict"
       expect report.json_at("images.{i}.envelope") == "null"
       expect disputed(sue, envelope) == [(2, i + 1)]
     }
@@ -123,16 +121,16 @@ test "a guess is disputed when its file is read with another barcode" {
   with_server(() => {
     (olga, sue) = (hire("olga", "operator"), hire("sue", "supervisor"))
     _ = scan_named(olga, "C D E", "fc[C] x[] fe[E]")
-    expect scan_named(olga, "D", "x[Z]").json_at("stretches.0.problems") == `["unlogged_barcode"]`
-    expect sue.get("/envelopes/D/image").status() == 409
-    expect disputed(sue, "D") == [(2, 1)] and sue.get("/conflicts").int_at("conflicts.size") == 1
+    expect stretches_of(scan_named(olga, "D", "x[Z]")) == "2:unlogged_barcode"
+    expect refusal(sue.get("/envelopes/D/image")) == "409 in_conflict"
+    expect disputed(sue, "D") == [(2, 1)] and in_conflict(sue) == ["D"]
     first = sue.get("/trays/T1/passes/1")
     expect first.text_at("images.1.envelope") == "D"
     expect first.text_at("images.1.linked_by") == "order"
 
     expect decide(sue, "D", [(1, 2)]).status() == 201
     expect sue.get("/envelopes/D/image").bytes() == png("x")
-    expect sue.get("/conflicts").json_at("conflicts") == "[]"
+    expect in_conflict(sue) == []
   })
 }
 
@@ -142,7 +140,7 @@ test "a wrong barcode casts no doubt on a file that has had the right one" {
     _ = scan_named(olga, "A", "f[X]")
     for (image, basis) in [("f[A]", `"barcode"`), ("f[]", `"order"`), ("f[X]", "null")] {
       expect scan_named(olga, "A", image).json_at("images.0.linked_by") == basis
-      expect olga.get("/conflicts").json_at("conflicts") == "[]"
+      expect in_conflict(olga) == []
       expect olga.get("/envelopes/A/image").bytes() == png("f")
     }
   })
@@ -164,7 +162,7 @@ test "a rescan that shows a swap withholds the earlier guesses" {
 
     page = sue.get("/trays/T1")
     expect status_of(page) == "needs_decision at 2" and page.json_at("withheld") == `["B","C"]`
-    expect page.json_at("stretches") == "[]" and pull_of(page) == ""
+    expect stretches_of(page) == "" and pull_of(page) == ""
     expect refusal(sign_off(sue, 4)) == "409 images_missing"
 
     _ = scan_named(sue, "B C", "b3[B] c3[C]")
@@ -179,7 +177,7 @@ test "a skipped picture casts no doubt on a guess, nor a swap on a barcode" {
     sue = hire("sue", "supervisor")
     _ = scan_named(sue, "A B C D", "a[A] b[B] x[] d[D]")
     skipped = scan_named(sue, "A B C D", "a2[A] d2[D]")
-    expect skipped.json_at("stretches.0.problems") == `["skipped_picture"]`
+    expect stretches_of(skipped) == "2:skipped_picture"
     expect in_conflict(sue) == [] and sue.get("/envelopes/C/image").bytes() == png("x")
     expect status_of(sue.get("/trays/T1")) == "ready at 2"
 

@@ -22,13 +22,13 @@ test "a supervisor settles a conflict, and the rejected image is still stored" {
       and settled.text_at("images.0.linked_by") == "supervisor"
     expect settled.text_at("decisions.0.member_name") == "sue"
     expect settled.int_at("decisions.0.rejected.0.pass") == 2
-    expect olga.get("/conflicts").json_at("conflicts") == "[]"
+    expect in_conflict(olga) == []
     expect olga.get("/envelopes/A/image").bytes() == png("/trays/T1/passes/1/images/1")
     expect olga.get("/trays/T1/passes/2/images/1").bytes() == png("/trays/T1/passes/2/images/1")
 
     // A later guess reopens it, but doesn't displace the supervisor's choice.
     _ = scan(olga, "T1", "A", "?")
-    expect olga.get("/conflicts").int_at("conflicts.size") == 1
+    expect in_conflict(olga) == ["A"]
     expect olga.get("/envelopes/A/image").bytes() == png("/trays/T1/passes/1/images/1")
   })
 }
@@ -39,8 +39,8 @@ test "a supervisor links an image by hand, but to only one envelope" {
     _ = scan(sue, "T1", "A B", "?")
     _ = upload(sue, "T1", "A", "A")
     expect decide(sue, "A", [(1, 1), (1, 1)]).int_at("decisions.0.kept.size") == 1
-    expect decide(sue, "B", [(1, 1)]).text_at("error") == "image_taken"
-    expect decide(sue, "B", [(2, 1)]).text_at("error") == "pass_open"
+    expect refusal(decide(sue, "B", [(1, 1)])) == "409 image_taken"
+    expect refusal(decide(sue, "B", [(2, 1)])) == "409 pass_open"
     expect decide(sue, "A", [(1, 2)]).status() == 400
     expect decide_at(sue, "X", 0, []).status() == 404
     expect sue.get("/envelopes/A").int_at("images.size") == 1
@@ -55,14 +55,14 @@ test "a disputed file moves to the envelope that it shows, and doesn't come back
   with_server(() => {
     sue = hire("sue", "supervisor")
     for envelope in ["A", "B"] { _ = scan_file(sue, envelope, png("one")) }
-    expect decide(sue, "B", [(2, 1)]).text_at("error") == "image_taken"
+    expect refusal(decide(sue, "B", [(2, 1)])) == "409 image_taken"
     expect decide(sue, "A", []).int_at("decisions.0.rejected.size") == 2
     expect scan_file(sue, "A", png("one")).json_at("images.0.envelope") == "null"
     expect decide(sue, "B", [(3, 1)]).status() == 201
     expect decide(sue, "A", []).status() == 201
     expect sue.get("/envelopes/B/image").bytes() == png("one")
-    expect sue.get("/envelopes/A/image").text_at("error") == "no_image"
-    expect sue.get("/conflicts").json_at("conflicts") == "[]"
+    expect refusal(sue.get("/envelopes/A/image")) == "404 no_image"
+    expect in_conflict(sue) == []
   })
 }
 
@@ -78,7 +78,7 @@ test "a file that a supervisor keeps isn't rejected, though one upload of it was
     resent = scan_file(sue, "A", png("one"))
     expect sue.get("/envelopes/A/image").bytes() == png("one")
     expect resent.text_at("images.0.envelope") == "A"
-    expect sue.get("/conflicts").json_at("conflicts") == "[]"
+    expect in_conflict(sue) == []
   })
 }
 
@@ -88,12 +88,12 @@ test "a file that a supervisor has kept is no guess when it's sent again" {
     for label in ["one", "two"] { _ = scan_file(sue, "A", png(label)) }
     expect decide(sue, "A", [(1, 1), (2, 1)]).status() == 201
     _ = scan_file(sue, "A", png("one"))
-    expect sue.get("/conflicts").json_at("conflicts") == "[]"
+    expect in_conflict(sue) == []
     _ = scan(sue, "T1", "A", "A")
-    expect sue.get("/conflicts").json_at("conflicts") == "[]"
+    expect in_conflict(sue) == []
 
     _ = scan_file(sue, "A", png("three"))
-    expect sue.get("/conflicts").int_at("conflicts.size") == 1
+    expect in_conflict(sue) == ["A"]
   })
 }
 
@@ -145,7 +145,8 @@ test "a guess that races with a decision is withheld, whichever is first" {
       if i == decider { decide_at(sue, "A", 1, []).status() } else { align(sue, pass, 1).status() }
     }))
 
-    expect statuses[1 - decider] == 200 and sue.get("/envelopes/A/image").status() == 409
+    expect statuses[1 - decider] == 200
+    expect refusal(sue.get("/envelopes/A/image")) == "409 in_conflict"
     expect (statuses[decider], sue.get("/envelopes/A").int_at("images.size")) is (201, 1) | (409, 2)
   })
 }
@@ -158,7 +159,7 @@ test "a decision can't reject an image that the supervisor hasn't seen" {
     _ = scan(sue, "T1", "A", "A")
     seen = sue.get("/envelopes/A").int_at("revision")
     _ = scan(sue, "T1", "A", "A")
-    expect decide_at(sue, "A", seen, [(1, 1)]).text_at("error") == "stale_revision"
+    expect refusal(decide_at(sue, "A", seen, [(1, 1)])) == "409 stale_revision"
   })
 }
 

@@ -3,8 +3,8 @@ import tasks
 import server/scenarios { anonymous, kill, start }
 import ../main { with_server }
 import ../team {
-  align, decide, hire, open_pass, passes_of, png, pull_of, put_image, put_log, refusal, scan_named,
-  sign_off, sign_off_at, status_of, upload, upload_named,
+  align, decide, hire, in_conflict, open_pass, passes_of, png, pull_of, put_image, put_log, refusal,
+  scan_named, sign_off, sign_off_at, status_of, upload, upload_named,
 }
 
 with scenarios
@@ -114,7 +114,7 @@ test "a deleted pass's images are still stored, but are never linked and dispute
     _ = scan_named(sue, "A", "f[]")
     expect refusal(decide(sue, "A", [(1, 1)])) == "400 bad_request"
     expect sue.get("/envelopes/A/image").bytes() == png("f")
-    expect sue.get("/conflicts").json_at("conflicts") == "[]"
+    expect in_conflict(sue) == []
   })
 }
 

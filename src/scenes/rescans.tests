@@ -3,8 +3,8 @@ import tasks
 import server/scenarios { start }
 import ../main { with_server }
 import ../team {
-  align, decide, disputed, hire, in_conflict, png, pull_of, scan, scan_named, sign_off, status_of,
-  stretches_of, upload, upload_named,
+  align, decide, disputed, hire, in_conflict, png, pull_of, refusal, scan, scan_named, sign_off,
+  status_of, stretches_of, upload, upload_named,
 }
 
 with scenarios
@@ -23,7 +23,7 @@ test "rescanning a stretch clears it, counts nobody twice and keeps the old imag
     // This fails in the same way, and the tray then has only the newer stretch.
     _ = scan(olga, "T1", "B C", "?")
     again = olga.get("/trays/T1")
-    expect again.int_at("stretches.size") == 1 and again.int_at("stretches.0.pass") == 2
+    expect stretches_of(again) == "2:skipped_picture"
 
     _ = scan(olga, "T1", "B C", "B ?")
     done = olga.get("/trays/T1")
@@ -39,13 +39,13 @@ test "a double feed stays open until its neighbors are rescanned" {
     _ = scan(olga, "T1", "B C", "B C")
     tray = olga.get("/trays/T1")
     expect tray.json_at("envelopes_without_image") == "[]"
-    expect tray.json_at("stretches.0.problems") == `["double_feed"]`
+    expect stretches_of(tray) == "1:double_feed"
 
     // The envelope that was hidden is indexed, but doesn't move the count.
     _ = scan(olga, "T1", "A X B", "A X B")
     done = olga.get("/trays/T1")
     expect done.int_at("envelopes_logged") == 3 and done.json_at("found_on_rescan") == `["X"]`
-    expect done.json_at("stretches") == "[]" and olga.get("/envelopes/X/image").status() == 200
+    expect stretches_of(done) == "" and olga.get("/envelopes/X/image").status() == 200
   })
 }
 
@@ -56,12 +56,12 @@ test "a double feed stays open after a rescan that missed its pictures" {
     _ = scan(olga, "T1", "A B", each("", "A", "?"))
     tray = olga.get("/trays/T1")
     expect tray.json_at("needs_another_pass") == "true"
-    expect tray.json_at("stretches.0.problems") == `["double_feed"]`
+    expect stretches_of(tray) == "1:double_feed"
 
     // A rescan that double feeds too takes its place, and a clean one ends it.
     _ = scan(olga, "T1", "A B", "A+B")
     again = olga.get("/trays/T1")
-    expect again.int_at("stretches.size") == 1 and again.int_at("stretches.0.pass") == 3
+    expect stretches_of(again) == "3:double_feed"
     _ = scan(olga, "T1", "A B", "A B")
     expect olga.get("/trays/T1").json_at("needs_another_pass") == "false"
   })
@@ -87,8 +87,7 @@ test "a stuck reader is reported, and its number gets no picture until a rescan"
       == `[{"pass":1,"problems":["repeated_entry"],"after":"F","before":"H",`
         + `"envelopes":["G","G","G"],"image_positions":[2,3,4]}]`
     expect report.text_at("images.0.envelope") == "F" and report.text_at("images.4.envelope") == "H"
-    missing = olga.get("/envelopes/G/image")
-    expect missing.status() == 404 and missing.text_at("error") == "no_image"
+    expect refusal(olga.get("/envelopes/G/image")) == "404 no_image"
     tray = olga.get("/trays/T1")
     expect tray.int_at("envelopes_logged") == 3 and tray.json_at("needs_another_pass") == "true"
 
@@ -116,12 +115,11 @@ test "only a newer pass that's aligned later clears a double feed" {
 
     tray = olga.get("/trays/T1")
     expect tray.json_at("needs_another_pass") == "true"
-    expect tray.int_at("stretches.0.pass") == doubled
-    expect tray.json_at("stretches.0.problems") == `["double_feed"]`
+    expect stretches_of(tray) == "{doubled}:double_feed"
 
     _ = scan(olga, "T1", "L M", "L M")
     done = olga.get("/trays/T1")
-    expect done.json_at("stretches") == "[]" and done.json_at("needs_another_pass") == "false"
+    expect stretches_of(done) == "" and done.json_at("needs_another_pass") == "false"
   })
 }
 
@@ -131,7 +129,7 @@ test "a newer pass and another that's aligned later don't add up to a rescan" {
     (older, doubled) = (upload(olga, "T1", "L M", "L M"), upload(olga, "T1", "L M", "L ? M"))
     _ = scan(olga, "T1", "L M", "L M")
     expect align(olga, doubled, 3).status() == 200 and align(olga, older, 2).status() == 200
-    expect olga.get("/trays/T1").int_at("stretches.size") == 1
+    expect stretches_of(olga.get("/trays/T1")) == "2:double_feed"
   })
 }
 

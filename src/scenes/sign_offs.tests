@@ -3,8 +3,8 @@ import tasks
 import server/scenarios { kill, start }
 import ../main { with_server }
 import ../team {
-  align, decide, hire, open_pass, png, pull_of, refusal, scan, scan_named, sign_off, sign_off_at,
-  status_of, upload, upload_named,
+  align, decide, hire, in_conflict, open_pass, png, pull_of, refusal, scan, scan_named, sign_off,
+  sign_off_at, status_of, stretches_of, upload, upload_named,
 }
 
 with scenarios
@@ -67,7 +67,7 @@ test "a conflict that withholds nothing is no obstacle, and stays open" {
     page = sue.get("/trays/T1")
     expect status_of(page) == "ready at 2" and page.json_at("withheld") == "[]"
     expect sign_off(sue, 3).status() == 201
-    expect sue.get("/conflicts").text_at("conflicts.0.envelope") == "B"
+    expect in_conflict(sue) == ["B"]
   })
 }
 
@@ -130,17 +130,17 @@ test "a count that matches closes a double feed for good" {
     report = scan_named(sue, "A B C", "a[A] x[] b[B] c[C]")
     expect pull_of(sue.get("/trays/T1")) == "A(1) B(2)"
     expect refusal(sign_off(sue, 4)) == "409 count_differs"
-    expect sue.get("/trays/T1").int_at("stretches.size") == 1
+    expect stretches_of(sue.get("/trays/T1")) == "1:double_feed"
 
     signed = sign_off(sue, 3)
     expect signed.status() == 201 and status_of(signed) == "signed_off at 2"
-    expect signed.json_at("stretches") == "[]" and signed.json_at("needs_another_pass") == "false"
-    expect report.int_at("stretches.size") == 1
-      and sue.get("/trays/T1/passes/1").body == report.body
+    expect stretches_of(signed) == "" and signed.json_at("needs_another_pass") == "false"
+    expect stretches_of(report) == "1:double_feed"
+    expect sue.get("/trays/T1/passes/1").body == report.body
 
     _ = scan_named(sue, "C", "c2[C]")
     later = sue.get("/trays/T1")
-    expect status_of(later) == "ready at 3" and later.json_at("stretches") == "[]"
+    expect status_of(later) == "ready at 3" and stretches_of(later) == ""
     expect later.json_at("sign_offs") == signed.json_at("sign_offs")
   })
 }
@@ -159,7 +159,7 @@ test "an envelope that's set aside needs no pass until another is aligned" {
 
     _ = scan_named(sue, "A", "a2[A]")
     later = sue.get("/trays/T1")
-    expect status_of(later) == "needs_pass at 3" and later.json_at("stretches") == "[]"
+    expect status_of(later) == "needs_pass at 3" and stretches_of(later) == ""
     expect pull_of(later) == "B(2)"
   })
 }
@@ -200,8 +200,7 @@ test "an open pass doesn't prevent a sign-off, but aligning it ends one" {
 
     expect align(sue, first, 3).status() == 200
     ended = sue.get("/trays/T1")
-    expect status_of(ended) == "needs_pass at 3" and ended.int_at("stretches.0.pass") == 1
-    expect ended.json_at("stretches.0.problems") == `["double_feed"]`
+    expect status_of(ended) == "needs_pass at 3" and stretches_of(ended) == "1:double_feed"
   })
 }
 

@@ -7,7 +7,7 @@ with scenarios
 
 // ## The list of trays
 
-test "the aligned trays are listed in pages" {
+test "trays are listed by name, in pages" {
   with_server(() => {
     olga = hire("olga", "operator")
     for tray in ["T2", "T1", "T3"] { _ = scan(olga, tray, "{tray}-1", "?") }

@@ -3,7 +3,7 @@ import json
 import tasks
 import server/scenarios { anonymous, kill, start }
 import ../main { with_server }
-import ../team { hire, open_pass, png, put_image, put_log }
+import ../team { hire, open_pass, png, put_image, put_log, refusal }
 
 with scenarios
 
@@ -33,7 +33,7 @@ test "a tray has at most 100 passes" {
   with_server(() => {
     olga = hire("olga", "operator")
     for _ in 0..100 { expect olga.post("/trays/T1/passes", "").status() == 201 }
-    expect olga.post("/trays/T1/passes", "").text_at("error") == "too_many_passes"
+    expect refusal(olga.post("/trays/T1/passes", "")) == "409 too_many_passes"
   })
 }
 
@@ -57,8 +57,8 @@ test "an image can be sent again, but never replaced" {
     pass = open_pass(olga, "T1")
     expect put_image(olga, pass, 1, "B+A+B", png("one")).status() == 201
     expect put_image(olga, pass, 1, "A+B", png("one")).json_at("barcodes") == `["A","B"]`
-    expect put_image(olga, pass, 1, "A+B", png("two")).text_at("error") == "position_taken"
-    expect put_image(olga, pass, 1, "A", png("one")).text_at("error") == "position_taken"
+    expect refusal(put_image(olga, pass, 1, "A+B", png("two"))) == "409 position_taken"
+    expect refusal(put_image(olga, pass, 1, "A", png("one"))) == "409 position_taken"
 
     fetched = cleo.get("{pass}/images/1")
     expect fetched.bytes() == png("one") and fetched.header("content-type") == "image/png"
@@ -143,7 +143,7 @@ test "each parameter of an upload is saved as a barcode, or the upload is refuse
     image = "{open_pass(olga, "T1")}/images/1"
     reply = olga.call_with_bytes("PUT", "{image}?{sent.join("&")}", png("one"))
     if unknown.first() is some(name) {
-      expect reply.status() == 400 and reply.text_at("error") == "bad_request"
+      expect refusal(reply) == "400 bad_request"
       expect reply.text_at("message").contains(name) and olga.get(image).status() == 404
     } else {
       expect reply.status() == 201
