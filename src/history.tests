@@ -130,10 +130,11 @@ fn History.send(
       :mostly_new | :all_new => team.png("{scan.path()} {i}")
     }
 
-    sha256 = team.put_image(@operator, scan.path(), i + 1, image, file).text_at("sha256")
+    barcodes = shorthand.barcodes_of(image)
+    sha256 = team.put_file(@operator, scan.path(), i + 1, barcodes, file).text_at("sha256")
     expect @files.get_or_insert(sha256, file) == file
     id = ImageId { tray, pass, position: i + 1 }
-    pictures.push(Picture { id, sha256, barcodes: shorthand.barcodes_of(image) })
+    pictures.push(Picture { id, sha256, barcodes })
   }
 
   (scan, pictures)

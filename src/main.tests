@@ -6,10 +6,7 @@ import server/scenarios { TestClient, anonymous }
 import server/two_worlds
 import ./history
 import ./state { ImageId }
-import ./team {
-  align, decide, decide_at, hire, log_in, open_pass, png, put_image, put_log, scan, sign_off,
-  upload,
-}
+import ./team { decide, decide_at, hire, log_in, scan, sign_off, upload }
 
 // Runs the real server on a simulated network, disk and clock. Its admin is ada.
 pub fn with_server(scenario: fn()) { scenarios.run(main, settings: team.admin_settings, scenario) }
@@ -22,19 +19,19 @@ fn set_up_team(name: Str) -> Customer {
   clerk = hire("{name}-clerk", "clerk")
   operator = hire("{name}-operator", "operator")
   supervisor = hire("{name}-supervisor", "supervisor")
-  _ = scan(operator, "T1", "A B C D", "? B ?")
-  _ = scan(operator, "T1", "A C", "? C")
+  _ = scan(operator, "A B C D", "[] [B] []")
+  _ = scan(operator, "A C", "[] [C]")
   keep = [
     ImageId { tray: "T1", pass: 1, position: 3 },
     ImageId { tray: "T1", pass: 2, position: 1 },
   ]
   _ = decide(supervisor, "A", [(1, 1)])
-  _ = scan(operator, "T1", "B", "?")
+  _ = scan(operator, "B", "[]")
   revision = supervisor.get("/envelopes/D").int_at("revision")
   ruling = json.object().put("revision", revision).put("keep", keep).put("note", "By the postmark.")
   _ = supervisor.post("/envelopes/D/decisions", ruling.finish())
-  _ = upload(operator, "T1", "C D", "C ?")
-  _ = operator.delete(upload(operator, "T1", "D", "D"))
+  _ = upload(operator, "C D", "[C] []")
+  _ = operator.delete(upload(operator, "D", "[D]"))
   _ = sign_off(supervisor, 2, "C D", "Torn.")
   _ = clerk.get("/envelopes/B/image")
   passwords =
@@ -67,7 +64,7 @@ test "a stranger or a removed member can't tell that a tray was scanned" with sc
     _ = worlds.secretly(
       owner: olga,
       outsiders: [rex, anonymous()],
-      () => scan(olga, "T1", "A B", "A ?"),
+      () => scan(olga, "A B", "[A] []"),
     )
     for outsider in [rex, anonymous()] { _ = decide_at(outsider, "A", 1, [(1, 1)]) }
     worlds.also_get(["/trays/T1/passes/1/images/1", "/envelopes/A/image"])
@@ -91,26 +88,14 @@ type FewNames = List<Name> where 1 <= it.size <= 4
 type Step = rescan(FewNames, FewShots) | rule(Name, u8?)
 type FewSteps = List<Step> where it.size <= 6
 
-// Returns the files that were uploaded, in order.
-fn rescan(operator: TestClient, log: [Name], shots: [(Shot, Name?)]) -> List<(Text, List<u8>)> {
-  pass = open_pass(operator, "T1")
-  _ = put_log(operator, pass, log.map(it => it.name).join(" "))
-  var files = List<(Text, List<u8>)>()
-  for i, (shot, reused) in shots {
-    url = "{pass}/images/{i + 1}"
-    file = png(if reused is some(label) { label.name } else { url })
-    read = match shot {
-      :unlabeled => "?"
-      :labeled(envelope) => envelope.name
-      :doubled => "a+b"
-    }
-
-    expect put_image(operator, pass, i + 1, read, file).status() == 201
-    files.push((url, file))
+fn image_of(shot: Shot, file: Name?) -> Text {
+  read = match shot {
+    :unlabeled => ""
+    :labeled(envelope) => envelope.name
+    :doubled => "a+b"
   }
 
-  expect align(operator, pass, shots.size).status() == 200
-  files
+  "{file?.name else ""}[{read}]"
 }
 
 test "no history of rescans and decisions loses an image, shares one or hides a gap" (
@@ -119,10 +104,15 @@ test "no history of rescans and decisions loses an image, shares one or hides a 
   set_time_limit(120s)
   with_server(() => {
     sue = hire("sue", "supervisor")
-    var files = rescan(sue, [:a, :b, :a], [(:unlabeled, :a), (:unlabeled, none)])
+    var sent: List<Text> = ["a[] []"]  // each pass's images
+    _ = scan(sue, "a b a", sent[0])
     for step in steps {
       match step {
-        :rescan(log, shots) => files.append(rescan(sue, log, shots))
+        :rescan(log, shots) => {
+          pictures = shots.map(((shot, file)) => image_of(shot, file)).join(" ")
+          _ = scan(sue, log.map(it => it.name).join(" "), pictures)
+          sent.push(pictures)
+        }
         :rule(envelope, choice) => if sue.get("/envelopes/{envelope.name}").status() == 200 {
           keep = [choice].filter_map(it => it).map(n => (Int(n) / 2 % 3 + 1, Int(n) % 2 + 1))
           expect decide(sue, envelope.name, keep).status() is 201 | 400 | 409
@@ -143,7 +133,12 @@ test "no history of rescans and decisions loses an image, shares one or hides a 
       }
     }
 
-    for (url, file) in files { expect sue.get(url).bytes() == file }
+    for at, pictures in sent {
+      for i, image in pictures.words().list() {
+        path = "/trays/T1/passes/{at + 1}/images/{i + 1}"
+        expect sue.get(path).bytes() == team.file_of(image, path)
+      }
+    }
   })
 }
 

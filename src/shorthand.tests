@@ -1,5 +1,5 @@
-// A short way to write a pass in a test. A log is like "A B C". Images are like "A ? B+C", where ?
-// has no readable barcode and B+C has two.
+// A short way to write a log, like "A B C", and an image's barcodes, like "A", "B+C" or "?" for
+// none. team.tests says how to write a whole pass, with its files.
 import ./names { EnvelopeNumber }
 
 pub fn log_of(text: Str) -> List<EnvelopeNumber> { text.words().map(word => number(word)) }

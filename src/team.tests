@@ -1,6 +1,11 @@
 // Helpers for the tests that run the real server, on a simulated network, disk and clock.
+//
+// A pass is written as a log, like "A B C", and its images, like "f[A] [] [B+C]". Each image has
+// its barcodes in brackets. With a name before them, its file is the `png` of that name, so that a
+// test can send it again. Without one, its file is new: the `png` of the image's own path.
 import json
 import server/scenarios { Reply, TestClient, anonymous, as_user, checkpoint, start }
+import ./names { EnvelopeNumber }
 import ./shorthand
 import ./state { ImageId }
 
@@ -54,9 +59,26 @@ pub fn put_log(operator: TestClient, pass: Str, log: Str) -> Reply {
   operator.put("{pass}/log", json.object().put("envelopes", shorthand.log_of(log)).finish())
 }
 
-// `image` is like "?", "A" or "A+B".
-pub fn put_image(operator: TestClient, pass: Str, position: Int, image: Str, file: [u8]) -> Reply {
-  query = shorthand.barcodes_of(image).map(barcode => "barcode={barcode}").join("&")
+// The file that's sent for an image like "f[A]" or "[]" at this path.
+pub fn file_of(image: Str, path: Str) -> List<u8> {
+  name = image.cut('[').0
+  png(if name.is_empty() { path } else { name })
+}
+
+pub fn put_image(operator: TestClient, pass: Str, position: Int, image: Str) -> Reply {
+  read = image.cut('[').1 else panic("an image has its barcodes in brackets")
+  barcodes = shorthand.log_of(read.trim_suffix("]").replace("+", " "))
+  put_file(operator, pass, position, barcodes, file_of(image, "{pass}/images/{position}"))
+}
+
+pub fn put_file(
+  operator: TestClient,
+  pass: Str,
+  position: Int,
+  barcodes: [EnvelopeNumber],
+  file: [u8],
+) -> Reply {
+  query = barcodes.map(barcode => "barcode={barcode}").join("&")
   operator.call_with_bytes("PUT", "{pass}/images/{position}?{query}", file)
 }
 
@@ -65,12 +87,12 @@ pub fn open_pass(operator: TestClient, tray: Str) -> Text {
   "/trays/{tray}/passes/{operator.post("/trays/{tray}/passes", "").int_at("pass")}"
 }
 
-// Uploads a pass whose files are all new, and returns its path. Each file is the `png` of its URL.
-pub fn upload(operator: TestClient, tray: Str, log: Str, images: Str) -> Text {
+// Uploads a pass, leaves it open, and returns its path.
+pub fn upload(operator: TestClient, log: Str, images: Str, tray: Str = "T1") -> Text {
   pass = open_pass(operator, tray)
   expect put_log(operator, pass, log).status() == 204
   for i, image in images.words().list() {
-    expect put_image(operator, pass, i + 1, image, png("{pass}/images/{i + 1}")).status() == 201
+    expect put_image(operator, pass, i + 1, image).status() == 201
   }
 
   pass
@@ -81,36 +103,10 @@ pub fn align(operator: TestClient, pass: Str, image_count: Int) -> Reply {
 }
 
 // Uploads and aligns a pass, and returns its report.
-pub fn scan(operator: TestClient, tray: Str, log: Str, images: Str) -> Reply {
-  report = align(operator, upload(operator, tray, log, images), images.words().count())
+pub fn scan(operator: TestClient, log: Str, images: Str, tray: Str = "T1") -> Reply {
+  report = align(operator, upload(operator, log, images, tray), images.words().count())
   expect report.status() == 200
   report
-}
-
-// Uploads a pass whose files have names, and returns its path. In `images`, "f[A] g[]" is the `png`
-// of f with the barcode A, and then that of g with none.
-pub fn upload_named(operator: TestClient, log: Str, images: Str, tray: Str = "T1") -> Text {
-  pass = upload(operator, tray, log, "")
-  for i, image in images.words().list() {
-    (name, read) = image.trim_suffix("[]").trim_suffix("]").cut('[')
-    expect put_image(operator, pass, i + 1, read else "?", png(name)).status() == 201
-  }
-
-  pass
-}
-
-pub fn scan_named(operator: TestClient, log: Str, images: Str, tray: Str = "T1") -> Reply {
-  report = align(operator, upload_named(operator, log, images, tray), images.words().count())
-  expect report.status() == 200
-  report
-}
-
-// Aligns a pass of one envelope and one unlabeled picture, whose file may have been sent before.
-pub fn scan_file(operator: TestClient, envelope: Str, file: [u8]) -> Reply {
-  pass = open_pass(operator, "T1")
-  _ = put_log(operator, pass, envelope)
-  _ = put_image(operator, pass, 1, "?", file)
-  align(operator, pass, 1)
 }
 
 // The envelopes that have a conflict.

@@ -13,7 +13,7 @@ with scenarios
 
 test "aligning a pass links its images and reports its stretches" {
   with_server(() => {
-    report = scan(hire("olga", "operator"), "T1", "A B C D E F", "A ? C ? F")
+    report = scan(hire("olga", "operator"), "A B C D E F", "[A] [] [C] [] [F]")
     expect report.text_at("images.0.linked_by") == "barcode"
     expect report.text_at("images.1.envelope") == "B"
       and report.text_at("images.1.linked_by") == "order"
@@ -29,16 +29,16 @@ test "a lost upload isn't taken for a skipped picture" {
   with_server(() => {
     olga = hire("olga", "operator")
     pass = open_pass(olga, "T1")
-    _ = put_image(olga, pass, 1, "A", png("one"))
+    _ = put_image(olga, pass, 1, "one[A]")
     expect refusal(align(olga, pass, 1)) == "409 no_log"
 
     _ = put_log(olga, pass, "A B C")
-    _ = put_image(olga, pass, 3, "?", png("three"))
+    _ = put_image(olga, pass, 3, "three[]")
     for count in 0..=3 {
       expect refusal(align(olga, pass, count)) == "409 wrong_image_count"
     }
 
-    _ = put_image(olga, pass, 2, "?", png("two"))
+    _ = put_image(olga, pass, 2, "two[]")
     expect align(olga, pass, 3).text_at("images.2.envelope") == "C"
   })
 }
@@ -46,9 +46,7 @@ test "a lost upload isn't taken for a skipped picture" {
 test "a file that comes twice in a pass isn't linked" {
   with_server(() => {
     olga = hire("olga", "operator")
-    pass = upload(olga, "T1", "A B C", "A ?")
-    _ = put_image(olga, pass, 3, "?", png("{pass}/images/2"))
-    report = align(olga, pass, 3)
+    report = scan(olga, "A B C", "[A] x[] x[]")
     expect stretches_of(report) == "1:repeated_file"
     expect report.json_at("stretches.0.image_positions") == "[2,3]"
   })
@@ -60,11 +58,11 @@ test "an open pass counts for nothing, and passes may be aligned in any order" {
   with_server(() => {
     olga = hire("olga", "operator")
     expect olga.get("/trays/T1").status() == 404
-    first = upload(olga, "T1", "A B C", "A C")
+    first = upload(olga, "A B C", "[A] [C]")
     expect olga.get("/trays/T1").json_at("envelopes_logged") == "null"
     expect olga.get("/envelopes/A").status() == 404
 
-    _ = scan(olga, "T1", "A B", "A")
+    _ = scan(olga, "A B", "[A]")
     _ = align(olga, first, 2)
     tray = olga.get("/trays/T1")
     expect tray.int_at("envelopes_logged") == 2 and tray.json_at("found_on_rescan") == `["C"]`
@@ -75,9 +73,9 @@ test "an open pass counts for nothing, and passes may be aligned in any order" {
 test "an aligned pass takes no more uploads, and aligning it again changes nothing" {
   with_server(() => {
     (olga, pass) = (hire("olga", "operator"), "/trays/T1/passes/1")
-    report = scan(olga, "T1", "A B", "A")
+    report = scan(olga, "A B", "[A]")
     expect refusal(put_log(olga, pass, "A")) == "409 pass_aligned"
-    expect refusal(put_image(olga, pass, 2, "B", png("late"))) == "409 pass_aligned"
+    expect refusal(put_image(olga, pass, 2, "late[B]")) == "409 pass_aligned"
     expect align(olga, pass, 1).body == report.body
     expect refusal(align(olga, pass, 2)) == "409 wrong_image_count"
   })
@@ -88,11 +86,11 @@ test "an aligned pass takes no more uploads, and aligning it again changes nothi
 test "an upload that races with aligning is either part of the result or refused" {
   with_server(() => {
     olga = hire("olga", "operator")
-    pass = upload(olga, "T1", "A B", "? ?")
+    pass = upload(olga, "A B", "[] []")
     [aligned, new_log, new_image] = simulate(only: [], () => tasks.map_index(3, i => match i {
       0 => align(olga, pass, 2).status()
       1 => put_log(olga, pass, "C D").status()
-      else => put_image(olga, pass, 3, "?", png("late")).status()
+      else => put_image(olga, pass, 3, "late[]").status()
     })) else panic("there are three calls")
 
     report = olga.get(pass)
@@ -108,10 +106,10 @@ test "an upload that races with aligning is either part of the result or refused
 test "an upload that's still arriving when its pass is aligned is refused" {
   with_server(() => {
     olga = hire("olga", "operator")
-    pass = upload(olga, "T1", "A B", "A")
+    pass = upload(olga, "A B", "[A]")
     [late, aligned] = tasks.map_index(2, i => {
       if i == 0 {
-        return put_image(olga.with_slow_body(4s), pass, 2, "B", png("late"))
+        return put_image(olga.with_slow_body(4s), pass, 2, "late[B]")
       }
 
       _ = tasks.sleep(2s)
@@ -126,9 +124,8 @@ test "an upload that's still arriving when its pass is aligned is refused" {
 test "whatever fails, an acknowledged image is kept, and a retry saves nothing twice" {
   with_server(() => {
     olga = hire("olga", "operator")
-    pass = upload(olga, "T1", "A B", "A")
-    (uploaded, aligned) =
-      simulate(() => (put_image(olga, pass, 2, "?", png("two")), align(olga, pass, 2)))
+    pass = upload(olga, "A B", "[A]")
+    (uploaded, aligned) = simulate(() => (put_image(olga, pass, 2, "two[]"), align(olga, pass, 2)))
     if uploaded.end is :status(201) { expect olga.get("{pass}/images/2").bytes() == png("two") }
     if aligned.end is :status(200) { expect olga.get(pass).body == aligned.body }
 
@@ -137,7 +134,7 @@ test "whatever fails, an acknowledged image is kept, and a retry saves nothing t
     expect olga.get("/envelopes/B/image").status() == if is_aligned { 200 } else { 404 }
 
     if not is_aligned {
-      expect put_image(olga, pass, 2, "?", png("two")).status() is 200 | 201
+      expect put_image(olga, pass, 2, "two[]").status() is 200 | 201
     }
 
     expect align(olga, pass, 2).status() == 200
@@ -152,7 +149,7 @@ test "whatever fails, an acknowledged image is kept, and a retry saves nothing t
 test "a clerk fetches an image by its envelope's number" {
   with_server(() => {
     (olga, cleo) = (hire("olga", "operator"), hire("cleo", "clerk"))
-    _ = scan(olga, "T1", "A B C D E", "A ? C ?")
+    _ = scan(olga, "A B C D E", "[A] [] [C] []")
     expect cleo.get("/envelopes/B/image").bytes() == png("/trays/T1/passes/1/images/2")
     expect cleo.get("/envelopes/B").text_at("images.0.linked_by") == "order"
     expect refusal(cleo.get("/envelopes/D/image")) == "404 no_image"
@@ -166,9 +163,9 @@ test "a clerk fetches an image by its envelope's number" {
 test "a rescan adds to an envelope's images, and a barcode outranks a guess" {
   with_server(() => {
     olga = hire("olga", "operator")
-    _ = scan(olga, "T1", "A B C", "A ? C")
-    _ = scan(olga, "T1", "C B A", "C B ?")
-    _ = scan(olga, "T2", "C", "C")
+    _ = scan(olga, "A B C", "[A] [] [C]")
+    _ = scan(olga, "C B A", "[C] [B] []")
+    _ = scan(olga, "C", "[C]", "T2")
     expect olga.get("/envelopes/A/image").bytes() == png("/trays/T1/passes/1/images/1")
     expect olga.get("/envelopes/B/image").bytes() == png("/trays/T1/passes/2/images/2")
     expect olga.get("/envelopes/C").int_at("images.size") == 3

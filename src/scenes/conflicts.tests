@@ -3,8 +3,8 @@ import tasks
 import server/scenarios { start }
 import ../main { with_server }
 import ../team {
-  align, decide, disputed, hire, in_conflict, png, pull_of, put_image, refusal, scan, scan_file,
-  scan_named, sign_off, status_of, stretches_of, upload,
+  align, decide, disputed, hire, in_conflict, png, pull_of, refusal, scan, sign_off, status_of,
+  stretches_of, upload,
 }
 
 with scenarios
@@ -14,8 +14,8 @@ with scenarios
 test "passes conflict when they differ and one of them is a guess" {
   with_server(() => {
     olga = hire("olga", "operator")
-    _ = scan(olga, "T1", "A B C D", "A ? ? ?")
-    _ = scan(olga, "T1", "A B C", "A ? C")
+    _ = scan(olga, "A B C D", "[A] [] [] []")
+    _ = scan(olga, "A B C", "[A] [] [C]")
     expect in_conflict(olga) == ["B", "C"]
     expect olga.get("/envelopes/A").json_at("conflict") == "null"
     expect refusal(olga.get("/envelopes/B/image")) == "409 in_conflict"
@@ -27,12 +27,12 @@ test "a file that's sent again is no conflict, unless it's put with another enve
   with_server(() => {
     olga = hire("olga", "operator")
     for _ in 0..2 {
-      expect scan_file(olga, "A", png("one")).text_at("images.0.envelope") == "A"
+      expect scan(olga, "A", "one[]").text_at("images.0.envelope") == "A"
     }
 
     expect in_conflict(olga) == []
 
-    expect scan_file(olga, "B", png("one")).json_at("images.0.envelope") == "null"
+    expect scan(olga, "B", "one[]").json_at("images.0.envelope") == "null"
     for envelope in ["A", "B"] {
       expect olga.get("/envelopes/{envelope}").int_at("conflict.disputed.0.id.pass") == 3
       expect refusal(olga.get("/envelopes/{envelope}/image")) == "409 in_conflict"
@@ -45,7 +45,7 @@ test "a file that's sent again is no conflict, unless it's put with another enve
 test "two passes that are aligned at once count each envelope once, and conflict" {
   with_server(() => {
     olga = hire("olga", "operator")
-    uploaded = [upload(olga, "T1", "A B", "A ?"), upload(olga, "T1", "B A", "? A")]
+    uploaded = [upload(olga, "A B", "[A] []"), upload(olga, "B A", "[] [A]")]
     sent: List<Int> = each([0, 1, 0], [1, 0, 1], [0, 0, 1], [1, 1, 0], [0, 1], [1, 0])
     statuses = simulate(only: [], () => tasks.map(sent, i => align(olga, uploaded[i], 2).status()))
     expect statuses == sent.map(_ => 200)
@@ -61,10 +61,10 @@ test "only the right barcode corrects a wrong one, and it settles no conflict" {
   with_server(() => {
     olga = hire("olga", "operator")
     for image in ["f[X]", "f[]"] {
-      expect scan_named(olga, "A", image).json_at("images.0.envelope") == "null"
+      expect scan(olga, "A", image).json_at("images.0.envelope") == "null"
     }
 
-    expect scan_named(olga, "A", "f[A]").text_at("images.0.envelope") == "A"
+    expect scan(olga, "A", "f[A]").text_at("images.0.envelope") == "A"
     expect disputed(olga, "A") == [(2, 1)]
   })
 }
@@ -72,9 +72,8 @@ test "only the right barcode corrects a wrong one, and it settles no conflict" {
 test "a barcode in an open pass disputes a guess once that pass is aligned" {
   with_server(() => {
     olga = hire("olga", "operator")
-    pass = upload(olga, each("T1", "T2"), "B", "")
-    _ = put_image(olga, pass, 1, each("B", "X", "A+B"), png("f"))
-    _ = scan_named(olga, "A", "f[]")
+    pass = upload(olga, "B", each("f[B]", "f[X]", "f[A+B]"), each("T1", "T2"))
+    _ = scan(olga, "A", "f[]")
     expect olga.get("/envelopes/A/image").bytes() == png("f")
 
     expect align(olga, pass, 1).status() == 200
@@ -86,13 +85,7 @@ test "a barcode in an open pass disputes a guess once that pass is aligned" {
 test "a guess and a barcode that are aligned at once are disputed, whichever is first" {
   with_server(() => {
     olga = hire("olga", "operator")
-    var uploaded = List<Text>()
-    for image in each(["?", "X"], ["X", "?"]) {
-      pass = upload(olga, "T1", "A", "")
-      _ = put_image(olga, pass, 1, image, png("f"))
-      uploaded.push(pass)
-    }
-
+    uploaded = each(["f[]", "f[X]"], ["f[X]", "f[]"]).map(image => upload(olga, "A", image))
     statuses = simulate(only: [], () => tasks.map(uploaded, pass => align(olga, pass, 1).status()))
     expect statuses == [200, 200]
     expect disputed(olga, "A").size == 1
@@ -103,8 +96,8 @@ test "a guess and a barcode that are aligned at once are disputed, whichever is 
 test "a file that was read with another barcode isn't linked by order" {
   with_server(() => {
     sue = hire("sue", "supervisor")
-    _ = scan_named(sue, "A B", "fb[B] fa[A]")
-    report = scan_named(sue, "A B", "fb[] fa[]")
+    _ = scan(sue, "A B", "fb[B] fa[A]")
+    report = scan(sue, "A B", "fb[] fa[]")
     for i, envelope in ["A", "B"] {
       expect refusal(sue.get("/envelopes/{envelope}/image")) == "409 in_conflict"
       expect report.json_at("images.{i}.envelope") == "null"
@@ -120,8 +113,8 @@ test "a file that was read with another barcode isn't linked by order" {
 test "a guess is disputed when its file is read with another barcode" {
   with_server(() => {
     (olga, sue) = (hire("olga", "operator"), hire("sue", "supervisor"))
-    _ = scan_named(olga, "C D E", "fc[C] x[] fe[E]")
-    expect stretches_of(scan_named(olga, "D", "x[Z]")) == "2:unlogged_barcode"
+    _ = scan(olga, "C D E", "fc[C] x[] fe[E]")
+    expect stretches_of(scan(olga, "D", "x[Z]")) == "2:unlogged_barcode"
     expect refusal(sue.get("/envelopes/D/image")) == "409 in_conflict"
     expect disputed(sue, "D") == [(2, 1)] and in_conflict(sue) == ["D"]
     first = sue.get("/trays/T1/passes/1")
@@ -137,9 +130,9 @@ test "a guess is disputed when its file is read with another barcode" {
 test "a wrong barcode casts no doubt on a file that has had the right one" {
   with_server(() => {
     olga = hire("olga", "operator")
-    _ = scan_named(olga, "A", "f[X]")
+    _ = scan(olga, "A", "f[X]")
     for (image, basis) in [("f[A]", `"barcode"`), ("f[]", `"order"`), ("f[X]", "null")] {
-      expect scan_named(olga, "A", image).json_at("images.0.linked_by") == basis
+      expect scan(olga, "A", image).json_at("images.0.linked_by") == basis
       expect in_conflict(olga) == []
       expect olga.get("/envelopes/A/image").bytes() == png("f")
     }
@@ -151,8 +144,8 @@ test "a wrong barcode casts no doubt on a file that has had the right one" {
 test "a rescan that shows a swap withholds the earlier guesses" {
   with_server(() => {
     sue = hire("sue", "supervisor")
-    first = scan_named(sue, "A B C D", "a[A] c[] b[] d[D]")
-    _ = scan_named(sue, "A B C D", "a2[A] c2[C] b2[B] d2[D]")
+    first = scan(sue, "A B C D", "a[A] c[] b[] d[D]")
+    _ = scan(sue, "A B C D", "a2[A] c2[C] b2[B] d2[D]")
     if each(false, true) { start([]) }
     expect in_conflict(sue) == ["B", "C"] and sue.get("/trays/T1/passes/1").body == first.body
     for envelope in ["B", "C"] {
@@ -165,7 +158,7 @@ test "a rescan that shows a swap withholds the earlier guesses" {
     expect stretches_of(page) == "" and pull_of(page) == ""
     expect refusal(sign_off(sue, 4)) == "409 images_missing"
 
-    _ = scan_named(sue, "B C", "b3[B] c3[C]")
+    _ = scan(sue, "B C", "b3[B] c3[C]")
     expect sue.get("/envelopes/B/image").bytes() == png("b3")
     expect sue.get("/envelopes/C/image").bytes() == png("c3")
     expect status_of(sue.get("/trays/T1")) == "ready at 3" and in_conflict(sue) == ["B", "C"]
@@ -175,13 +168,13 @@ test "a rescan that shows a swap withholds the earlier guesses" {
 test "a skipped picture casts no doubt on a guess, nor a swap on a barcode" {
   with_server(() => {
     sue = hire("sue", "supervisor")
-    _ = scan_named(sue, "A B C D", "a[A] b[B] x[] d[D]")
-    skipped = scan_named(sue, "A B C D", "a2[A] d2[D]")
+    _ = scan(sue, "A B C D", "a[A] b[B] x[] d[D]")
+    skipped = scan(sue, "A B C D", "a2[A] d2[D]")
     expect stretches_of(skipped) == "2:skipped_picture"
     expect in_conflict(sue) == [] and sue.get("/envelopes/C/image").bytes() == png("x")
     expect status_of(sue.get("/trays/T1")) == "ready at 2"
 
-    _ = scan_named(sue, "A B C D", "a3[A] c3[C] b3[B] d3[D]")
+    _ = scan(sue, "A B C D", "a3[A] c3[C] b3[B] d3[D]")
     expect in_conflict(sue) == ["C"] and sue.get("/envelopes/B/image").bytes() == png("b")
     expect refusal(sue.get("/envelopes/C/image")) == "409 in_conflict"
 
@@ -194,10 +187,10 @@ test "a skipped picture casts no doubt on a guess, nor a swap on a barcode" {
 test "a swap in any tray casts doubt on an earlier guess, but not on a later one" {
   with_server(() => {
     olga = hire("olga", "operator")
-    _ = scan_named(olga, "A", "x[]")
-    swapped = upload(olga, each("T1", "T2"), "A B", "B A")
+    _ = scan(olga, "A", "x[]")
+    swapped = upload(olga, "A B", "[B] [A]", each("T1", "T2"))
     expect align(olga, swapped, 2).status() == 200
-    _ = scan_named(olga, "B", "y[]")
+    _ = scan(olga, "B", "y[]")
     expect align(olga, swapped, 2).status() == 200
     expect in_conflict(olga) == ["A"] and olga.get("/envelopes/B/image").bytes() == png("y")
   })

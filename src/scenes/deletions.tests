@@ -4,7 +4,7 @@ import server/scenarios { anonymous, kill, start }
 import ../main { with_server }
 import ../team {
   align, decide, hire, in_conflict, open_pass, passes_of, png, pull_of, put_image, put_log, refusal,
-  scan_named, sign_off, sign_off_at, status_of, upload, upload_named,
+  scan, sign_off, sign_off_at, status_of, upload,
 }
 
 with scenarios
@@ -14,14 +14,14 @@ with scenarios
 test "any operator deletes an open pass, and its number isn't given out again" {
   with_server(() => {
     (olga, otto) = (hire("olga", "operator"), hire("otto", "operator"))
-    pass = if each(false, true) { upload(olga, "T1", "A B", "") } else { open_pass(olga, "T1") }
+    pass = if each(false, true) { upload(olga, "A B", "") } else { open_pass(olga, "T1") }
     expect anonymous().delete(pass).status() == 401
     expect hire("cleo", "clerk").delete(pass).status() == 403
     expect otto.delete(pass).status() == 204
 
     expect olga.get(pass).status() == 404
     expect put_log(olga, pass, "A").status() == 404
-    expect put_image(olga, pass, 1, "A", png("a")).status() == 404
+    expect put_image(olga, pass, 1, "a[A]").status() == 404
     expect align(olga, pass, 0).status() == 404
     expect olga.delete(pass).status() == 404
 
@@ -36,7 +36,7 @@ test "any operator deletes an open pass, and its number isn't given out again" {
 test "an aligned or a missing pass isn't deleted, and the refusal changes nothing" {
   with_server(() => {
     olga = hire("olga", "operator")
-    report = scan_named(olga, "A B", "a[A] b[B]")
+    report = scan(olga, "A B", "a[A] b[B]")
     expect refusal(olga.delete("/trays/T1/passes/1")) == "409 pass_aligned"
     expect olga.get("/trays/T1/passes/1").body == report.body
     expect olga.get("/envelopes/A/image").bytes() == png("a")
@@ -54,7 +54,7 @@ test "a tray's other passes keep their numbers when some are deleted" {
   with_server(() => {
     olga = hire("olga", "operator")
     first = open_pass(olga, "T1")
-    second = upload_named(olga, "A B C", "a[A] x[] c[C]")
+    second = upload(olga, "A B C", "a[A] x[] c[C]")
     third = open_pass(olga, "T1")
     expect align(olga, second, 3).status() == 200
     for pass in [first, third] { expect olga.delete(pass).status() == 204 }
@@ -81,12 +81,12 @@ test "deleted passes count toward a tray's 100" {
 test "a deleted pass is no rescan" {
   with_server(() => {
     olga = hire("olga", "operator")
-    _ = scan_named(olga, "A B C", "a[A] x[] b[B] c[C]")
-    expect olga.delete(upload(olga, "T1", "A B", "")).status() == 204
+    _ = scan(olga, "A B C", "a[A] x[] b[B] c[C]")
+    expect olga.delete(upload(olga, "A B", "")).status() == 204
     page = olga.get("/trays/T1")
     expect status_of(page) == "needs_pass at 1" and pull_of(page) == "A(1) B(2)"
 
-    expect scan_named(olga, "A B", "a2[A] b2[B]").int_at("pass") == 3
+    expect scan(olga, "A B", "a2[A] b2[B]").int_at("pass") == 3
     expect status_of(olga.get("/trays/T1")) == "ready at 2"
   })
 }
@@ -94,9 +94,9 @@ test "a deleted pass is no rescan" {
 test "a sign-off still stands after a pass is deleted" {
   with_server(() => {
     (olga, sue) = (hire("olga", "operator"), hire("sue", "supervisor"))
-    _ = scan_named(olga, "A", "a[A]")
+    _ = scan(olga, "A", "a[A]")
     signed = sign_off(sue, 1)
-    expect olga.delete(upload(olga, "T1", "Z", "")).status() == 204
+    expect olga.delete(upload(olga, "Z", "")).status() == 204
     expect status_of(signed) == "signed_off at 2" and olga.get("/trays/T1").body == signed.body
   })
 }
@@ -104,14 +104,14 @@ test "a sign-off still stands after a pass is deleted" {
 test "a deleted pass's images are still stored, but are never linked and dispute nothing" {
   with_server(() => {
     sue = hire("sue", "supervisor")
-    pass = upload_named(sue, "B", "f[B]")
+    pass = upload(sue, "B", "f[B]")
     expect sue.delete(pass).status() == 204
-    expect put_image(sue, pass, 1, "B", png("f")).status() == 404
+    expect put_image(sue, pass, 1, "f[B]").status() == 404
 
     scenarios.wait(48h)  // By now, the store has cleared away any file that no row has.
     expect sue.get("{pass}/images/1").bytes() == png("f")
 
-    _ = scan_named(sue, "A", "f[]")
+    _ = scan(sue, "A", "f[]")
     expect refusal(decide(sue, "A", [(1, 1)])) == "400 bad_request"
     expect sue.get("/envelopes/A/image").bytes() == png("f")
     expect in_conflict(sue) == []
@@ -123,7 +123,7 @@ test "a deleted pass's images are still stored, but are never linked and dispute
 test "a tray with no pass left is gone, until another is opened" {
   with_server(() => {
     (olga, sue) = (hire("olga", "operator"), hire("sue", "supervisor"))
-    expect olga.delete(upload(olga, "T1", "A B", each("", "A"))).status() == 204
+    expect olga.delete(upload(olga, "A B", each("", "[A]"))).status() == 204
     expect olga.get("/trays/T1").status() == 404
     expect sign_off_at(sue, "T1", 0, 0).status() == 404
     for list in ["/trays", "/trays?status=unaligned"] {
@@ -161,7 +161,7 @@ test "the pages of trays skip one that's gone, and repeat none after a deletion"
 test "of a deletion and an alignment of one pass at once, just one succeeds" {
   with_server(() => {
     olga = hire("olga", "operator")
-    pass = upload(olga, "T1", "A B", "A ?")
+    pass = upload(olga, "A B", "[A] []")
     deleter = each(0, 1)
     statuses = simulate(only: [], () => tasks.map_index(2, i => {
       if i == deleter { olga.delete(pass).status() } else { align(olga, pass, 2).status() }
@@ -194,7 +194,7 @@ test "an upload that's still arriving when its pass is deleted lands nowhere" {
     pass = open_pass(olga, "T1")
     statuses = tasks.map_index(2, i => {
       if i == 0 {
-        return put_image(olga.with_slow_body(4s), pass, 1, "A", png("late")).status()
+        return put_image(olga.with_slow_body(4s), pass, 1, "late[A]").status()
       }
 
       _ = tasks.sleep(2s)
@@ -212,7 +212,7 @@ test "an upload that's still arriving when its pass is deleted lands nowhere" {
 test "whatever fails, an acknowledged deletion is kept, and so are the pass's number and images" {
   with_server(() => {
     olga = hire("olga", "operator")
-    pass = upload_named(olga, "A", "a[A]")
+    pass = upload(olga, "A", "a[A]")
     deleted = simulate(() => olga.delete(pass))
     is_gone = olga.get(pass).status() == 404
     if deleted.end is :status(204) { expect is_gone }

@@ -3,8 +3,8 @@ import tasks
 import server/scenarios { kill, start }
 import ../main { with_server }
 import ../team {
-  align, decide, hire, in_conflict, open_pass, png, pull_of, refusal, scan, scan_named, sign_off,
-  sign_off_at, status_of, stretches_of, upload, upload_named,
+  align, decide, hire, in_conflict, open_pass, png, pull_of, refusal, scan, sign_off, sign_off_at,
+  status_of, stretches_of, upload,
 }
 
 with scenarios
@@ -14,12 +14,12 @@ with scenarios
 test "a tray goes through a rescan to its sign-off, which outlasts a restart" {
   with_server(() => {
     (olga, sue) = (hire("olga", "operator"), hire("sue", "supervisor"))
-    _ = scan_named(olga, "A B C D E F", "a[A] b[B] x[] e[E] f[F]")
+    _ = scan(olga, "A B C D E F", "a[A] b[B] x[] e[E] f[F]")
     first = olga.get("/trays/T1")
     expect status_of(first) == "needs_pass at 1" and pull_of(first) == "B(2) C(3) D(4) E(5)"
     expect refusal(sign_off(sue, 6)) == "409 images_missing"
 
-    _ = scan_named(olga, "B C D E", "b2[B] c2[C] d2[D] e2[E]")
+    _ = scan(olga, "B C D E", "b2[B] c2[C] d2[D] e2[E]")
     ready = olga.get("/trays/T1")
     expect status_of(ready) == "ready at 2" and pull_of(ready) == ""
     expect sign_off(olga, 6).status() == 403
@@ -47,10 +47,10 @@ test "a tray goes through a rescan to its sign-off, which outlasts a restart" {
 test "a hand count includes an envelope that was found on a rescan" {
   with_server(() => {
     sue = hire("sue", "supervisor")
-    _ = scan_named(sue, "A B C", "a[A] x[] b[B] c[C]")
-    _ = scan_named(sue, "A H B", "a2[A] b2[B]")
+    _ = scan(sue, "A B C", "a[A] x[] b[B] c[C]")
+    _ = scan(sue, "A H B", "a2[A] b2[B]")
     expect pull_of(sue.get("/trays/T1")) == "A(1) B(2) H(null)"
-    _ = scan_named(sue, "H", "h[H]")
+    _ = scan(sue, "H", "h[H]")
     expect status_of(sue.get("/trays/T1")) == "ready at 3"
     expect refusal(sign_off(sue, 3)) == "409 count_differs"
     signed = sign_off(sue, 4)
@@ -61,8 +61,8 @@ test "a hand count includes an envelope that was found on a rescan" {
 test "a conflict that withholds nothing is no obstacle, and stays open" {
   with_server(() => {
     sue = hire("sue", "supervisor")
-    _ = scan_named(sue, "A B C", "a[A] x[] c[C]")
-    _ = scan_named(sue, "A B C", "a2[A] b2[B] c2[C]")
+    _ = scan(sue, "A B C", "a[A] x[] c[C]")
+    _ = scan(sue, "A B C", "a2[A] b2[B] c2[C]")
     expect sue.get("/envelopes/B/image").bytes() == png("b2")
     page = sue.get("/trays/T1")
     expect status_of(page) == "ready at 2" and page.json_at("withheld") == "[]"
@@ -74,7 +74,7 @@ test "a conflict that withholds nothing is no obstacle, and stays open" {
 test "a sign-off gets the first refusal that fits, and changes nothing" {
   with_server(() => {
     sue = hire("sue", "supervisor")
-    _ = scan(sue, "T1", "A B C", "A")
+    _ = scan(sue, "A B C", "[A]")
     _ = open_pass(sue, "T2")
     page = sue.get("/trays/T1").body
 
@@ -108,9 +108,9 @@ test "a sign-off gets the first refusal that fits, and changes nothing" {
 test "a signed-off tray says at once when an image is withheld or lost" {
   with_server(() => {
     sue = hire("sue", "supervisor")
-    _ = scan_named(sue, "A B C", "a[A] x[] c[C]")
+    _ = scan(sue, "A B C", "a[A] x[] c[C]")
     expect sign_off(sue, 3).status() == 201
-    _ = scan_named(sue, "Z", "x[Z]", "T2")
+    _ = scan(sue, "Z", "x[Z]", "T2")
     (first, second) = (sue.get("/trays/T1"), sue.get("/trays/T2"))
     expect status_of(first) == "needs_decision at 2" and first.json_at("withheld") == `["B"]`
     expect status_of(second) == "needs_pass at 1" and second.json_at("withheld") == `["Z"]`
@@ -127,7 +127,7 @@ test "a signed-off tray says at once when an image is withheld or lost" {
 test "a count that matches closes a double feed for good" {
   with_server(() => {
     sue = hire("sue", "supervisor")
-    report = scan_named(sue, "A B C", "a[A] x[] b[B] c[C]")
+    report = scan(sue, "A B C", "a[A] x[] b[B] c[C]")
     expect pull_of(sue.get("/trays/T1")) == "A(1) B(2)"
     expect refusal(sign_off(sue, 4)) == "409 count_differs"
     expect stretches_of(sue.get("/trays/T1")) == "1:double_feed"
@@ -138,7 +138,7 @@ test "a count that matches closes a double feed for good" {
     expect stretches_of(report) == "1:double_feed"
     expect sue.get("/trays/T1/passes/1").body == report.body
 
-    _ = scan_named(sue, "C", "c2[C]")
+    _ = scan(sue, "C", "c2[C]")
     later = sue.get("/trays/T1")
     expect status_of(later) == "ready at 3" and stretches_of(later) == ""
     expect later.json_at("sign_offs") == signed.json_at("sign_offs")
@@ -148,7 +148,7 @@ test "a count that matches closes a double feed for good" {
 test "an envelope that's set aside needs no pass until another is aligned" {
   with_server(() => {
     sue = hire("sue", "supervisor")
-    _ = scan_named(sue, "A B C", "a[A] c[C]")
+    _ = scan(sue, "A B C", "a[A] c[C]")
     expect sign_off(sue, 2, "Z", "torn").status() == 400 and sign_off(sue, 2, "B").status() == 400
     expect refusal(sign_off(sue, 3, "B B", "torn")) == "409 count_differs"
     signed = sign_off(sue, 2, "B B", "torn")
@@ -157,7 +157,7 @@ test "an envelope that's set aside needs no pass until another is aligned" {
     expect signed.json_at("envelopes_without_image") == `["B"]`
     expect signed.json_at("needs_another_pass") == "false" and pull_of(signed) == ""
 
-    _ = scan_named(sue, "A", "a2[A]")
+    _ = scan(sue, "A", "a2[A]")
     later = sue.get("/trays/T1")
     expect status_of(later) == "needs_pass at 3" and stretches_of(later) == ""
     expect pull_of(later) == "B(2)"
@@ -167,7 +167,7 @@ test "an envelope that's set aside needs no pass until another is aligned" {
 test "what's set aside is excused only in its tray, and only by the newest sign-off" {
   with_server(() => {
     sue = hire("sue", "supervisor")
-    for tray in ["T1", "T2"] { _ = scan(sue, tray, "A B C D", "? B D") }
+    for tray in ["T1", "T2"] { _ = scan(sue, "A B C D", "[] [B] [D]", tray) }
     expect sign_off(sue, 1, "D C A", "torn").json_at("withheld") == "[]"
     other = sue.get("/trays/T2")
     expect other.json_at("withheld") == `["A"]` and pull_of(other) == "B(2) C(3) D(4)"
@@ -184,13 +184,13 @@ test "what's set aside is excused only in its tray, and only by the newest sign-
 test "an open pass doesn't prevent a sign-off, but aligning it ends one" {
   with_server(() => {
     sue = hire("sue", "supervisor")
-    first = upload_named(sue, "A B", "a[A] q[] b[B]")
+    first = upload(sue, "A B", "a[A] q[] b[B]")
     page = sue.get("/trays/T1")
     expect status_of(page) == "unaligned at 0" and pull_of(page) == ""
     expect page.json_at("needs_another_pass") == "true"
     expect refusal(sign_off(sue, 2)) == "409 no_aligned_pass"
 
-    _ = scan_named(sue, "A B", "a2[A] b2[B]")
+    _ = scan(sue, "A B", "a2[A] b2[B]")
     expect sign_off(sue, 2).status() == 201
 
     // Nor does opening a pass end it, or aligning one again.
@@ -209,7 +209,7 @@ test "an open pass doesn't prevent a sign-off, but aligning it ends one" {
 test "of two sign-offs at once, one is saved" {
   with_server(() => {
     supervisors = [hire("sue", "supervisor"), hire("sam", "supervisor")]
-    _ = scan(supervisors[0], "T1", "A", "A")
+    _ = scan(supervisors[0], "A", "[A]")
     statuses =
       simulate(only: [], () => tasks.map(supervisors, it => sign_off_at(it, "T1", 1, 1).status()))
     expect statuses.sorted() == [201, 409]
@@ -220,8 +220,8 @@ test "of two sign-offs at once, one is saved" {
 test "a sign-off that races with aligning never covers that pass" {
   with_server(() => {
     sue = hire("sue", "supervisor")
-    _ = scan(sue, "T1", "A B", "A B")
-    pass = upload(sue, "T1", "A B", "A ? B")
+    _ = scan(sue, "A B", "[A] [B]")
+    pass = upload(sue, "A B", "[A] [] [B]")
     signer = each(0, 1)
     statuses = simulate(only: [], () => tasks.map_index(2, i => {
       if i == signer { sign_off_at(sue, "T1", 1, 2).status() } else { align(sue, pass, 3).status() }
@@ -236,7 +236,7 @@ test "a sign-off that races with aligning never covers that pass" {
 test "whatever fails, an acknowledged sign-off is kept, and a retry doesn't add another" {
   with_server(() => {
     sue = hire("sue", "supervisor")
-    _ = scan(sue, "T1", "A B", "A ? B")
+    _ = scan(sue, "A B", "[A] [] [B]")
     signed = simulate(() => sign_off_at(sue, "T1", 1, 2))
     if signed.end is :status(201) { expect sue.get("/trays/T1").body == signed.body }
 

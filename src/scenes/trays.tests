@@ -1,7 +1,7 @@
 // The list of trays, and the lists on a tray's page.
 import server/scenarios
 import ../main { with_server }
-import ../team { align, hire, open_pass, pull_of, scan, scan_named, sign_off, upload }
+import ../team { align, hire, open_pass, pull_of, scan, sign_off, upload }
 
 with scenarios
 
@@ -10,7 +10,7 @@ with scenarios
 test "trays are listed by name, in pages" {
   with_server(() => {
     olga = hire("olga", "operator")
-    for tray in ["T2", "T1", "T3"] { _ = scan(olga, tray, "{tray}-1", "?") }
+    for tray in ["T2", "T1", "T3"] { _ = scan(olga, "{tray}-1", "[]", tray) }
     first = olga.get("/trays?limit=2")
     expect first.text_at("trays.1.tray") == "T2" and first.int_at("trays.1.envelopes_logged") == 1
     last = olga.get("/trays?limit=2&from={first.text_at("next")}")
@@ -21,8 +21,8 @@ test "trays are listed by name, in pages" {
 test "trays are listed with their statuses, and a filtered list still pages" {
   with_server(() => {
     olga = hire("olga", "operator")
-    _ = scan_named(olga, "A", "a[A]")
-    for (tray, log) in [("T2", "B"), ("T2", "B"), ("T4", "C")] { _ = scan(olga, tray, log, "") }
+    _ = scan(olga, "A", "a[A]")
+    for (tray, log) in [("T2", "B"), ("T2", "B"), ("T4", "C")] { _ = scan(olga, log, "", tray) }
     expect sign_off(hire("sue", "supervisor"), 1).status() == 201
     _ = open_pass(olga, "T3")
     expect olga.get("/trays").json_at("trays")
@@ -48,9 +48,9 @@ test "trays are listed with their statuses, and a filtered list still pages" {
 test "a tray lists the envelopes whose image is withheld, with an image or without" {
   with_server(() => {
     olga = hire("olga", "operator")
-    _ = scan_named(olga, "D C B A", "d[] c[] b[] a[A]")
-    _ = scan_named(olga, "D C", "d2[] c2[C]")
-    _ = scan_named(olga, "Z", "b[Z]", "T2")
+    _ = scan(olga, "D C B A", "d[] c[] b[] a[A]")
+    _ = scan(olga, "D C", "d2[] c2[C]")
+    _ = scan(olga, "Z", "b[Z]", "T2")
 
     // C has a conflict too, but clerks get the picture that shows its barcode.
     expect olga.get("/trays/T1").json_at("withheld") == `["B","D"]`
@@ -62,16 +62,16 @@ test "a tray lists the envelopes whose image is withheld, with an image or witho
 test "the pull list goes by the order of aligning, and has each envelope once" {
   with_server(() => {
     olga = hire("olga", "operator")
-    late = upload(olga, "T1", "Y B X", "")
+    late = upload(olga, "Y B X", "")
     expect pull_of(olga.get("/trays/T1")) == ""
 
-    _ = scan(olga, "T1", "F E D C D B A", "F E D C D B A")
+    _ = scan(olga, "F E D C D B A", "[F] [E] [D] [C] [D] [B] [A]")
     expect pull_of(olga.get("/trays/T1")) == "E(2) D(3) C(4) B(6)"
-    _ = scan(olga, "T1", "Z", "")
+    _ = scan(olga, "Z", "")
     expect align(olga, late, 0).status() == 200
     expect pull_of(olga.get("/trays/T1")) == "E(2) D(3) C(4) B(6) Z(null) Y(null) X(null)"
 
-    _ = scan(olga, "T1", "E D C B Z Y X", "E D C B Z Y X")
+    _ = scan(olga, "E D C B Z Y X", "[E] [D] [C] [B] [Z] [Y] [X]")
     done = olga.get("/trays/T1")
     expect done.text_at("status") == "ready" and pull_of(done) == ""
   })

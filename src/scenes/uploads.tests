@@ -3,7 +3,7 @@ import json
 import tasks
 import server/scenarios { anonymous, kill, start }
 import ../main { with_server }
-import ../team { hire, open_pass, png, put_image, put_log, refusal }
+import ../team { hire, open_pass, png, put_file, put_image, put_log, refusal }
 
 with scenarios
 
@@ -55,10 +55,10 @@ test "an image can be sent again, but never replaced" {
   with_server(() => {
     (olga, cleo) = (hire("olga", "operator"), hire("cleo", "clerk"))
     pass = open_pass(olga, "T1")
-    expect put_image(olga, pass, 1, "B+A+B", png("one")).status() == 201
-    expect put_image(olga, pass, 1, "A+B", png("one")).json_at("barcodes") == `["A","B"]`
-    expect refusal(put_image(olga, pass, 1, "A+B", png("two"))) == "409 position_taken"
-    expect refusal(put_image(olga, pass, 1, "A", png("one"))) == "409 position_taken"
+    expect put_image(olga, pass, 1, "one[B+A+B]").status() == 201
+    expect put_image(olga, pass, 1, "one[A+B]").json_at("barcodes") == `["A","B"]`
+    expect refusal(put_image(olga, pass, 1, "two[A+B]")) == "409 position_taken"
+    expect refusal(put_image(olga, pass, 1, "one[A]")) == "409 position_taken"
 
     fetched = cleo.get("{pass}/images/1")
     expect fetched.bytes() == png("one") and fetched.header("content-type") == "image/png"
@@ -71,11 +71,11 @@ test "a bad upload is refused" {
   with_server(() => {
     olga = hire("olga", "operator")
     pass = open_pass(olga, "T1")
-    expect put_image(olga, pass, 1, "?", "<script>alert(1)</script>").status() == 415
-    expect put_image(olga, pass, 0, "?", png("one")).status() == 404
-    expect put_image(olga, pass, 2_001, "?", png("one")).status() == 404
-    expect put_image(olga, "/trays/T1/passes/2", 1, "?", png("one")).status() == 404
-    expect put_image(olga, pass, 1, "A+B+C+D+E+F+G+H+I", png("one")).status() == 400
+    expect put_file(olga, pass, 1, [], "<script>alert(1)</script>").status() == 415
+    expect put_image(olga, pass, 0, "one[]").status() == 404
+    expect put_image(olga, pass, 2_001, "one[]").status() == 404
+    expect put_image(olga, "/trays/T1/passes/2", 1, "one[]").status() == 404
+    expect put_image(olga, pass, 1, "one[A+B+C+D+E+F+G+H+I]").status() == 400
     expect olga.call_with_bytes("PUT", "{pass}/images/1?barcode=a.b", png("one")).status() == 400
   })
 }
@@ -85,7 +85,7 @@ test "of two images that are sent to one position at once, one is kept" {
     olga = hire("olga", "operator")
     pass = open_pass(olga, "T1")
     statuses = simulate(only: [], () => {
-      tasks.map_index(2, i => put_image(olga, pass, 1, "?", png("{i}")).status())
+      tasks.map_index(2, i => put_image(olga, pass, 1, "{i}[]").status())
     })
 
     expect statuses.sorted() == [201, 409]
