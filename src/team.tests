@@ -110,8 +110,10 @@ pub fn scan(operator: TestClient, log: Str, images: Str, tray: Str = "T1") -> Re
 }
 
 // The envelopes that have a conflict.
-pub fn in_conflict(clerk: TestClient) -> List<Text> {
-  listed = clerk.get("/conflicts")
+pub fn in_conflict(clerk: TestClient) -> List<Text> { conflicts_of(clerk.get("/conflicts")) }
+
+// The envelopes on one page of conflicts.
+pub fn conflicts_of(listed: Reply) -> List<Text> {
   List.filled_by(listed.int_at("conflicts.size"), i => listed.text_at("conflicts.{i}.envelope"))
 }
 
@@ -130,14 +132,17 @@ pub fn decide_at(
   envelope: Str,
   revision: Int,
   keep: [(Int, Int)],
+  note: Str = "",
 ) -> Reply {
   ids = keep.map(((pass, position)) => ImageId { tray: "T1", pass, position })
-  body = json.object().put("revision", revision).put("keep", ids)
+  var body = json.object().put("revision", revision).put("keep", ids)
+  if not note.is_empty() { body = body.put("note", note) }
   supervisor.post("/envelopes/{envelope}/decisions", body.finish())
 }
 
-pub fn decide(supervisor: TestClient, envelope: Str, keep: [(Int, Int)]) -> Reply {
-  decide_at(supervisor, envelope, supervisor.get("/envelopes/{envelope}").int_at("revision"), keep)
+pub fn decide(supervisor: TestClient, envelope: Str, keep: [(Int, Int)], note: Str = "") -> Reply {
+  revision = supervisor.get("/envelopes/{envelope}").int_at("revision")
+  decide_at(supervisor, envelope, revision, keep, note)
 }
 
 // The numbers of the passes on a tray's page.

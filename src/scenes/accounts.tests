@@ -1,6 +1,6 @@
 // Members, their passwords and sessions, and the admin that ADMIN_NAME creates.
 import json
-import server/scenarios { TestClient, anonymous, as_user }
+import server/scenarios { TestClient, anonymous, as_user, start }
 import ../access { Role }
 import ../main { with_server }
 import ../team { hire, log_in, warns_of_admin }
@@ -22,6 +22,15 @@ test "the admin adds and removes members, and nobody else does" {
     expect ada.delete("/members/{listed.text_at("members.0.id")}").status() == 403
     expect ada.delete("/members/{listed.text_at("members.1.id")}").status() == 204
     expect sue.post("/trays/T1/passes", "").status() == 401
+  })
+}
+
+test "the members are listed all at once, whatever the limit" {
+  with_server(() => {
+    _ = hire("cy", "clerk")
+    listed = log_in("ada").get("/members?limit=1")
+    expect listed.int_at("members.size") == 2 and not listed.body.contains(`"next"`)
+    expect listed.text_at("members.0.name") == "ada" and listed.text_at("members.1.name") == "cy"
   })
 }
 
@@ -145,6 +154,16 @@ test "however a member came, their name gets a warning unless they're a working 
   })
 }
 
+test "a removed clerk's name makes a new admin, and doesn't bring the clerk's token back" {
+  with_server(() => {
+    (ada, clerk) = (log_in("ada"), hire("cy", "clerk"))
+    expect ada.delete(team.member_path("cy")).status() == 204
+    expect not warns_of_admin("cy")
+    expect team.members_of(ada) == "ada(admin) cy(admin)"
+    expect clerk.get("/trays").status() == 401
+  })
+}
+
 // ## Passwords and sessions
 
 test "a member replaces the password that the admin chose" {
@@ -156,5 +175,14 @@ test "a member replaces the password that the admin chose" {
     login = anonymous().post("/login", `{"name":"cleo","password":"only mine now"}`)
     expect login.text_at("role") == "clerk"
     expect as_user("cleo").with_login(login).post("/trays/T1/passes", "").status() == 403
+  })
+}
+
+test "logging out ends just that session, even across a restart" {
+  with_server(() => {
+    (first, second) = (hire("cy", "clerk"), log_in("cy"))
+    expect first.post("/logout", "").status() == 204
+    if each(false, true) { start([]) }
+    expect first.get("/trays").status() == 401 and second.get("/trays").status() == 200
   })
 }

@@ -3,8 +3,10 @@
 import tasks
 import server/scenarios { anonymous }
 import ../main { with_server }
+import ../names { EnvelopeNumber }
 import ../team {
-  align, hire, open_pass, png, put_image, put_log, refusal, scan, stretches_of, upload,
+  align, hire, log_in, open_pass, png, put_file, put_image, put_log, refusal, scan, status_of,
+  stretches_of, upload,
 }
 
 with scenarios
@@ -52,6 +54,20 @@ test "a file that comes twice in a pass isn't linked" {
   })
 }
 
+test "envelope numbers and tray names are compared exactly" {
+  with_server(() => {
+    ada = log_in("ada")
+    expect stretches_of(scan(ada, "007 7 a A", "p[007] q[7] r[a] s[A]", "T")) == ""
+    page = ada.get("/trays/T")
+    expect status_of(page) == "ready at 1" and page.int_at("envelopes_logged") == 4
+    for (envelope, file) in [("007", "p"), ("7", "q"), ("a", "r"), ("A", "s")] {
+      expect ada.get("/envelopes/{envelope}/image").bytes() == png(file)
+    }
+
+    expect ada.get("/envelopes/07").status() == 404 and ada.get("/trays/t").status() == 404
+  })
+}
+
 // ## Open and aligned passes
 
 test "an open pass counts for nothing, and passes may be aligned in any order" {
@@ -67,6 +83,24 @@ test "an open pass counts for nothing, and passes may be aligned in any order" {
     tray = olga.get("/trays/T1")
     expect tray.int_at("envelopes_logged") == 2 and tray.json_at("found_on_rescan") == `["C"]`
     expect stretches_of(tray) == "1:skipped_picture"
+  })
+}
+
+test "an open pass's log can be replaced, and only the last one counts" {
+  with_server(() => {
+    ada = log_in("ada")
+    pass = upload(ada, "A B C", "a[A] x[]")
+    expect put_log(ada, pass, "A D").status() == 204
+    report = ada.get(pass)
+    expect report.json_at("log") == `["A","D"]` and report.json_at("aligned_at") == "null"
+    expect report.int_at("images.size") == 2 and stretches_of(report) == ""
+    for i in 0..2 { expect report.json_at("images.{i}.envelope") == "null" }
+
+    expect align(ada, pass, 2).status() == 200
+    expect ada.get("/envelopes/D/image").bytes() == png("x")
+    page = ada.get("/trays/T1")
+    expect status_of(page) == "ready at 1" and page.int_at("envelopes_logged") == 2
+    expect ada.get("/envelopes/B").status() == 404
   })
 }
 
@@ -170,5 +204,29 @@ test "a rescan adds to an envelope's images, and a barcode outranks a guess" {
     expect olga.get("/envelopes/B/image").bytes() == png("/trays/T1/passes/2/images/2")
     expect olga.get("/envelopes/C").int_at("images.size") == 3
     expect olga.get("/envelopes/C").json_at("trays") == `["T1","T2"]`
+  })
+}
+
+test "a JPEG, a GIF and a WebP come back as they were sent" {
+  jpeg_start: List<u8> = [0xff, 0xd8, 0xff, 0xe0]
+  webp_size: List<u8> = [23, 0, 0, 0]
+  sent: List<(EnvelopeNumber, Text, List<u8>)> = [
+    ("A", "image/jpeg", concat([jpeg_start, "made-up picture"])),
+    ("B", "image/gif", concat(["GIF89a", "made-up picture"])),
+    ("C", "image/webp", concat(["RIFF", webp_size, "WEBPVP8 ", "made-up picture"])),
+  ]
+
+  with_server(() => {
+    ada = log_in("ada")
+    pass = upload(ada, "A B C", "")
+    for i, (envelope, _, file) in sent {
+      expect put_file(ada, pass, i + 1, [envelope], file).status() == 201
+    }
+
+    expect align(ada, pass, 3).status() == 200
+    for (envelope, media_type, file) in sent {
+      fetched = ada.get("/envelopes/{envelope}/image")
+      expect fetched.bytes() == file and fetched.header("content-type") == media_type
+    }
   })
 }

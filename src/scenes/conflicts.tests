@@ -3,8 +3,8 @@ import tasks
 import server/scenarios { start }
 import ../main { with_server }
 import ../team {
-  align, decide, disputed, hire, in_conflict, png, pull_of, refusal, scan, sign_off, status_of,
-  stretches_of, upload,
+  align, conflicts_of, decide, disputed, hire, in_conflict, log_in, png, pull_of, refusal, scan,
+  sign_off, status_of, stretches_of, upload,
 }
 
 with scenarios
@@ -193,5 +193,22 @@ test "a swap in any tray casts doubt on an earlier guess, but not on a later one
     _ = scan(olga, "B", "y[]")
     expect align(olga, swapped, 2).status() == 200
     expect in_conflict(olga) == ["A"] and olga.get("/envelopes/B/image").bytes() == png("y")
+  })
+}
+
+// ## The list of conflicts
+
+test "conflicts are listed by envelope, in pages of 1 to 200" {
+  with_server(() => {
+    ada = log_in("ada")
+    for images in ["a[] b[] c[]", "a2[] b2[] c2[]"] { _ = scan(ada, "C A B", images) }
+    first = ada.get("/conflicts?limit=2")
+    expect conflicts_of(first) == ["A", "B"]
+    last = ada.get("/conflicts?limit=2&from={first.text_at("next")}")
+    expect conflicts_of(last) == ["C"] and last.json_at("next") == "null"
+
+    for list in ["/conflicts", "/trays"] {
+      expect [0, 200, 201].map(limit => ada.get("{list}?limit={limit}").status()) == [400, 200, 400]
+    }
   })
 }

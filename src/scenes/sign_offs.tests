@@ -3,8 +3,8 @@ import tasks
 import server/scenarios { kill, start }
 import ../main { with_server }
 import ../team {
-  align, decide, hire, in_conflict, open_pass, png, pull_of, refusal, scan, sign_off, sign_off_at,
-  status_of, stretches_of, upload,
+  align, decide, hire, in_conflict, log_in, open_pass, png, pull_of, refusal, scan, sign_off,
+  sign_off_at, status_of, stretches_of, upload,
 }
 
 with scenarios
@@ -201,6 +201,31 @@ test "an open pass doesn't prevent a sign-off, but aligning it ends one" {
     expect align(sue, first, 3).status() == 200
     ended = sue.get("/trays/T1")
     expect status_of(ended) == "needs_pass at 3" and stretches_of(ended) == "1:double_feed"
+  })
+}
+
+// ## What stays on record (rule 11)
+
+test "a decision and a sign-off keep their notes, and the name of a supervisor who's removed" {
+  with_server(() => {
+    (ada, sue) = (log_in("ada"), hire("sue", "supervisor"))
+    _ = scan(ada, "A B", "x[]")
+
+    // A note's limit is 2,000 bytes, and an é takes two.
+    longest = "é".repeat(1_000)
+    expect refusal(decide(sue, "A", [(1, 1)], longest + "é")) == "400 bad_request"
+    expect refusal(sue.get("/envelopes/A/image")) == "404 no_image"
+    expect decide(sue, "A", [(1, 1)], longest).status() == 201
+    expect sign_off(sue, 1, "B", " ").status() == 201
+
+    expect ada.delete(team.member_path("sue")).status() == 204
+    start([])
+    (page, envelope) = (ada.get("/trays/T1"), ada.get("/envelopes/A"))
+    expect status_of(page) == "signed_off at 2"
+    expect page.text_at("sign_offs.0.member_name") == "sue"
+    expect page.text_at("sign_offs.0.note") == " "
+    expect envelope.text_at("decisions.0.member_name") == "sue"
+    expect envelope.text_at("decisions.0.note") == longest
   })
 }
 

@@ -1,7 +1,7 @@
 // The list of trays, and the lists on a tray's page.
 import server/scenarios
 import ../main { with_server }
-import ../team { align, hire, open_pass, pull_of, scan, sign_off, upload }
+import ../team { align, hire, log_in, open_pass, pull_of, scan, sign_off, upload }
 
 with scenarios
 
@@ -15,6 +15,17 @@ test "trays are listed by name, in pages" {
     expect first.text_at("trays.1.tray") == "T2" and first.int_at("trays.1.envelopes_logged") == 1
     last = olga.get("/trays?limit=2&from={first.text_at("next")}")
     expect last.text_at("trays.0.tray") == "T3" and last.json_at("next") == "null"
+  })
+}
+
+test "a page has 50 trays, unless it's given a limit" {
+  with_server(() => {
+    ada = log_in("ada")
+    for i in 1..=51 { _ = open_pass(ada, "T{i}") }
+    first = ada.get("/trays")
+    expect first.int_at("trays.size") == 50
+    last = ada.get("/trays?from={first.text_at("next")}")
+    expect last.int_at("trays.size") == 1 and last.json_at("next") == "null"
   })
 }
 
