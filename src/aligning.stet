@@ -76,7 +76,7 @@ fn save_review(edit state: State, tray: Str, number: Int, reviewed: Reviewed, no
   proved require state.passes.row((tray, number)) is some(pass)
     and pass.report is none
     and pass.log == reviewed.log
-  proved require state.is_whole_pass(tray, number, reviewed.images)
+  proved require state.has_barcodes_spec(tray, number, reviewed.images)
 
   // What's saved is what the review found, and no more.
   claim if succeeds {
@@ -194,7 +194,7 @@ spec fn has_old_picture(
   any i in 0..links.size {
     links[i] == envelope
       and state.images.row(ImageId { tray, pass, position: i + 1 }) is some(image)
-      and state.is_aligned_file(image.upload.file.sha256)
+      and state.has_aligned_copy_spec(image.upload.file.sha256)
   }
 }
 

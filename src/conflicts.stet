@@ -93,7 +93,9 @@ fn relink(edit state: State, envelope: EnvelopeNumber, kept: Set<ImageId>, rejec
   // The proof of `State.rules` needs these.
   claim if succeeds and (old state).has_one_envelope_per_file() {
     every other: EnvelopeNumber {
-      if other != envelope and (old state).has_sure_link(other) { state.has_sure_link(other) }
+      if other != envelope and (old state).has_sure_image_spec(other) {
+        state.has_sure_image_spec(other)
+      }
     }
   }
 

@@ -73,7 +73,7 @@ pub fn Availability.can_fetch(self) -> Bool { @has_image and not @is_withheld }
 
 // A list of trays asks this of each of their envelopes, so the usual case reads no image.
 pub fn availability(state: State, number: EnvelopeNumber) -> Availability {
-  claim result.has_image == state.has_linked_image(number)
+  claim result.has_image == state.has_image_spec(number)
 
   conflict = state.conflicts.get(number)
   if state.has_sure_image(number) {
@@ -117,7 +117,7 @@ fn surest_image(state: State, number: EnvelopeNumber) -> Image {
 
   // Nor do they ever get a guess whose file was read with another barcode.
   claim if succeeds and result.link?.basis == :order {
-    not state.is_read_as_other(number, result.upload.file.sha256)
+    not state.has_other_barcode_spec(result.upload.file.sha256, number)
   }
 
   // So what invariants.stet says of the guesses on offer covers each one that a clerk gets.
@@ -129,7 +129,7 @@ fn surest_image(state: State, number: EnvelopeNumber) -> Image {
 
   // Otherwise a logged envelope's image is never withheld.
   claim if state.conflicts.row(number) is none
-      and state.has_linked_image(number)
+      and state.has_image_spec(number)
       and not has_contradicted_guess(state, number)
       and any key: (Text, EnvelopeNumber) {
         key.1 == number and state.sightings.row(key) is not none
@@ -160,7 +160,7 @@ spec fn has_contradicted_guess(state: State, envelope: Str) -> Bool {
     state.images.row(id) is some(image)
       and image.is_linked_to(envelope)
       and image.link?.basis == :order
-      and state.is_read_as_other(envelope, image.upload.file.sha256)
-      and not state.confirms_file(envelope, image.upload.file.sha256)
+      and state.has_other_barcode_spec(image.upload.file.sha256, envelope)
+      and not state.is_confirmed_spec(image.upload.file.sha256, envelope)
   }
 }

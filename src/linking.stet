@@ -160,7 +160,7 @@ pub spec fn adds_only(
         and identical(image, Image { ..was, link })
         and links[id.position - 1] == link.envelope
         and link.basis == (if was.upload.barcodes.is_empty() { Basis.order } else { Basis.barcode })
-        and not before.rejects_file(link.envelope, was.upload.file.sha256))
+        and not before.is_rejected_spec(was.upload.file.sha256, link.envelope))
   }
 }
 
@@ -178,11 +178,11 @@ pub spec fn saves_all(state: State, tray: Text, pass: Int, links: [EnvelopeNumbe
 spec fn is_saved(state: State, id: ImageId, envelope: EnvelopeNumber) -> Bool {
   image = state.images.row(id) else return false
   file = image.upload.file.sha256
-  is_contradicted = image.upload.barcodes.size == 0 and state.is_read_as_other(envelope, file)
+  is_contradicted = image.upload.barcodes.size == 0 and state.has_other_barcode_spec(file, envelope)
   image.is_linked_to(envelope)
     or (state.conflicts.row(envelope) is some(conflict)
       and conflict.disputed.has(id)
-      and (is_contradicted or state.rejects_file(envelope, file) or any other: ImageId {
+      and (is_contradicted or state.is_rejected_spec(file, envelope) or any other: ImageId {
         state.has_file(other, file)
           and state.images.row(other)?.link is some(link)
           and link.envelope != envelope
@@ -198,7 +198,9 @@ spec fn doubts_guess_if(
 ) -> Bool {
   (after.conflicts.row(envelope) is not none)
     == (before.conflicts.row(envelope) is not none
-      or is_misplaced and before.has_linked_image(envelope) and not before.has_sure_link(envelope))
+      or is_misplaced
+        and before.has_image_spec(envelope)
+        and not before.has_sure_image_spec(envelope))
 }
 
 spec fn has_no_links(state: State, tray: Str, pass: Int) -> Bool {

@@ -92,7 +92,7 @@ pub fn view(state: State, tray: Str) -> TrayView {
   claim if succeeds and state.trays_match_logs() {
     every envelope: EnvelopeNumber {
       result.envelopes_without_image.has(envelope)
-        == (is_logged_after(state, tray, 0, envelope) and not state.has_linked_image(envelope))
+        == (is_logged_after(state, tray, 0, envelope) and not state.has_image_spec(envelope))
     }
   }
 
@@ -130,7 +130,7 @@ pub fn view(state: State, tray: Str) -> TrayView {
     every envelope: EnvelopeNumber {
       pulling.lists(result.pull, envelope)
         == (is_logged_after(state, tray, 0, envelope)
-          and (not state.has_linked_image(envelope) and not is_set_aside(state, tray, envelope)
+          and (not state.has_image_spec(envelope) and not is_set_aside(state, tray, envelope)
             or pulling.is_in_or_beside(result.stretches, envelope)))
     }
   }
@@ -167,7 +167,7 @@ pub fn view(state: State, tray: Str) -> TrayView {
       shown.envelopes_without_image.has(number)
         == (state.sightings.row((tray, number)) is not none
           and not _rest.rows_left().has((tray, number))
-          and not state.has_linked_image(number))
+          and not state.has_image_spec(number))
     }
 
     invariant every number: EnvelopeNumber {
@@ -443,7 +443,7 @@ spec fn is_unresolved(
     } else {
       stretch.entries.start <= j < stretch.entries.end
         and not is_logged_after(state, tray, turn.round, log[j])
-        and not state.has_linked_image(log[j])
+        and not state.has_image_spec(log[j])
     }
   }
 }

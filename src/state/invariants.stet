@@ -38,7 +38,7 @@ pub spec fn State.adds_only_certain_links(self, before: State) -> Bool {
         and link.basis is not :supervisor
         and before.images.row(id)?.link != link {
       @passes.row((id.tray, id.pass)) is some(pass) and any images: List<Barcodes> {
-        @is_whole_pass(id.tray, id.pass, images) and any j in 0..pass.log.size {
+        @has_barcodes_spec(id.tray, id.pass, images) and any j in 0..pass.log.size {
           pass.log[j] == link.envelope
             and alignment.is_certain(pass.log, images, id.position - 1, j)
         }
@@ -55,8 +55,8 @@ pub spec fn State.adds_no_contradicted_guess(self, before: State) -> Bool {
         and image.link is some(link)
         and link.basis is :order
         and before.images.row(id)?.link != link {
-      @confirms_file(link.envelope, image.upload.file.sha256)
-        or not @is_read_as_other(link.envelope, image.upload.file.sha256)
+      @is_confirmed_spec(image.upload.file.sha256, link.envelope)
+        or not @has_other_barcode_spec(image.upload.file.sha256, link.envelope)
     }
   }
 }
@@ -154,7 +154,62 @@ pub spec fn State.sights_only_logged_envelopes(self) -> Bool {
   }
 }
 
-// ## Terms for claims
+// ## What the queries mean
+//
+// The query `x` in queries.stet is proved equal to `x_spec`, which says the same of the rows alone,
+// with no index. Where the query takes an image, its term takes the hash of that image's file.
+
+// `images` has the barcodes of each of the pass's images, in order, with none left out.
+pub spec fn State.has_barcodes_spec(self, tray: Text, pass: Int, images: [Barcodes]) -> Bool {
+  images.size <= max_pass_size and every i in 0..max_pass_size {
+    @images.row(ImageId { tray, pass, position: i + 1 })?.upload.barcodes == images.get(i)
+  }
+}
+
+pub spec fn State.has_image_spec(self, envelope: Str) -> Bool {
+  any id: ImageId { @is_linked(id, envelope) }
+}
+
+pub spec fn State.has_sure_image_spec(self, envelope: Str) -> Bool {
+  any id: ImageId {
+    @is_linked(id, envelope) and @images.row(id)?.link?.basis != :order
+  }
+}
+
+// A supervisor has rejected some upload of the file for the envelope.
+pub spec fn State.is_rejected_spec(self, file: Str, envelope: Str) -> Bool {
+  any id: ImageId {
+    @has_file(id, file)
+      and @images.row(id) is some(image)
+      and image.rejected_for.any(it => it == envelope)
+  }
+}
+
+// Some upload of the file is linked to the envelope by its barcode or by a supervisor.
+pub spec fn State.is_confirmed_spec(self, file: Str, envelope: Str) -> Bool {
+  any id: ImageId {
+    @has_file(id, file) and @is_linked(id, envelope) and @images.row(id)?.link?.basis != :order
+  }
+}
+
+// Some upload of the file, in an aligned pass, came with a barcode that isn't the envelope's.
+pub spec fn State.has_other_barcode_spec(self, file: Str, envelope: Str) -> Bool {
+  any id: ImageId {
+    @has_file(id, file)
+      and @passes.row((id.tray, id.pass))?.report is not none
+      and @images.row(id) is some(image)
+      and image.upload.barcodes.any(it => it != envelope)
+  }
+}
+
+// Some upload of the file is in an aligned pass.
+pub spec fn State.has_aligned_copy_spec(self, file: Str) -> Bool {
+  any id: ImageId {
+    @has_file(id, file) and @passes.row((id.tray, id.pass))?.report is not none
+  }
+}
+
+// ## Other terms for claims
 
 // The number of different envelopes in a log.
 pub spec fn distinct(log: [EnvelopeNumber]) -> Int {
@@ -184,13 +239,6 @@ pub spec fn State.is_logged_in(self, tray: Text, round: Int, envelope: EnvelopeN
   }
 }
 
-// `images` has the barcodes of each of the pass's images, in order, with none left out.
-pub spec fn State.is_whole_pass(self, tray: Text, pass: Int, images: [Barcodes]) -> Bool {
-  images.size <= max_pass_size and every i in 0..max_pass_size {
-    @images.row(ImageId { tray, pass, position: i + 1 })?.upload.barcodes == images.get(i)
-  }
-}
-
 pub spec fn Image.is_linked_to(self, envelope: Str) -> Bool {
   @link is some(link) and link.envelope == envelope
 }
@@ -199,19 +247,11 @@ pub spec fn State.is_linked(self, id: ImageId, envelope: Str) -> Bool {
   @images.row(id) is some(image) and image.is_linked_to(envelope)
 }
 
-pub spec fn State.has_linked_image(self, envelope: Str) -> Bool {
-  any id: ImageId { @is_linked(id, envelope) }
-}
-
-pub spec fn State.has_sure_link(self, envelope: Str) -> Bool {
-  any id: ImageId {
-    @is_linked(id, envelope) and @images.row(id)?.link?.basis != :order
-  }
-}
-
 // The image is linked by order, and neither a conflict nor a surer image keeps it from a clerk.
 pub spec fn State.offers_guess(self, id: ImageId, envelope: EnvelopeNumber) -> Bool {
-  @is_linked(id, envelope) and not @has_sure_link(envelope) and @conflicts.row(envelope) is none
+  @is_linked(id, envelope)
+    and not @has_sure_image_spec(envelope)
+    and @conflicts.row(envelope) is none
 }
 
 pub spec fn State.is_decided(self, envelope: EnvelopeNumber) -> Bool {
@@ -223,41 +263,8 @@ pub spec fn State.has_file(self, id: ImageId, file: Str) -> Bool {
 }
 
 // Some upload of the file is linked to the envelope.
-pub spec fn State.holds_file(self, envelope: Str, file: Str) -> Bool {
+pub spec fn State.is_held_by(self, file: Str, envelope: Str) -> Bool {
   any id: ImageId { @has_file(id, file) and @is_linked(id, envelope) }
-}
-
-// Some upload of the file is linked to the envelope by its barcode or by a supervisor.
-pub spec fn State.confirms_file(self, envelope: Str, file: Str) -> Bool {
-  any id: ImageId {
-    @has_file(id, file) and @is_linked(id, envelope) and @images.row(id)?.link?.basis != :order
-  }
-}
-
-// Some upload of the file is in an aligned pass.
-pub spec fn State.is_aligned_file(self, file: Str) -> Bool {
-  any id: ImageId {
-    @has_file(id, file) and @passes.row((id.tray, id.pass))?.report is not none
-  }
-}
-
-// Some upload of the file, in an aligned pass, came with a barcode that isn't the envelope's.
-pub spec fn State.is_read_as_other(self, envelope: Str, file: Str) -> Bool {
-  any id: ImageId {
-    @has_file(id, file)
-      and @passes.row((id.tray, id.pass))?.report is not none
-      and @images.row(id) is some(image)
-      and image.upload.barcodes.any(it => it != envelope)
-  }
-}
-
-// A supervisor has rejected some upload of the file for the envelope.
-pub spec fn State.rejects_file(self, envelope: Str, file: Str) -> Bool {
-  any id: ImageId {
-    @has_file(id, file)
-      and @images.row(id) is some(image)
-      and image.rejected_for.any(it => it == envelope)
-  }
 }
 
 // Each conflict that was open `before` still is, and has lost none of its disputed images.

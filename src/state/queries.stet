@@ -1,4 +1,5 @@
-// What the routes and the rules ask of the tables.
+// What the routes and the rules ask of the tables. Where claims need a term for the query `x`,
+// that's `x_spec` in invariants.stet.
 part of state
 
 // ## Passes
@@ -16,11 +17,11 @@ pub fn State.check_open(self, tray: Str, number: Int) {
     fail error.conflict("This pass is already aligned. Open another.", code: "pass_aligned")
   }
 
-  if not @is_open(tray, number) { fail error.not_found() }
+  if not @is_open_pass(tray, number) { fail error.not_found() }
 }
 
 // Whether the pass exists, and is neither aligned nor deleted.
-fn State.is_open(self, tray: Str, number: Int) -> Bool {
+fn State.is_open_pass(self, tray: Str, number: Int) -> Bool {
   @passes.read((tray, number), pass => pass.report is none and not pass.is_deleted) == true
 }
 
@@ -34,7 +35,7 @@ pub fn State.images_in(self, tray: Str, pass: Int) -> List<(ImageId, Image)> {
 // Whether the pass's images are at positions 1 to `expected.size`, and have these barcodes.
 pub fn State.has_barcodes(self, tray: Str, pass: Int, expected: [Barcodes]) -> Bool {
   require expected.size <= max_pass_size
-  claim result == @is_whole_pass(tray, pass, expected)
+  claim result == @has_barcodes_spec(tray, pass, expected)
 
   for i in 0..max_pass_size {
     saved = @images.read(ImageId { tray, pass, position: i + 1 }, image => image.upload.barcodes)
@@ -62,14 +63,14 @@ pub fn State.images_of(self, envelope: Str) -> List<(ImageId, Image)> {
 }
 
 pub fn State.has_image(self, envelope: Str) -> Bool {
-  claim result == @has_linked_image(envelope)
+  claim result == @has_image_spec(envelope)
 
   @images.count_by(it => it.envelope, envelope) > 0
 }
 
 // Whether the envelope has an image by a barcode or by a supervisor.
 pub fn State.has_sure_image(self, envelope: Str) -> Bool {
-  claim result == @has_sure_link(envelope)
+  claim result == @has_sure_image_spec(envelope)
 
   @images.count_by(it => it.sure_envelope, envelope) > 0
 }
@@ -87,7 +88,7 @@ pub fn State.revise(edit self, envelope: EnvelopeNumber) {
 // The envelope that this image's file is linked to, by this upload of it or by another.
 pub fn State.holder_of(self, image: Image) -> EnvelopeNumber? {
   claim if result is some(holder) {
-    @holds_file(holder, image.upload.file.sha256)
+    @is_held_by(image.upload.file.sha256, holder)
   } else {
     every id: ImageId {
       if @has_file(id, image.upload.file.sha256) { @images.row(id)?.link is none }
@@ -100,14 +101,14 @@ pub fn State.holder_of(self, image: Image) -> EnvelopeNumber? {
 
 // Whether a supervisor has said that this image's file doesn't show the envelope.
 pub fn State.is_rejected(self, image: Image, envelope: Str) -> Bool {
-  claim result == @rejects_file(envelope, image.upload.file.sha256)
+  claim result == @is_rejected_spec(image.upload.file.sha256, envelope)
 
   @images.count_by(it => it.file_and_rejection, (image.upload.file.sha256, envelope)) > 0
 }
 
 // Whether the envelope has this image's file by a barcode or by a supervisor.
 pub fn State.is_confirmed(self, image: Image, envelope: Str) -> Bool {
-  claim result == @confirms_file(envelope, image.upload.file.sha256)
+  claim result == @is_confirmed_spec(image.upload.file.sha256, envelope)
 
   @images.count_by(it => it.file_and_sure_envelope, (image.upload.file.sha256, envelope)) > 0
 }
@@ -115,7 +116,9 @@ pub fn State.is_confirmed(self, image: Image, envelope: Str) -> Bool {
 // Whether the envelope has had a decision, and the newest one didn't keep this image's file. A
 // decision unlinks all that it doesn't keep, so only the newest one's links are a supervisor's.
 pub fn State.is_decided_without(self, image: Image, envelope: EnvelopeNumber) -> Bool {
-  claim if @is_decided(envelope) { result or @confirms_file(envelope, image.upload.file.sha256) }
+  claim if @is_decided(envelope) {
+    result or @is_confirmed_spec(image.upload.file.sha256, envelope)
+  }
 
   if @decisions.count_under(envelope) == 0 { return false }
   @images
@@ -126,7 +129,7 @@ pub fn State.is_decided_without(self, image: Image, envelope: EnvelopeNumber) ->
 
 // Whether an aligned pass has this image's file with a barcode that isn't the envelope's.
 pub fn State.has_other_barcode(self, image: Image, envelope: Str) -> Bool {
-  claim result == @is_read_as_other(envelope, image.upload.file.sha256)
+  claim result == @has_other_barcode_spec(image.upload.file.sha256, envelope)
 
   @images.all_with_key(it => it.labeled_file, image.upload.file.sha256).keys().any(id => {
     @images.read(id, labeled => labeled.shows_other_than(envelope)) == true
@@ -136,7 +139,7 @@ pub fn State.has_other_barcode(self, image: Image, envelope: Str) -> Bool {
 
 // Whether an aligned pass of any tray has this image's file, linked or not.
 pub fn State.has_aligned_copy(self, image: Image) -> Bool {
-  claim result == @is_aligned_file(image.upload.file.sha256)
+  claim result == @has_aligned_copy_spec(image.upload.file.sha256)
 
   @images
     .all_with_key(it => it.uploaded_file, image.upload.file.sha256)

@@ -162,7 +162,7 @@ inline fn images_stay(before: State, after: State) -> Bool {
 
 inline fn only_open_passes_grow(before: State, after: State) -> Bool {
   after.images.all_changes(before.images, (id, earlier, _) => {
-    earlier is not none or after.is_open(id.tray, id.pass)
+    earlier is not none or after.is_open_pass(id.tray, id.pass)
   })
 }
 
@@ -171,7 +171,7 @@ inline fn links_are_founded(before: State, after: State) -> Bool {
     image = changed else return true
     link = image.link else return true
     if link.basis is :supervisor or earlier?.link == link { return true }
-    before.is_open(id.tray, id.pass)
+    before.is_open_pass(id.tray, id.pass)
       and after.passes.read((id.tray, id.pass), pass => pass_allows(pass, id, link)) == true
       and barcodes_allow(image.upload.barcodes, link)
       and not before.is_rejected(image, link.envelope)
