@@ -118,7 +118,7 @@ fn save_review(edit state: State, tray: Str, number: Int, reviewed: Reviewed, no
 
   var pass = state.pass(tray, number)
   resent = find_resent(state, tray, number, reviewed.found.links)
-  round = count_envelopes(edit state, tray, pass.log)
+  round = record_round(edit state, tray, pass.log)
   pass.report = Report { round, aligned_at: now, stretches: reviewed.found.stretches, resent }
   state.passes.put((tray, number), pass)
 
@@ -149,7 +149,7 @@ fn find_resent(
 }
 
 // Records that one more of the tray's passes has logged these envelopes, and returns its round.
-fn count_envelopes(edit state: State, tray: Str, log: [EnvelopeNumber]) -> Int {
+fn record_round(edit state: State, tray: Str, log: [EnvelopeNumber]) -> Int {
   claim result == ((old state).trays.row(tray)?.rounds else 0) + 1
   claim state.trays.differs_only_at((old state).trays, tray)
   claim state.trays.row(tray) is some(counts)

@@ -213,7 +213,7 @@ fn Model.linked(self, envelope: Str) -> List<Picture> {
 
 fn Scan.lists(self, envelope: Str) -> Bool { @log.any(entry => entry == envelope) }
 
-fn Scan.checks(self, envelope: Text) -> Bool {
+fn Scan.is_rescan_of(self, envelope: Text) -> Bool {
   if @with_old_picture.any(entry => entry == envelope) { return false }
   @lists(envelope) and not @gaps.any(gap => gap.envelopes.has(envelope) and not gap.may_hide())
 }
@@ -271,10 +271,11 @@ pub fn Model.tray(self, tray: Str) -> TrayReply {
     if scans[at..].any(it => it.sign_offs.size > 0) { continue }
     waiting = logged.filter(envelope => scans[at + 1..].all(later => not later.lists(envelope)))
     rescans = scans[at + 1..].filter(later => later.pass > scan.pass)
-    unchecked = logged.filter(envelope => rescans.all(later => not later.checks(envelope)))
+    not_rescanned =
+      logged.filter(envelope => rescans.all(later => not later.is_rescan_of(envelope)))
     open.append(scan.gaps.filter(gap => {
       if gap.may_hide() {
-        unchecked.any(it => gap.touches(it))
+        not_rescanned.any(it => gap.touches(it))
       } else {
         waiting.any(it => gap.envelopes.has(it) and without_image.has(it))
       }
