@@ -13,6 +13,7 @@ import ./access { Role }
 import ./accounts
 import ./aligning
 import ./conflicts
+import ./decisions
 import ./envelopes
 import ./images
 import ./passes
@@ -38,6 +39,7 @@ fn add_routes(edit router: http.Router<Text>) {
   sign_offs.add_routes(edit router)
   envelopes.add_routes(edit router)
   conflicts.add_routes(edit router)
+  decisions.add_routes(edit router)
   router.health("/healthz", () => true)
 }
 

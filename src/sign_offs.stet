@@ -4,9 +4,9 @@ import json { Json }
 import server/http { Request, Response }
 import server/verbs { Verbs }
 import ./access { Role, Supervisor }
-import ./conflicts { Note }
 import ./envelopes
 import ./names { EnvelopeNumber, TrayName }
+import ./notes { Note }
 import ./state { database, SignOff, State }
 import ./trays
 
