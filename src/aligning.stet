@@ -123,7 +123,7 @@ fn save_review(edit state: State, tray: Str, number: Int, reviewed: Reviewed, no
   state.passes.put((tray, number), pass)
 
   linking.add_links(edit state, tray, number, reviewed.found.links, now)
-  linking.doubt_guesses(edit state, reviewed.log, reviewed.found.stretches, now)
+  linking.doubt_misplaced_guesses(edit state, reviewed.log, reviewed.found.stretches, now)
 }
 
 // Call this before the pass has its report, or all of its files would count as aligned.

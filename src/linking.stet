@@ -1,4 +1,6 @@
 // Adds a pass's links to those of the earlier passes, and opens a conflict where they disagree.
+// `conflicts.Reason` lists the ways that they can.
+import ./conflicts
 import ./names { EnvelopeNumber }
 import ./review { Stretch }
 import ./state { Basis, Conflict, Image, ImageId, is_out_of_order, Link, State }
@@ -38,12 +40,14 @@ pub fn add_links(edit state: State, tray: Str, pass: Int, links: [EnvelopeNumber
     id = ImageId { tray, pass, position: i + 1 }
     match link {
       some(envelope) => add_link(edit state, id, envelope, now)
-      none => dispute_guess(edit state, id, now)
+      none => dispute_late_barcode(edit state, id, now)
     }
   }
 
   for envelope in Set.of(links.filter_map(link => link)) {
-    if passes_disagree(state.images_of(envelope)) { open_conflict(edit state, envelope, none, now) }
+    if passes_disagree(state.images_of(envelope)) {
+      conflicts.open(edit state, envelope, :pictures_differ, now)
+    }
   }
 }
 
@@ -53,8 +57,8 @@ fn add_link(edit state: State, id: ImageId, envelope: EnvelopeNumber, now: Momen
   var image = state.images.get(id) else panic("the pass was complete")
   if state.holder_of(image) is some(holder) and holder != envelope {
     // Either pass may be the wrong one.
-    open_conflict(edit state, holder, id, now)
-    open_conflict(edit state, envelope, id, now)
+    conflicts.open(edit state, holder, :file_with_two_envelopes(id), now)
+    conflicts.open(edit state, envelope, :file_with_two_envelopes(id), now)
     return
   }
 
@@ -62,30 +66,39 @@ fn add_link(edit state: State, id: ImageId, envelope: EnvelopeNumber, now: Momen
   is_contradicted = basis is :order
     and not state.is_confirmed(image, envelope)
     and state.has_other_barcode(image, envelope)
-  if is_contradicted or state.is_rejected(image, envelope) {
-    return open_conflict(edit state, envelope, id, now)
+  if is_contradicted {
+    return conflicts.open(edit state, envelope, :guess_against_barcode(id), now)
+  }
+
+  if state.is_rejected(image, envelope) {
+    return conflicts.open(edit state, envelope, :file_rejected(id), now)
   }
 
   image.link = Link { envelope, basis }
   state.images.put(id, image)
   if basis is :order and state.is_decided_without(image, envelope) {
-    open_conflict(edit state, envelope, none, now)
+    conflicts.open(edit state, envelope, :guess_after_decision, now)
   } else {
     state.revise(envelope)
   }
 }
 
 // An image in a stretch isn't linked, but its barcodes may show that a guess at its file was wrong.
-fn dispute_guess(edit state: State, id: ImageId, now: Moment) {
+fn dispute_late_barcode(edit state: State, id: ImageId, now: Moment) {
   image = state.images.get(id) else panic("the pass was complete")
   holder = state.holder_of(image) else return
   if image.shows_other_than(holder) and not state.is_confirmed(image, holder) {
-    open_conflict(edit state, holder, id, now)
+    conflicts.open(edit state, holder, :barcode_against_guess(id), now)
   }
 }
 
 // A guess rests on the log's order, so it's in doubt once a pass finds its envelope out of order.
-pub fn doubt_guesses(edit state: State, log: [EnvelopeNumber], stretches: [Stretch], now: Moment) {
+pub fn doubt_misplaced_guesses(
+  edit state: State,
+  log: [EnvelopeNumber],
+  stretches: [Stretch],
+  now: Moment,
+) {
   claim state.keeps_conflicts(old state)
   claim every envelope: EnvelopeNumber {
     doubts_guess_if(is_out_of_order(log, stretches, envelope), old state, state, envelope)
@@ -98,7 +111,7 @@ pub fn doubt_guesses(edit state: State, log: [EnvelopeNumber], stretches: [Stret
     }
 
     if state.has_image(envelope) and not state.has_sure_image(envelope) {
-      open_conflict(edit state, envelope, none, now)
+      conflicts.open(edit state, envelope, :guess_out_of_order, now)
     }
   }
 }
@@ -130,13 +143,6 @@ fn passes_disagree(linked: [(ImageId, Image)]) -> Bool {
   linked.any(((_, image)) => image.link?.basis == :order and not kept.has(image.upload.file.sha256))
     and linked.any(((id, _)) => id.tray != first_id.tray or id.pass != first_id.pass)
     and linked.any(((_, image)) => image.upload.file.sha256 != first.upload.file.sha256)
-}
-
-fn open_conflict(edit state: State, envelope: EnvelopeNumber, disputed: ImageId?, now: Moment) {
-  var conflict = state.conflicts.get(envelope) else Conflict { opened_at: now }
-  if disputed is some(id) { conflict.disputed.push(id) }
-  state.conflicts.put(envelope, conflict)
-  state.revise(envelope)
 }
 
 // ## Terms for claims
