@@ -63,13 +63,13 @@ fn check_complete(log: [EnvelopeNumber], images: [(ImageId, Image)], image_count
 }
 
 fn review_uploads(log: [EnvelopeNumber], images: [(ImageId, Image)]) -> Reviewed {
-  var copies = Map<Text, Int>(), repeats = Set<Int>()
+  var copies = Map<Text, Int>(), repeated_files = Set<Int>()
   for (_, image) in images { copies.increment(image.upload.file.sha256) }
   for i, (_, image) in images {
-    if copies[image.upload.file.sha256] > 1 { repeats.add(i) }
+    if copies[image.upload.file.sha256] > 1 { repeated_files.add(i) }
   }
 
-  Reviewed(log, images.map(((_, image)) => image.upload.barcodes), repeats)
+  Reviewed(log, images.map(((_, image)) => image.upload.barcodes), repeated_files)
 }
 
 fn save_review(edit state: State, tray: Str, number: Int, reviewed: Reviewed, now: Moment) {

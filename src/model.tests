@@ -94,10 +94,10 @@ pub fn Model.passes_of(self, tray: Str) -> List<Int> {
 }
 
 pub fn Model.align(edit self, take scan: Scan, pictures: [Picture]) {
-  repeats = List
+  repeated_files = List
     .filled_by(pictures.size, i => i)
     .filter(i => pictures.count(other => other.sha256 == pictures[i].sha256) > 1)
-  found = plain_review(scan.log, pictures.map(picture => picture.barcodes), repeats)
+  found = plain_review(scan.log, pictures.map(picture => picture.barcodes), repeated_files)
   log = scan.log.map(envelope => "{envelope}")
   gaps = found.stretches.map(stretch => Gap {
     pass: scan.pass,

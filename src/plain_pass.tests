@@ -39,13 +39,13 @@ pub fn places_by_trying_all(log: [EnvelopeNumber], images: [Barcodes]) -> List<I
   })
 }
 
-// `repeats` has the index of each image whose file comes more than once.
-pub fn plain_review(log: [EnvelopeNumber], images: [Barcodes], repeats: [Int]) -> Review {
+// `repeated_files` has the index of each image whose file comes more than once.
+pub fn plain_review(log: [EnvelopeNumber], images: [Barcodes], repeated_files: [Int]) -> Review {
   // Each cut is an image and its entry. The first and the last are just outside the pass.
   var cuts: List<(Int, Int)> = [(-1, -1)]
   for i, place in places_by_trying_all(log, images) {
     j = place else continue
-    if images[i].size == 1 and not repeats.has(i) and not is_repeated(log, log[j]) {
+    if images[i].size == 1 and not repeated_files.has(i) and not is_repeated(log, log[j]) {
       cuts.push((i, j))
     }
   }
@@ -56,7 +56,7 @@ pub fn plain_review(log: [EnvelopeNumber], images: [Barcodes], repeats: [Int]) -
   for at in 1..cuts.size {
     shown = Span { start: cuts[at - 1].0 + 1, end: cuts[at].0 }
     entries = Span { start: cuts[at - 1].1 + 1, end: cuts[at].1 }
-    problems = problems_of(log, images, repeats, cuts, entries, shown)
+    problems = problems_of(log, images, repeated_files, cuts, entries, shown)
     if problems.is_empty() {
       for j in entries.start..entries.end { found.links.push(log[j]) }
     } else {
@@ -83,7 +83,7 @@ fn entries_around(log: [EnvelopeNumber], cuts: [(Int, Int)], i: Int) -> List<Env
 fn problems_of(
   log: [EnvelopeNumber],
   images: [Barcodes],
-  repeats: [Int],
+  repeated_files: [Int],
   cuts: [(Int, Int)],
   entries: Span,
   shown: Span,
@@ -94,7 +94,7 @@ fn problems_of(
     pictured += if images[i].is_empty() { 1 } else { images[i].size }
     if images[i].size > 1 { seen.add(:double_feed) }
     if images[i].any(barcode => not log.has(barcode)) { seen.add(:unlogged_barcode) }
-    if repeats.has(i) {
+    if repeated_files.has(i) {
       seen.add(:repeated_file)
     } else if images[i].size == 1 and is_repeated(log, images[i][0]) {
       stuck.push(images[i])

@@ -54,14 +54,14 @@ pub type Reviewed {
 pub fn Reviewed.new(
   take log: List<EnvelopeNumber>,
   take images: List<Barcodes>,
-  repeats: Set<Int>,
+  repeated_files: Set<Int>,
 ) -> Reviewed {
-  found = review(log, images, repeats)
+  found = review(log, images, repeated_files)
   Reviewed { log, images, found }
 }
 
-// `repeats` has the index of each image whose file comes more than once in the pass.
-pub fn review(log: [EnvelopeNumber], images: [Barcodes], repeats: Set<Int>) -> Review {
+// `repeated_files` has the index of each image whose file comes more than once in the pass.
+pub fn review(log: [EnvelopeNumber], images: [Barcodes], repeated_files: Set<Int>) -> Review {
   require log.size <= alignment.max_pass_size and images.size <= alignment.max_pass_size
   claim result.links.size == images.size
 
@@ -99,14 +99,14 @@ pub fn review(log: [EnvelopeNumber], images: [Barcodes], repeats: Set<Int>) -> R
     if result.links[i] is some(envelope) { times_in(log, envelope) == 1 }
   }
 
-  claim reports_repeats(log, result.stretches)
+  claim reports_repeated_entries(log, result.stretches)
 
   times_logged = count_entries(log)
   places = alignment.certain_places(log, images).map(place => {
     if place is some(j) and times_logged[log[j]] == 1 { place } else { none }
   })
 
-  stretches = troubled_stretches(log, images, repeats, places, times_logged)
+  stretches = troubled_stretches(log, images, repeated_files, places, times_logged)
   var links = List<EnvelopeNumber?>()
   for i, barcodes in images {
     is_held = barcodes.size > 1 or stretches.any(held => held.images.start <= i < held.images.end)
@@ -136,7 +136,7 @@ fn count_entries(log: [EnvelopeNumber]) -> Counts {
 fn troubled_stretches(
   log: [EnvelopeNumber],
   images: [Barcodes],
-  repeats: Set<Int>,
+  repeated_files: Set<Int>,
   places: [Int?],
   times_logged: Counts,
 ) -> List<Stretch> {
@@ -147,7 +147,7 @@ fn troubled_stretches(
 
   claim result.sum(held => shortfall(held)) == log.size - images.size
   claim reports_doubles(images, result)
-  claim reports_repeats(log, result)
+  claim reports_repeated_entries(log, result)
 
   var stretches = List<Stretch>(), first_entry = 0, first_image = 0
   for i, barcodes in images {
@@ -164,7 +164,7 @@ fn troubled_stretches(
       }
     }
 
-    if barcodes.size == 1 and not repeats.has(i) and places[i] is some(j) {
+    if barcodes.size == 1 and not repeated_files.has(i) and places[i] is some(j) {
       stretches.push(between(first_entry, j, first_image, i))
       first_entry = j + 1
       first_image = i + 1
@@ -173,7 +173,7 @@ fn troubled_stretches(
 
   stretches.push(between(first_entry, log.size, first_image, images.size))
 
-  evidence = Evidence { times_logged, strays: find_strays(log, images, stretches), repeats }
+  evidence = Evidence { times_logged, strays: find_strays(log, images, stretches), repeated_files }
   var troubled = List<Stretch>()
   for done, stretch in stretches {
     invariant troubled.sum(it => shortfall(it)) == stretches[..done].sum(it => shortfall(it))
@@ -225,7 +225,7 @@ fn find_strays(log: [EnvelopeNumber], images: [Barcodes], stretches: [Stretch]) 
 }
 
 // What's known of the whole pass.
-data Evidence { times_logged: Counts, strays: Set<Text>, repeats: Set<Int> }
+data Evidence { times_logged: Counts, strays: Set<Text>, repeated_files: Set<Int> }
 
 fn problems_in(
   stretch: Stretch,
@@ -234,7 +234,7 @@ fn problems_in(
   evidence: Evidence,
 ) -> List<Problem> {
   claim if has_double(images, stretch) { result.has(:double_feed) }
-  claim if has_repeat(log, evidence.times_logged, stretch) { result.has(:repeated_entry) }
+  claim if has_repeated_entry(log, evidence.times_logged, stretch) { result.has(:repeated_entry) }
   claim if result.is_empty() { shortfall(stretch) == 0 }
 
   var problems = List<Problem>()
@@ -251,7 +251,7 @@ fn problems_in(
     }
 
     invariant if Problem.all[..done].has(:repeated_entry)
-        and has_repeat(log, evidence.times_logged, stretch) {
+        and has_repeated_entry(log, evidence.times_logged, stretch) {
       problems.has(:repeated_entry)
     }
 
@@ -276,7 +276,9 @@ fn shows(
     result == (shortfall(stretch) > 0)
   }
 
-  claim if problem is :repeated_entry and has_repeat(log, evidence.times_logged, stretch) { result }
+  claim if problem is :repeated_entry and has_repeated_entry(log, evidence.times_logged, stretch) {
+    result
+  }
 
   entries = log[stretch.entries.start..stretch.entries.end]
   images = all_images[stretch.images.start..stretch.images.end]
@@ -287,25 +289,63 @@ fn shows(
     :unlogged_barcode =>
       images.any(barcodes => barcodes.any(read => not evidence.times_logged.has(read)))
     :repeated_entry => entries.any(envelope => evidence.times_logged[envelope] > 1)
-    :repeated_file => evidence.repeats.any(i => stretch.images.start <= i < stretch.images.end)
+    :repeated_file =>
+      evidence.repeated_files.any(i => stretch.images.start <= i < stretch.images.end)
+    :out_of_order => has_misplaced_barcode(stretch, entries, all_images, evidence)
+      or has_entry_seen_elsewhere(entries, images, evidence)
+  }
+}
 
-    // A logged barcode here couldn't be placed, or an envelope logged here was seen somewhere else.
-    :out_of_order => {
-      seen_here = Set.of(images.flat_map(barcodes => barcodes))
-      var next = 0
-      for at, barcodes in images {
-        [only] = barcodes else continue
-        times = evidence.times_logged.get(only) else continue
-        if evidence.repeats.has(stretch.images.start + at) { continue }
-        if times == 1 { return true }
+// A number that's logged once would be an anchor if it had a certain place. One that's logged more
+// often is never placed, so it only has to come in the entries' order.
+fn has_misplaced_barcode(
+  stretch: Stretch,
+  entries: [EnvelopeNumber],
+  all_images: [Barcodes],
+  evidence: Evidence,
+) -> Bool {
+  readings = readings_in(stretch, all_images, evidence)
+  readings.any(reading => evidence.times_logged[reading] == 1)
+    or not follows_order(entries, readings)
+}
 
-        // A repeated number is never placed, so it only has to come in the entries' order.
-        next += entries[next..].find(only) else return true
-      }
-
-      entries.any(envelope => evidence.strays.has(envelope) and not seen_here.has(envelope))
+// The barcodes that can show a stretch's order. Any other has a problem of its own: it isn't
+// logged, shares its image with another, or is on a repeated file.
+fn readings_in(
+  stretch: Stretch,
+  all_images: [Barcodes],
+  evidence: Evidence,
+) -> List<EnvelopeNumber> {
+  var readings = List<EnvelopeNumber>()
+  for i in stretch.images.start..stretch.images.end {
+    [only] = all_images[i] else continue
+    if evidence.times_logged.has(only) and not evidence.repeated_files.has(i) {
+      readings.push(only)
     }
   }
+
+  readings
+}
+
+// Whether each reading has an entry, at or after that of the one before. So several readings of a
+// number in a row count as one.
+fn follows_order(entries: [EnvelopeNumber], readings: [EnvelopeNumber]) -> Bool {
+  var last_entry = 0
+  for reading in readings {
+    last_entry += entries[last_entry..].find(reading) else return false
+  }
+
+  true
+}
+
+// Whether an envelope that's logged here wasn't read here, but in a stretch that doesn't log it.
+fn has_entry_seen_elsewhere(
+  entries: [EnvelopeNumber],
+  images: [Barcodes],
+  evidence: Evidence,
+) -> Bool {
+  seen_here = Set.of(images.flat_map(barcodes => barcodes))
+  entries.any(envelope => evidence.strays.has(envelope) and not seen_here.has(envelope))
 }
 
 // ## Terms for claims
@@ -329,7 +369,7 @@ pub spec fn times_in(log: [EnvelopeNumber], envelope: EnvelopeNumber) -> Int {
   log.count(entry => entry == envelope)
 }
 
-pub spec fn reports_repeats(log: [EnvelopeNumber], stretches: [Stretch]) -> Bool {
+pub spec fn reports_repeated_entries(log: [EnvelopeNumber], stretches: [Stretch]) -> Bool {
   every j in 0..log.size {
     if times_in(log, log[j]) > 1 {
       any held in stretches {
@@ -345,7 +385,7 @@ spec fn has_double(images: [Barcodes], stretch: Stretch) -> Bool {
   }
 }
 
-spec fn has_repeat(log: [EnvelopeNumber], times_logged: Counts, stretch: Stretch) -> Bool {
+spec fn has_repeated_entry(log: [EnvelopeNumber], times_logged: Counts, stretch: Stretch) -> Bool {
   any j in 0..log.size {
     stretch.entries.start <= j < stretch.entries.end and (times_logged.get(log[j]) else 0) > 1
   }

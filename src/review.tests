@@ -3,8 +3,8 @@ import ./shorthand { barcodes_of, log_of }
 
 // Returns each image's envelope, or - if it has none, and then each stretch's entries, images and
 // problems.
-fn outcome(log: Str, images: Str, repeats: [Int] = []) -> Text {
-  found = review(log_of(log), images.words().map(barcodes_of), Set.of(repeats))
+fn outcome(log: Str, images: Str, repeated_files: [Int] = []) -> Text {
+  found = review(log_of(log), images.words().map(barcodes_of), Set.of(repeated_files))
   var parts: List<Text> = [
     found.links.map(link => link.map(number => "{number}") else "-").join(" "),
   ]
@@ -75,12 +75,13 @@ test "agrees with the plain version, on all small passes" {
   log = log_of(
     each("A", "A B", "A B C", "A B A", "C C", "D A D B", "A D C B", "A A C C", "A C B C A")
   )
-  repeats: List<Int> = each([], [0, 1], [1, 3])
-  for size in (repeats.last() else -1) + 1..=4 {
+  repeated_files: List<Int> = each([], [0, 1], [1, 3])
+  for size in (repeated_files.last() else -1) + 1..=4 {
     for choice in 0..kinds.size.pow(size) {
       images =
         List.filled_by(size, i => barcodes_of(kinds[choice / kinds.size.pow(i) % kinds.size]))
-      expect review(log, images, Set.of(repeats)) == plain_review(log, images, repeats)
+      expect review(log, images, Set.of(repeated_files))
+        == plain_review(log, images, repeated_files)
     }
   }
 }
@@ -94,7 +95,7 @@ fn numbers(letters: [Letter]) -> List<EnvelopeNumber> {
 test "whatever is uploaded, each entry and image is either linked or in one stretch" (
   logged: List<Letter>,
   read: List<(Letter?, Bool)>,
-  repeats: List<u8>,
+  repeated_files: List<u8>,
 ) {
   log = numbers(logged)
   images = read.map(((letter, is_double)) => match letter {
@@ -106,7 +107,7 @@ test "whatever is uploaded, each entry and image is either linked or in one stre
     }
   })
 
-  found = review(log, images, Set.of(repeats.map(i => Int(i))))
+  found = review(log, images, Set.of(repeated_files.map(i => Int(i))))
   for i, link in found.links {
     holders = found.stretches.count(stretch => stretch.images.start <= i < stretch.images.end)
     expect holders == if link is none { 1 } else { 0 }
