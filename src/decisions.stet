@@ -3,7 +3,7 @@ import error
 import json { Json }
 import server/http { Request, Response }
 import server/verbs { Verbs }
-import ./access { Clerk, Role, Supervisor }
+import ./access { Role, Supervisor }
 import ./envelopes
 import ./names { EnvelopeNumber }
 import ./notes { Note }

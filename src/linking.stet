@@ -3,7 +3,7 @@
 import ./conflicts
 import ./names { EnvelopeNumber }
 import ./review { Stretch }
-import ./state { Basis, Conflict, Image, ImageId, is_out_of_order, Link, State }
+import ./state { Basis, Image, ImageId, is_out_of_order, Link, State }
 
 // `links[i]` is the envelope that the pass found for the image at position i + 1.
 pub fn add_links(edit state: State, tray: Str, pass: Int, links: [EnvelopeNumber?], now: Moment) {

@@ -9,7 +9,7 @@ import ./names { EnvelopeNumber, TrayName }
 import ./paging { Paging }
 import ./pulling { Pull }
 import ./reports { StretchView }
-import ./state { database, distinct, Pass, Report, SignOff, State }
+import ./state { database, distinct, Pass, SignOff, State }
 import ./stretches { is_covered_by_sign_off, is_logged_after, shows_unresolved }
 
 pub fn add_routes(edit router: http.Router<Text>) {
